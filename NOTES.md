@@ -1,0 +1,17 @@
+# Notes
+
+## Open questions
+- SPEC.md doesn't say what kind of number a cost is. Here it's a whole number, so that a script's
+  costs add up to the distance exactly. Fractions have to be scaled.
+- SPEC.md doesn't say whether relabelling a node to the label that it already has can cost anything.
+  Here it can't: the empty script already does that for nothing, and no script may be cheaper than
+  the distance.
+
+## Rules that must always hold
+1. Applying the script to my first tree gives my second tree.
+2. The script's costs add up to the distance.
+3. No node is paired twice, and the pairing preserves ancestry and left-to-right order.
+4. No script that edits each node at most once is cheaper than the distance.
+5. If my costs obey the triangle inequality, no script at all is cheaper.
+6. An edit that doesn't fit my tree is refused, and never leaves me with a broken tree.
+7. Memory grows only with the product of the trees' sizes, however deep or wide they are.
