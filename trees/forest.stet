@@ -1,0 +1,94 @@
+// Ordered trees, stored the way an outline is written. Nothing here recurses, so a tree can be of
+// any depth.
+import ./outline { is_outline }
+
+// Any number of trees, side by side. A tree is a forest with one root, and deleting that root
+// leaves a forest of its children. Nodes are numbered from 0 in preorder, and each has a label and
+// a depth.
+pub type Forest<Label: Owned> { pub readonly labels: List<Label>, pub readonly depths: List<Size> }
+  where labels.size == depths.size
+  claim is_outline(@depths)
+
+Forest is Equal
+
+// The node at this position is too deep to have a parent.
+pub data Orphan { at: Size }
+
+Orphan is Shown {
+  fn text(self) -> Text { "node {@at} is too deep to have a parent" }
+}
+
+// Makes a forest from each node's depth and label, in preorder. A root has depth 0.
+pub fn Forest.from_outline(take lines: List<(Size, Label)>) -> Forest<Label> fails Orphan {
+  var labels = List<Label>(), depths = List<Size>()
+  for at, (depth, label) in take lines {
+    if not outline.can_follow(depths, depth) { fail Orphan { at } }
+    labels.push(label)
+    depths.push(depth)
+  }
+
+  Forest { labels, depths }
+}
+
+// Makes a tree of one node.
+pub fn Forest.leaf(take label: Label) -> Forest<Label> { Forest { labels: [label], depths: [0] } }
+
+// Makes a tree from its root's label and its subtrees. It moves all of their nodes, so use
+// `from_outline` to build a tree that's thousands of levels deep.
+pub fn Forest.tree(take label: Label, take children: List<Forest<Label>>) -> Forest<Label> {
+  var labels: List<Label> = [label], depths: List<Size> = [0]
+  for child in take children {
+    for depth in child.depths { depths.push(depth + 1) }
+    labels.append(take child.labels)
+  }
+
+  Forest { labels, depths }
+}
+
+// Returns the number of nodes.
+pub fn Forest.size(self) -> Size { @depths.size }
+
+// Returns the position just after a node's last descendant.
+pub fn Forest.subtree_end(self, at: Size) -> Size {
+  require at < @depths.size
+
+  outline.subtree_end(@depths, at)
+}
+
+// Returns the position of a node's parent, or none for a root.
+pub fn Forest.parent(self, at: Size) -> Int? {
+  require at < @depths.size
+
+  @depths[..at].find_last_where(depth => depth < @depths[at])
+}
+
+// Returns the positions of a node's children, from left to right.
+pub fn Forest.children(self, at: Size) -> List<Size> {
+  require at < @depths.size
+
+  var children = List<Size>()
+  for inner in at + 1..@subtree_end(at) {
+    if @depths[inner] == @depths[at] + 1 { children.push(inner) }
+  }
+
+  children
+}
+
+// Shows a forest as in "a(b c(d)) e".
+Forest<Label: Owned + Shown> is Shown {
+  fn text(self) -> Text {
+    var out = "", previous = 0
+    for at, depth in @depths {
+      if depth > previous {
+        out.add("(")
+      } else if at > 0 {
+        out.add(")".repeat(previous - depth) + " ")
+      }
+
+      out.add("{@labels[at]}")
+      previous = depth
+    }
+
+    out + ")".repeat(previous)
+  }
+}

@@ -1,0 +1,34 @@
+// The shape of a forest, without its labels. An outline is the depth of each node, in preorder: a
+// root has depth 0, its children have depth 1, and so on. A node is known by its position.
+
+// Whether every node that isn't a root has a parent.
+pub spec fn is_outline(depths: [Int]) -> Bool {
+  every at in 0..depths.size { 0 <= depths[at] <= depth_limit(depths, at) }
+}
+
+// The greatest depth at which a node in this position would be a root or have a parent.
+pub spec fn depth_limit(depths: [Int], at: Int) -> Int {
+  if 0 < at <= depths.size { depths[at - 1] + 1 } else { 0 }
+}
+
+// Whether a node's descendants are just the nodes between it and `end`.
+pub spec fn is_subtree_end(depths: [Int], at: Int, end: Int) -> Bool {
+  0 <= at < end <= depths.size
+    and (every inner in at + 1..end { depths[inner] > depths[at] })
+    and (end == depths.size or depths[end] <= depths[at])
+}
+
+// Whether a node of this depth would be a root or have a parent, if it came after `before`.
+pub fn can_follow(before: [Size], depth: Size) -> Bool {
+  depth <= if before.last() is some(last) { last + 1 } else { 0 }
+}
+
+// Returns the position just after a node's last descendant.
+pub fn subtree_end(depths: [Size], at: Size) -> Size {
+  require at < depths.size
+  claim is_subtree_end(depths, at, result)
+
+  var end = at + 1
+  while end < depths.size and depths[end] > depths[at] { end += 1 }
+  end
+}
