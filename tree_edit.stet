@@ -6,3 +6,6 @@ import ./trees/forest
 
 pub type Forest<Label: Owned> = forest.Forest<Label>
 pub type Orphan = forest.Orphan
+pub type Edit<Label: Owned> = forest.Edit<Label>
+pub type Misfit = forest.Misfit
+pub type BadScript = forest.BadScript

@@ -1,5 +1,7 @@
 // Ordered trees, stored the way an outline is written. Nothing here recurses, so a tree can be of
 // any depth.
+part edits
+
 import ./outline { is_outline }
 
 // Any number of trees, side by side. A tree is a forest with one root, and deleting that root

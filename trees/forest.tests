@@ -33,3 +33,59 @@ test "a forest is shown with its children in brackets" {
   text = each("", "a", "a b", "a(b(c)) d", "a(b(c d) e(f))")
   expect "{parse(text)}" == text
 }
+
+fn edited(text: Str, change: Edit<Char>) -> Text {
+  var forest = parse(text)
+  forest.apply(change)
+  "{forest}"
+}
+
+test edited {
+  "a(b c)", :relabel(2, 'c', 'x')        => "a(b x)"
+  "a(b c(d(e) f) g)", :delete(2, 'c')    => "a(b d(e) f g)"
+  "a(b c(d))", :delete(0, 'a')           => "b c(d)"
+  "a", :delete(0, 'a')                   => ""
+  "", :insert(0, 'x', 0, 0)              => "x"
+  "a b(c)", :insert(0, 'x', 0, 3)        => "x(a b(c))"
+  "a(b d(e) f g)", :insert(2, 'x', 1, 3) => "a(b x(d(e) f) g)"
+  "a(b c)", :insert(2, 'x', 1, 0)        => "a(b x c)"
+  "a(b c)", :insert(2, 'x', 2, 0)        => "a(b(x) c)"
+  "a(b c)", :insert(3, 'x', 0, 0)        => "a(b c) x"
+}
+
+test "an edit that doesn't fit is refused, and changes nothing" {
+  misfits: List<(Edit<Char>, Misfit)> = [
+    (:relabel(5, 'e', 'x'), :no_such_node),
+    (:relabel(1, 'a', 'x'), :wrong_label),
+    (:delete(5, 'e'), :no_such_node),
+    (:delete(1, 'a'), :wrong_label),
+    (:insert(6, 'x', 0, 0), :no_such_place),
+    (:insert(1, 'x', 2, 0), :no_such_place),  // It would have no parent.
+    (:insert(2, 'x', 1, 0), :no_such_place),  // It would come between b and its child.
+    (:insert(1, 'x', 1, 1), :not_siblings),   // It would take b without its child.
+    (:insert(3, 'x', 1, 2), :not_siblings),   // It would take d and a root.
+    (:insert(4, 'x', 0, 2), :not_siblings),
+    (:insert(4, 'x', 0, 1 << 56), :not_siblings),
+  ]
+
+  for (change, expected) in misfits {
+    var forest = parse("a(b(c) d) e")
+    forest.apply(change) catch reason {
+      expect reason == expected and forest == parse("a(b(c) d) e")
+      continue
+    }
+
+    panic("an edit was accepted")
+  }
+}
+
+test "a script's edits are made in order" {
+  expect parse("a(b c)").after([:delete(0, 'a'), :insert(1, 'x', 0, 1)]) == parse("b x(c)")
+  expect parse("a(b c)").after([:delete(0, 'a'), :delete(0, 'a')]) fails BadScript {
+    step: 1,
+    reason: :wrong_label,
+  }
+
+  expect "{BadScript { step: 1, reason: :wrong_label }}"
+    == "edit 1 doesn't fit: the node has another label"
+}

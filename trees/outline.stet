@@ -32,3 +32,34 @@ pub fn subtree_end(depths: [Size], at: Size) -> Size {
   while end < depths.size and depths[end] > depths[at] { end += 1 }
   end
 }
+
+// Removes a node, and puts its children in its place.
+pub fn delete(edit depths: List<Size>, at: Size) {
+  require at < depths.size
+
+  for edit depth in depths[at + 1..subtree_end(depths, at)] { depth -= 1 }
+  depths.remove(at)
+}
+
+// Whether a new node can stand at this position and depth, without taking a node from its parent.
+pub fn has_place(depths: [Size], at: Size, depth: Size) -> Bool {
+  at <= depths.size
+    and can_follow(depths[..at], depth)
+    and (at == depths.size or depths[at] <= depth)
+}
+
+// Whether the `count` nodes from `at` on are whole subtrees, side by side at this depth.
+pub fn is_run_of_siblings(depths: [Size], at: Size, depth: Size, count: Size) -> Bool {
+  end = at + count
+  end <= depths.size
+    and depths[at..end].all(inner => inner >= depth)
+    and (end == depths.size or depths[end] <= depth)
+}
+
+// Adds a node, and makes the next `descendants` nodes its descendants.
+pub fn insert(edit depths: List<Size>, at: Size, depth: Size, descendants: Size) {
+  require at + descendants <= depths.size
+
+  for edit inner in depths[at..at + descendants] { inner += 1 }
+  depths.insert(at, depth)
+}
