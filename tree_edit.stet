@@ -2,6 +2,9 @@
 
 pub module
 
+import ./search/shape { Shape }
+import ./search/tables
+import ./trees/costs as pricing
 import ./trees/forest
 
 pub type Forest<Label: Owned> = forest.Forest<Label>
@@ -9,3 +12,41 @@ pub type Orphan = forest.Orphan
 pub type Edit<Label: Owned> = forest.Edit<Label>
 pub type Misfit = forest.Misfit
 pub type BadScript = forest.BadScript
+pub type Cost = pricing.Cost
+pub type Costs<Label: Owned> = pricing.Costs<Label>
+
+pub data Comparison { distance: Cost }
+
+// Deleting all of the first forest and inserting all of the second costs more than an Int holds.
+pub data CostOverflow {}
+
+CostOverflow is Shown {
+  fn text(self) -> Text {
+    "the costs of deleting and inserting every node add up to more than an Int holds"
+  }
+}
+
+pub fn compare<Label: Owned + Equal + Copy>(
+  first: Forest<Label>,
+  second: Forest<Label>,
+  costs: Costs<Label>,
+) -> Comparison fails CostOverflow {
+  deletions = first.labels.map(label => costs.delete(label))
+  insertions = second.labels.map(label => costs.insert(label))
+
+  // No saving is more than this, so once it fits, all of the search's sums do.
+  replacement = total(deletions).checked_add(total(insertions)) else fail CostOverflow {}
+
+  savings = List.filled_by(first.size(), i => List.filled_by(second.size(), j => {
+    deletions[i] + insertions[j] - costs.of_change(first.labels[i], second.labels[j])
+  }))
+
+  saved = tables.best_saving(Shape.of(first.depths), Shape.of(second.depths), savings)
+  Comparison { distance: replacement - saved }
+}
+
+fn total(amounts: [Cost]) -> Int fails CostOverflow {
+  var sum = 0
+  for amount in amounts { sum = sum.checked_add(amount) else fail CostOverflow {} }
+  sum
+}
