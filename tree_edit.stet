@@ -6,6 +6,8 @@ import ./search/shape { Shape }
 import ./search/tables
 import ./trees/costs as pricing
 import ./trees/forest
+import ./trees/pairing
+import ./trees/script
 
 pub type Forest<Label: Owned> = forest.Forest<Label>
 pub type Orphan = forest.Orphan
@@ -14,8 +16,17 @@ pub type Misfit = forest.Misfit
 pub type BadScript = forest.BadScript
 pub type Cost = pricing.Cost
 pub type Costs<Label: Owned> = pricing.Costs<Label>
+pub type Pair = pairing.Pair
 
-pub data Comparison { distance: Cost }
+pub data Comparison<Label: Owned> {
+  distance: Cost,
+  // The nodes that are kept, in preorder. All the others are deleted or inserted.
+  pairs: List<Pair>,
+  // Relabellings, then deletions, then insertions. The `at` of a relabelling or a deletion is also
+  // the node's position in the first forest, and that of an insertion is its position in the
+  // second.
+  script: List<Edit<Label>>,
+}
 
 // Deleting all of the first forest and inserting all of the second costs more than an Int holds.
 pub data CostOverflow {}
@@ -30,7 +41,7 @@ pub fn compare<Label: Owned + Equal + Copy>(
   first: Forest<Label>,
   second: Forest<Label>,
   costs: Costs<Label>,
-) -> Comparison fails CostOverflow {
+) -> Comparison<Label> fails CostOverflow {
   deletions = first.labels.map(label => costs.delete(label))
   insertions = second.labels.map(label => costs.insert(label))
 
@@ -41,8 +52,13 @@ pub fn compare<Label: Owned + Equal + Copy>(
     deletions[i] + insertions[j] - costs.of_change(first.labels[i], second.labels[j])
   }))
 
-  saved = tables.best_saving(Shape.of(first.depths), Shape.of(second.depths), savings)
-  Comparison { distance: replacement - saved }
+  found = tables.best_pairing(Shape.of(first.depths), Shape.of(second.depths), savings)
+  pairs = found.pairs.sorted_by(pair => pair.first)
+  Comparison {
+    distance: replacement - found.saving,
+    pairs,
+    script: script.for_pairing(first, second, pairs),
+  }
 }
 
 fn total(amounts: [Cost]) -> Int fails CostOverflow {

@@ -1,4 +1,5 @@
 // A forest's shape in the form that the search needs.
+import ../trees/outline
 
 // Node `at` and its descendants are the nodes in `at..ends[at]`.
 pub type Shape { pub readonly ends: List<Size> }
@@ -8,18 +9,11 @@ pub data Span { from: Size, end: Size }
 
 pub fn Span.is_empty(self) -> Bool { @from >= @end }
 
-pub fn Shape.of(depths: [Size]) -> Shape {
-  var ends = List.filled(depths.size, Size(0))
-  for at in reverse 0..depths.size {
-    var end = at + 1
-    while end < depths.size and depths[end] > depths[at] { end = ends[end] }
-    ends[at] = end
-  }
-
-  Shape { ends }
-}
+pub fn Shape.of(depths: [Size]) -> Shape { Shape { ends: outline.subtree_ends(depths) } }
 
 pub fn Shape.whole(self) -> Span { Span { from: 0, end: @ends.size } }
+
+pub fn Shape.descendants(self, at: Size) -> Span { Span { from: at + 1, end: @ends[at] } }
 
 // For each position, returns the descendants of the highest node whose subtree ends there, or an
 // empty span if there's none. Those nodes are Zhang and Shasha's keyroots.

@@ -4,6 +4,7 @@
 // kept saves something on that. So this looks for the greatest saving, and not for the least cost.
 // It's the same search, but all of its edge cases are 0. Nodes are in preorder, where the paper has
 // postorder, so the tables are filled from right to left.
+import ../trees/pairing { Pair }
 import ./shape { Shape, Span }
 
 // A span of each forest.
@@ -19,11 +20,55 @@ type Tables {
   best: List<List<Int>>,
 }
 
-// Returns the most that a pairing can save, if pairing nodes i and j saves `savings[i][j]`.
-pub fn best_saving(first: Shape, second: Shape, take savings: List<List<Int>>) -> Int {
+// The pairs are in no particular order.
+pub data Found { pairs: List<Pair>, saving: Int }
+
+// Returns a pairing that saves the most, if pairing nodes i and j saves `savings[i][j]`.
+pub fn best_pairing(first: Shape, second: Shape, take savings: List<List<Int>>) -> Found {
   var tables = Tables.solved(first, second, savings)
-  tables.fill(first, second, Window { first: first.whole(), second: second.whole() })
-  tables.best[0][0]
+  whole = Window { first: first.whole(), second: second.whole() }
+  tables.fill(first, second, whole)
+  saving = tables.best[0][0]
+
+  // Keeping every window's `best` would take too much memory, so each is worked out again if the
+  // pairing leads into it.
+  var pairs = List<Pair>(), pending = List<Window>()
+  tables.trace(first, second, whole, edit pairs, edit pending)
+  while pending.pop() is some(window) {
+    tables.fill(first, second, window)
+    tables.trace(first, second, window, edit pairs, edit pending)
+  }
+
+  Found { pairs, saving }
+}
+
+// Follows the choices that gave a window its `best`, and adds their pairs to `pairs`. A pair's
+// descendants are added to `pending` if they need a window of their own.
+fn Tables.trace(
+  self,
+  first: Shape,
+  second: Shape,
+  window: Window,
+  edit pairs: List<Pair>,
+  edit pending: List<Window>,
+) {
+  var i = window.first.from, j = window.second.from
+  while i < window.first.end and j < window.second.end {
+    inside = Window { first: first.descendants(i), second: second.descendants(j) }
+    if @best[i][j] == @paired[i][j] + @best[inside.first.end][inside.second.end] {
+      pairs.push(Pair { first: i, second: j })
+      if inside.first.end == window.first.end and inside.second.end == window.second.end {
+        (i, j) = (i + 1, j + 1)
+      } else {
+        if not inside.is_empty() { pending.push(inside) }
+        (i, j) = (inside.first.end, inside.second.end)
+      }
+    } else if @best[i][j] == @best[i + 1][j] {
+      i += 1
+    } else {
+      j += 1
+    }
+  }
 }
 
 // Makes tables in which `paired` is complete.

@@ -1,5 +1,5 @@
-import tree_edit { Cost, CostOverflow, Costs, compare }
-import ../trees/samples { Prices, Sketch, drawn, parse }
+import tree_edit { Cost, CostOverflow, Costs, Edit, Forest, Pair, compare }
+import ../trees/samples { Color, Prices, Sketch, drawn, parse }
 import ./textbook
 
 fn edits_between(first: Str, second: Str) -> Int {
@@ -48,4 +48,96 @@ test "costs may add up to the largest Int, and no more" {
   expect compare(parse("a(b)"), parse("x"), flat_costs(2, most / 2, 1)) fails CostOverflow {}
   expect compare(parse("a(b)"), parse(""), flat_costs(0, most, 1)) fails CostOverflow {}
   expect "{CostOverflow {}}".contains("more than an Int holds")
+}
+
+fn pairs_between(first: Str, second: Str) -> Text {
+  found = compare(parse(first), parse(second), Costs.unit())
+  found.pairs.map(pair => "{pair.first}-{pair.second}").join(" ")
+}
+
+test pairs_between {
+  "f(d(a c(b)) e)", "f(c(d(a b)) e)" => "0-0 1-2 2-3 4-4 5-5"
+  "a(b(c))", "b(c)"                  => "1-0 2-1"
+  "a", ""                            => ""
+}
+
+test "a relabelling is preferred to a deletion and an insertion that cost the same" {
+  expect compare(parse("a"), parse("b"), flat_costs(1, 1, 2)).pairs.size == 1
+  expect compare(parse("a"), parse("b"), flat_costs(1, 1, 3)).pairs.size == 0
+}
+
+fn is_ancestor(forest: Forest<Color>, above: Size, below: Size) -> Bool {
+  parent = forest.parent(below) else return false
+  parent == above or is_ancestor(forest, above, parent)
+}
+
+fn check_pairing(first: Forest<Color>, second: Forest<Color>, pairs: [Pair]) {
+  for at, later in pairs {
+    expect later.first < first.size() and later.second < second.size()
+    for earlier in pairs[..at] {
+      expect earlier.first < later.first and earlier.second < later.second
+      expect is_ancestor(first, earlier.first, later.first)
+        == is_ancestor(second, earlier.second, later.second)
+    }
+  }
+}
+
+test "the pairing is one-to-one, and preserves ancestry and order" (
+  first: Sketch,
+  second: Sketch,
+  prices: Prices,
+) {
+  check_pairing(
+    drawn(first),
+    drawn(second),
+    compare(drawn(first), drawn(second), prices.costs()).pairs,
+  )
+}
+
+fn script_between(first: Str, second: Str) -> List<Edit<Char>> {
+  compare(parse(first), parse(second), Costs.unit()).script
+}
+
+test script_between {
+  "f(d(a c(b)) e)", "f(c(d(a b)) e)" => [:delete(3, 'c'), :insert(1, 'c', 1, 3)]
+  "a(b c d)", "a(b x(c y))"          => [:relabel(3, 'd', 'y'), :insert(2, 'x', 1, 2)]
+  "r(a(b) c(d))", "a(b) c(d)"        => [:delete(0, 'r')]
+  "a(b)", ""                         => [:delete(1, 'b'), :delete(0, 'a')]
+  "", "a(b)"                         => [:insert(0, 'a', 0, 0), :insert(1, 'b', 1, 0)]
+}
+
+test "the script gives the second forest, and costs the distance" (
+  first: Sketch,
+  second: Sketch,
+  prices: Prices,
+) {
+  costs = prices.costs()
+  found = compare(drawn(first), drawn(second), costs)
+  expect drawn(first).after(found.script) == drawn(second)
+  expect found.script.sum(change => costs.of(change)) == found.distance
+}
+
+test "the script deletes and inserts just the nodes that aren't paired" (
+  first: Sketch,
+  second: Sketch,
+  prices: Prices,
+) {
+  found = compare(drawn(first), drawn(second), prices.costs())
+  var in_first = found.pairs.map(pair => Int(pair.first))
+  var in_second = found.pairs.map(pair => Int(pair.second))
+  for change in found.script {
+    match change {
+      :relabel(at, _, _) => expect found.pairs.any(pair => pair.first == at)
+      :delete(at, _) => in_first.push(at)
+      :insert(at, _, _, _) => in_second.push(at)
+    }
+  }
+
+  expect in_first.sorted() == List.filled_by(first.size, at => Int(at))
+  expect in_second.sorted() == List.filled_by(second.size, at => Int(at))
+}
+
+test "equal forests need no edits, even where edits are free" (sketch: Sketch, prices: Prices) {
+  expect compare(drawn(sketch), drawn(sketch), prices.costs()).script.is_empty()
+  expect compare(parse("a(a a(a))"), parse("a(a a(a))"), flat_costs(0, 0, 0)).script.is_empty()
 }

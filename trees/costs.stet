@@ -1,4 +1,5 @@
 // What edits cost.
+import ./forest { Edit }
 
 pub type Cost = Int where it >= 0
 
@@ -21,4 +22,13 @@ fn one_for_two<Label: Owned>(_from: Label, _to: Label) -> Cost { 1 }
 // Returns what it costs to turn one label into another, which is nothing if they're equal.
 pub fn Costs.of_change<Label: Owned + Equal>(self, from: Label, to: Label) -> Cost {
   if from == to { 0 } else { @relabel(from, to) }
+}
+
+// Returns what an edit costs.
+pub fn Costs.of<Label: Owned + Equal>(self, change: Edit<Label>) -> Cost {
+  match change {
+    :relabel(_, from, to) => @of_change(from, to)
+    :delete(_, label) => @delete(label)
+    :insert(_, label, _, _) => @insert(label)
+  }
 }

@@ -33,6 +33,18 @@ pub fn subtree_end(depths: [Size], at: Size) -> Size {
   end
 }
 
+// Returns every node's `subtree_end`, in time proportional to their number.
+pub fn subtree_ends(depths: [Size]) -> List<Size> {
+  var ends = List.filled(depths.size, Size(0))
+  for at in reverse 0..depths.size {
+    var end = at + 1
+    while end < depths.size and depths[end] > depths[at] { end = ends[end] }
+    ends[at] = end
+  }
+
+  ends
+}
+
 // Removes a node, and puts its children in its place.
 pub fn delete(edit depths: List<Size>, at: Size) {
   require at < depths.size
