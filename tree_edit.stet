@@ -2,8 +2,7 @@
 
 pub module
 
-import ./search/shape { Shape }
-import ./search/tables
+import ./search/direction
 import ./trees/costs as pricing
 import ./trees/forest
 import ./trees/pairing
@@ -52,7 +51,7 @@ pub fn compare<Label: Owned + Equal + Copy>(
     deletions[i] + insertions[j] - costs.of_change(first.labels[i], second.labels[j])
   }))
 
-  found = tables.best_pairing(Shape.of(first.depths), Shape.of(second.depths), savings)
+  found = direction.best_pairing(first.depths, second.depths, savings)
   pairs = found.pairs.sorted_by(pair => pair.first)
   Comparison {
     distance: replacement - found.saving,

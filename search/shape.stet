@@ -11,6 +11,8 @@ pub fn Span.is_empty(self) -> Bool { @from >= @end }
 
 pub fn Shape.of(depths: [Size]) -> Shape { Shape { ends: outline.subtree_ends(depths) } }
 
+pub fn Shape.from_ends(take ends: List<Size>) -> Shape { Shape { ends } }
+
 pub fn Shape.whole(self) -> Span { Span { from: 0, end: @ends.size } }
 
 pub fn Shape.descendants(self, at: Size) -> Span { Span { from: at + 1, end: @ends[at] } }
