@@ -1,0 +1,14 @@
+import system { FakeLog, FakeStdout }
+
+test "the demo describes both comparisons" {
+  var stdout = FakeStdout.new()
+  code = with Console = edit stdout, Log = FakeLog.new() { main() }
+  expect code == 0
+  expect stdout.out.utf8_lossy().lines() == [
+    "The drafts are 3 edits apart:",
+    "  rename Intro to Preface",
+    "  remove Timers",
+    "  add Ingredients under Bread",
+    "((..((...))..)) and ((.(((...))))) are 5 apart, with 8 nodes kept",
+  ]
+}
