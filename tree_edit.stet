@@ -52,7 +52,7 @@ pub fn compare<Label: Owned + Equal + Copy>(
   }))
 
   found = direction.best_pairing(first.depths, second.depths, savings)
-  pairs = found.pairs.sorted_by(pair => pair.first)
+  pairs = found.pairs
   Comparison {
     distance: replacement - found.saving,
     pairs,

@@ -3,39 +3,55 @@
 // The search is quickest when each node's largest child is its last. A tree that leans the other
 // way, as the parse of a long sum does, would take the fourth power of its size, and its mirror
 // image only takes the square.
-import ../trees/pairing { Pair }
+import ../trees/outline { is_outline }
+import ../trees/pairing { Pair, is_pairing }
+import ./mirror { Mirror }
+import ./pairings { is_valid, saved }
+import ./problem { Problem, cell, is_grid }
 import ./shape { Shape }
 import ./tables { Found }
 
-// A forest with the order of all siblings reversed. Its node `at` is the forest's `originals[at]`.
-type Mirror { shape: Shape, originals: List<Size> }
-
-fn Mirror.of(depths: [Size], shape: Shape) -> Mirror {
-  var ends = List.filled(depths.size, Size(0)), originals = List.filled(depths.size, Size(0))
-  for at, end in shape.ends {
-    // In the mirror, a node comes after its ancestors and the nodes that were to its right.
-    image = depths[at] + (depths.size - end)
-    ends[image] = image + (end - at)
-    originals[image] = at
+// Returns a pairing of two outlines that saves the most, if pairing nodes i and j saves
+// `savings[i][j]`. The pairs are in preorder.
+pub fn best_pairing(first: [Size], second: [Size], take savings: List<List<Int>>) -> Found {
+  proved require is_outline(first), is_outline(second), is_grid(savings, first.size, second.size)
+  claim is_pairing(first, second, result.pairs)
+    and saved(old savings, result.pairs) == result.saving
+  claim every rival: List<Pair> {
+    if is_pairing(first, second, rival) { saved(old savings, rival) <= result.saving }
   }
 
-  Mirror { shape: Shape.from_ends(ends), originals }
+  problem = Problem {
+    first: Shape.of(first),
+    second: Shape.of(second),
+    savings: proof_only(savings),
+  }
+
+  (first_mirror, second_mirror) =
+    (Mirror.of(first, problem.first), Mirror.of(second, problem.second))
+  found = if work(problem.first, problem.second) <= work(first_mirror.shape, second_mirror.shape) {
+    tables.best_pairing(problem, savings)
+  } else {
+    best_in_mirror(problem, first_mirror, second_mirror, savings)
+  }
+
+  pairs = in_preorder(found.pairs, problem)
+  proof pairings.same_in_depths(problem, first, second, pairs)
+  prove every rival: List<Pair> {
+    if is_pairing(first, second, rival) { is_valid(problem, rival) }
+  } by {
+    pairings.same_in_depths(problem, first, second, rival)
+  }
+
+  Found { pairs, saving: found.saving }
 }
 
-// Returns a pairing of two outlines that saves the most, if pairing nodes i and j saves
-// `savings[i][j]`.
-pub fn best_pairing(
-  first_depths: [Size],
-  second_depths: [Size],
-  take savings: List<List<Int>>,
-) -> Found {
-  (first, second) = (Shape.of(first_depths), Shape.of(second_depths))
-  (first_mirror, second_mirror) = (Mirror.of(first_depths, first), Mirror.of(second_depths, second))
-  if work(first, second) <= work(first_mirror.shape, second_mirror.shape) {
-    tables.best_pairing(first, second, savings)
-  } else {
-    best_in_mirror(first_mirror, second_mirror, savings)
-  }
+fn in_preorder(pairs: [Pair], _problem: Problem) -> List<Pair> {
+  proved require is_valid(_problem, pairs)
+  claim pairings.is_ordered(_problem, result)
+    and saved(_problem.savings, result) == saved(_problem.savings, pairs)
+
+  pairs.sorted_by(pair => pair.first)
 }
 
 // The number of cells that the search fills.
@@ -43,17 +59,69 @@ fn work(first: Shape, second: Shape) -> i128 { i128(rows(first)) * i128(rows(sec
 
 fn rows(shape: Shape) -> Int { shape.key_spans().sum(span => span.end - span.from) }
 
-fn best_in_mirror(first: Mirror, second: Mirror, take savings: List<List<Int>>) -> Found {
-  found = tables.best_pairing(first.shape, second.shape, mirrored(savings, first, second))
+fn best_in_mirror(
+  _problem: Problem,
+  first: Mirror,
+  second: Mirror,
+  take savings: List<List<Int>>,
+) -> Found {
+  proved require savings == _problem.savings,
+    is_grid(savings, _problem.first.ends.size, _problem.second.ends.size)
+  proved require first.reflects(_problem.first), second.reflects(_problem.second)
+  claim result.is_best(_problem)
+
+  table = mirrored(savings, first, second)
+  image = Problem { first: first.shape, second: second.shape, savings: proof_only(table) }
+  found = tables.best_pairing(image, table)
   pairs = found.pairs.map(pair => Pair {
     first: first.originals[pair.first],
     second: second.originals[pair.second],
   })
+
+  proof carries_over(image, _problem, first.originals, second.originals, found.pairs, pairs)
+  prove every rival: List<Pair> {
+    if is_valid(_problem, rival) { saved(_problem.savings, rival) <= found.saving }
+  } by {
+    seen = rival.map(pair => Pair {
+      first: first.images[pair.first],
+      second: second.images[pair.second],
+    })
+
+    carries_over(_problem, image, first.images, second.images, rival, seen)
+  }
 
   Found { pairs, saving: found.saving }
 }
 
 // This takes the table so that it's freed before the search makes its second one.
 fn mirrored(take savings: List<List<Int>>, first: Mirror, second: Mirror) -> List<List<Int>> {
+  claim is_grid(result, first.originals.size, second.originals.size)
+  claim every i, a in first.originals {
+    every j, b in second.originals { result[i][j] == cell(old savings, a, b) }
+  }
+
   first.originals.map(i => second.originals.map(j => savings[i][j]))
+}
+
+// The mirror image of a pairing is a pairing, and saves the same.
+proof fn carries_over(
+  from: Problem,
+  to: Problem,
+  first: [Int],
+  second: [Int],
+  pairs: [Pair],
+  images: [Pair],
+) {
+  require mirror.is_reflection(from.first.ends, to.first.ends, first),
+    mirror.is_reflection(from.second.ends, to.second.ends, second)
+  require every i, a in first {
+    every j, b in second { cell(from.savings, i, j) == cell(to.savings, a, b) }
+  }
+
+  require is_valid(from, pairs), images.size == pairs.size
+  require every at, pair in pairs {
+    images[at].first == first[pair.first] and images[at].second == second[pair.second]
+  }
+
+  claim is_valid(to, images) and saved(to.savings, images) == saved(from.savings, pairs)
 }

@@ -18,8 +18,9 @@ test "both directions find the same saving" (first: Sketch, second: Sketch, seed
   (a, b) = (drawn(first).depths, drawn(second).depths)
   savings =
     List.filled_by(a.size, i => List.filled_by(b.size, j => (i * 7 + j * j + seed) % 11 - 3))
-  direct = tables.best_pairing(Shape.of(a), Shape.of(b), savings)
-  mirror = best_in_mirror(mirror_of(a), mirror_of(b), savings)
+  problem = Problem { first: Shape.of(a), second: Shape.of(b), savings: proof_only(savings) }
+  direct = tables.best_pairing(problem, savings)
+  mirror = best_in_mirror(problem, mirror_of(a), mirror_of(b), savings)
   expect direct.saving == mirror.saving
   expect mirror.pairs.sum(pair => savings[pair.first][pair.second]) == mirror.saving
 }

@@ -5,12 +5,9 @@
 // It's the same search, but all of its edge cases are 0. Nodes are in preorder, where the paper has
 // postorder, so the tables are filled from right to left.
 import ../trees/pairing { Pair }
+import ./pairings { is_free, is_partial, promised }
+import ./problem { Problem, Window, cell, is_grid, three_choices }
 import ./shape { Shape, Span }
-
-// A span of each forest.
-data Window { first: Span, second: Span }
-
-fn Window.is_empty(self) -> Bool { @first.is_empty() or @second.is_empty() }
 
 type Tables {
   // What's saved by pairing nodes i and j, along with the best pairing of their descendants once
@@ -23,20 +20,36 @@ type Tables {
 // The pairs are in no particular order.
 pub data Found { pairs: List<Pair>, saving: Int }
 
-// Returns a pairing that saves the most, if pairing nodes i and j saves `savings[i][j]`.
-pub fn best_pairing(first: Shape, second: Shape, take savings: List<List<Int>>) -> Found {
-  var tables = Tables.solved(first, second, savings)
-  whole = Window { first: first.whole(), second: second.whole() }
-  tables.fill(first, second, whole)
+// Whether this is a pairing, that's what it saves, and no other saves more.
+pub spec fn Found.is_best(self, problem: Problem) -> Bool {
+  pairings.is_valid(problem, @pairs)
+    and pairings.saved(problem.savings, @pairs) == @saving
+    and pairings.is_unbeaten(problem, @saving)
+}
+
+// Returns a pairing that saves the most. `savings` is the problem's table.
+pub fn best_pairing(problem: Problem, take savings: List<List<Int>>) -> Found {
+  proved require savings == problem.savings,
+    is_grid(savings, problem.first.ends.size, problem.second.ends.size)
+  claim result.is_best(problem)
+
+  whole = Window { first: problem.first.whole(), second: problem.second.whole() }
+  var tables = Tables.solved(problem, savings)
+  tables.fill(problem, whole)
   saving = tables.best[0][0]
+  prove saving == problem.most_in(whole)
+  proof pairings.most_is_unbeaten(problem)
 
   // Keeping every window's `best` would take too much memory, so each is worked out again if the
   // pairing leads into it.
   var pairs = List<Pair>(), pending = List<Window>()
-  tables.trace(first, second, whole, edit pairs, edit pending)
+  tables.trace(problem, whole, edit pairs, edit pending)
   while pending.pop() is some(window) {
-    tables.fill(first, second, window)
-    tables.trace(first, second, window, edit pairs, edit pending)
+    invariant tables.has_room(problem) and is_complete(tables.paired, problem)
+    invariant is_partial(problem, pairs, pending) and promised(problem, pairs, pending) == saving
+
+    tables.fill(problem, window)
+    tables.trace(problem, window, edit pairs, edit pending)
   }
 
   Found { pairs, saving }
@@ -46,43 +59,103 @@ pub fn best_pairing(first: Shape, second: Shape, take savings: List<List<Int>>) 
 // descendants are added to `pending` if they need a window of their own.
 fn Tables.trace(
   self,
-  first: Shape,
-  second: Shape,
+  problem: Problem,
   window: Window,
   edit pairs: List<Pair>,
   edit pending: List<Window>,
 ) {
-  var i = window.first.from, j = window.second.from
-  while i < window.first.end and j < window.second.end {
-    inside = Window { first: first.descendants(i), second: second.descendants(j) }
-    if @best[i][j] == @paired[i][j] + @best[inside.first.end][inside.second.end] {
-      pairs.push(Pair { first: i, second: j })
-      if inside.first.end == window.first.end and inside.second.end == window.second.end {
-        (i, j) = (i + 1, j + 1)
-      } else {
-        if not inside.is_empty() { pending.push(inside) }
-        (i, j) = (inside.first.end, inside.second.end)
-      }
+  spec goal = promised(problem, old pairs, old pending) + problem.most_in(window)
+  proved require @has_room(problem),
+    is_complete(@paired, problem),
+    has_rows_from(@best, problem, window, window.first.from)
+  proved require is_partial(problem, pairs, pending), is_free(problem, pairs, pending, window)
+  claim is_partial(problem, pairs, pending) and promised(problem, pairs, pending) == goal
+
+  var rest = copy window
+  while not rest.is_empty() {
+    invariant rest.first.end == window.first.end and rest.second.end == window.second.end
+    invariant rest.first.from >= window.first.from and rest.second.from >= window.second.from
+    invariant is_partial(problem, pairs, pending) and is_free(problem, pairs, pending, rest)
+    invariant promised(problem, pairs, pending) + problem.most_in(rest) == goal
+
+    (i, j) = (rest.first.from, rest.second.from)
+    proof three_choices(problem, i, rest.first.end, j, rest.second.end)
+    if @best[i][j] == @paired[i][j] + @best[problem.first.ends[i]][problem.second.ends[j]] {
+      rest = pair_first_nodes(problem, rest, edit pairs, edit pending)
     } else if @best[i][j] == @best[i + 1][j] {
-      i += 1
+      rest.first.from += 1
     } else {
-      j += 1
+      rest.second.from += 1
     }
   }
 }
 
+// Pairs the two nodes that a window starts with, and returns what's left of it.
+fn pair_first_nodes(
+  problem: Problem,
+  window: Window,
+  edit pairs: List<Pair>,
+  edit pending: List<Window>,
+) -> Window {
+  spec a = window.first.from
+  spec b = window.second.from
+  proved require not window.is_empty(),
+    is_partial(problem, pairs, pending),
+    is_free(problem, pairs, pending, window)
+  claim result.first.end == window.first.end and result.second.end == window.second.end
+  claim result.first.from > a and result.second.from > b
+  claim is_partial(problem, pairs, pending) and is_free(problem, pairs, pending, result)
+  claim promised(problem, pairs, pending) + problem.most_in(result)
+    == promised(problem, old pairs, old pending)
+      + cell(problem.savings, a, b)
+      + problem.most_below(a, b)
+      + problem.most(
+        problem.first.ends[a],
+        window.first.end,
+        problem.second.ends[b],
+        window.second.end,
+      )
+
+  (i, j) = (window.first.from, window.second.from)
+  pairs.push(Pair { first: i, second: j })
+  inside = Window { first: problem.first.descendants(i), second: problem.second.descendants(j) }
+
+  // If the descendants end where this window does, its `best` is theirs too. Filling it again
+  // would take cubic time on two chains.
+  if inside.first.end == window.first.end and inside.second.end == window.second.end {
+    return inside
+  }
+
+  if not inside.is_empty() { pending.push(inside) }
+  Window {
+    first: Span { from: inside.first.end, end: window.first.end },
+    second: Span { from: inside.second.end, end: window.second.end },
+  }
+}
+
 // Makes tables in which `paired` is complete.
-fn Tables.solved(first: Shape, second: Shape, take savings: List<List<Int>>) -> Tables {
-  best = List.filled_by(first.ends.size + 1, _ => List.filled(second.ends.size + 1, 0))
+fn Tables.solved(problem: Problem, take savings: List<List<Int>>) -> Tables {
+  proved require savings == problem.savings,
+    is_grid(savings, problem.first.ends.size, problem.second.ends.size)
+  claim result.has_room(problem) and is_complete(result.paired, problem)
+
+  best =
+    List.filled_by(problem.first.ends.size + 1, _ => List.filled(problem.second.ends.size + 1, 0))
   var tables = Tables { paired: savings, best }
 
   // A window needs the pairs of the subtrees inside it, which end no later than it does.
-  second_spans = second.key_spans()
-  for first_span in first.key_spans() {
-    if first_span.is_empty() { continue }
-    for second_span in second_spans {
-      if second_span.is_empty() { continue }
-      tables.solve(first, second, Window { first: first_span, second: second_span })
+  first_spans = problem.first.key_spans()
+  second_spans = problem.second.key_spans()
+  for i_end, first in first_spans {
+    invariant tables.has_room(problem) and is_solved_before(tables.paired, problem, i_end, 0, i_end)
+
+    if first.is_empty() { continue }
+    for j_end, second in second_spans {
+      invariant tables.has_room(problem)
+        and is_solved_before(tables.paired, problem, i_end, j_end, i_end)
+
+      if second.is_empty() { continue }
+      tables.solve(problem, Window { first, second })
     }
   }
 
@@ -90,13 +163,29 @@ fn Tables.solved(first: Shape, second: Shape, take savings: List<List<Int>>) -> 
 }
 
 // Completes `paired` for all the pairs of nodes whose subtrees end where the window does.
-fn Tables.solve(edit self, first: Shape, second: Shape, window: Window) {
-  columns = window.second
-  @clear_last_row(window)
+fn Tables.solve(edit self, problem: Problem, window: Window) {
+  spec i_end = window.first.end
+  spec j_end = window.second.end
+  proved require @has_room(problem), problem.is_closed(window)
+  proved require every i, end in problem.first.ends {
+    if end == i_end { window.first.from <= i + 1 }
+  }
+
+  proved require every j, end in problem.second.ends {
+    if end == j_end { window.second.from <= j + 1 }
+  }
+
+  proved require is_solved_before(@paired, problem, i_end, j_end, i_end)
+  claim @has_room(problem) and is_solved_before(@paired, problem, i_end, j_end + 1, i_end)
+
+  @clear_last_row(problem, window)
   for i in reverse window.first.from..window.first.end {
-    @fill_row(first, second, i, columns)
-    if first.ends[i - 1] == window.first.end {
-      add_descendants(edit @paired[i - 1], @best[i], second, columns)
+    invariant @has_room(problem) and has_rows_from(@best, problem, window, i)
+    invariant is_solved_before(@paired, problem, i_end, j_end, i - 1)
+
+    @fill_row(problem, window, i)
+    if problem.first.ends[i - 1] == window.first.end {
+      add_descendants(edit @paired[i - 1], @best[i], problem.second, window.second)
     }
   }
 }
@@ -104,44 +193,156 @@ fn Tables.solve(edit self, first: Shape, second: Shape, window: Window) {
 // Completes a node's row of `paired` where the other node ends with `columns`. `inside` is the row
 // of `best` for its first child.
 fn add_descendants(edit paired: [Int], inside: [Int], second: Shape, columns: Span) {
+  proved require paired.size == second.ends.size,
+    inside.size == paired.size + 1,
+    columns.from <= columns.end <= paired.size
+  claim every j, end in second.ends {
+    paired[j]
+      == (old paired)[j]
+        + if end == columns.end and columns.from <= j + 1 < end { inside[j + 1] } else { 0 }
+  }
+
   for j in columns.from..columns.end {
+    invariant every k, end in second.ends {
+      paired[k]
+        == (old paired)[k]
+          + if end == columns.end and columns.from <= k + 1 < j { inside[k + 1] } else { 0 }
+    }
+
     if second.ends[j - 1] == columns.end { paired[j - 1] += inside[j] }
   }
 }
 
-// Works out `best` for a window whose part of `paired` is complete.
-fn Tables.fill(edit self, first: Shape, second: Shape, window: Window) {
-  @clear_last_row(window)
+// Works out `best` for a window.
+fn Tables.fill(edit self, problem: Problem, window: Window) {
+  proved require @has_room(problem), problem.is_closed(window), is_complete(@paired, problem)
+  claim @has_room(problem)
+    and @paired == old @paired
+    and has_rows_from(@best, problem, window, window.first.from)
+
+  @clear_last_row(problem, window)
   for i in reverse window.first.from..window.first.end {
-    @fill_row(first, second, i, window.second)
+    invariant @has_room(problem)
+      and @paired == old @paired
+      and has_rows_from(@best, problem, window, i)
+
+    @fill_row(problem, window, i)
   }
 }
 
-fn Tables.clear_last_row(edit self, window: Window) {
+fn Tables.clear_last_row(edit self, _problem: Problem, window: Window) {
+  proved require @has_room(_problem), _problem.is_closed(window)
+  claim @has_room(_problem)
+    and @paired == old @paired
+    and has_rows_from(@best, _problem, window, window.first.end)
+
   @best[window.first.end][window.second.from..window.second.end + 1].fill(0)
 }
 
-inline fn Tables.fill_row(edit self, first: Shape, second: Shape, i: Size, columns: Span) {
-  fill_cells(edit @best[i], @best[i + 1..], first.ends[i] - i - 1, @paired[i], second, columns)
+inline fn Tables.fill_row(edit self, problem: Problem, window: Window, i: Size) {
+  proved require @has_room(problem),
+    problem.is_closed(window),
+    window.first.from <= i < window.first.end
+  proved require has_rows_from(@best, problem, window, i + 1)
+  proved require every j in window.second.from..window.second.end {
+    is_solved(@paired[i], problem, i, j)
+  }
+
+  claim @has_room(problem) and @paired == old @paired and has_rows_from(@best, problem, window, i)
+
+  fill_cells(edit @best[i], @best[i + 1..], @paired[i], problem, window, i)
 }
 
-// The hot loop. `later` is the rows below this one, of which the first `descendants` are for the
-// descendants of this row's node.
+// The hot loop. `later` is the rows of `best` below row i.
 inline fn fill_cells(
   edit row: [Int],
   later: [List<Int>],
-  descendants: Size,
   paired: [Int],
-  second: Shape,
-  columns: Span,
+  problem: Problem,
+  window: Window,
+  i: Size,
 ) {
+  proved require problem.is_closed(window), window.first.from <= i < window.first.end
+  proved require row.size == problem.second.ends.size + 1, later.size == problem.first.ends.size - i
+  proved require is_row(later[0], problem, window, i + 1)
+  proved require is_row(
+    later[problem.first.ends[i] - i - 1],
+    problem,
+    window,
+    problem.first.ends[i],
+  )
+  proved require every j in window.second.from..window.second.end {
+    is_solved(paired, problem, i, j)
+  }
+
+  claim is_row(row, problem, window, i)
+
   next = later[0][..]
-  after_subtree = later[descendants][..]
+  after_subtree = later[problem.first.ends[i] - i - 1][..]
+  ends = problem.second.ends[..]
   var best = 0
-  row[columns.end] = 0
-  for j in reverse columns.from..columns.end {
-    // Leave out node j, or leave out this row's node, or pair the two.
-    best = max(best, max(next[j], paired[j] + after_subtree[second.ends[j]]))
+  row[window.second.end] = 0
+  for j in reverse window.second.from..window.second.end {
+    invariant best == problem.most(i, window.first.end, j, window.second.end)
+    invariant every k in j..window.second.end + 1 {
+      row[k] == problem.most(i, window.first.end, k, window.second.end)
+    }
+
+    proof three_choices(problem, i, window.first.end, j, window.second.end)
+
+    // Leave out node j, or leave out node i, or pair the two.
+    best = max(best, max(next[j], paired[j] + after_subtree[ends[j]]))
     row[j] = best
   }
+}
+
+spec fn Tables.has_room(self, problem: Problem) -> Bool {
+  is_grid(@paired, problem.first.ends.size, problem.second.ends.size)
+    and is_grid(@best, problem.first.ends.size + 1, problem.second.ends.size + 1)
+}
+
+// Whether this is row i of `best` for the window.
+spec fn is_row(row: [Int], problem: Problem, window: Window, i: Int) -> Bool {
+  window.second.end < row.size and every j in window.second.from..window.second.end + 1 {
+    row[j] == problem.most(i, window.first.end, j, window.second.end)
+  }
+}
+
+spec fn has_rows_from(best: [List<Int>], problem: Problem, window: Window, from: Int) -> Bool {
+  0 <= from
+    and window.first.end < best.size
+    and every i in from..window.first.end + 1 { is_row(best[i], problem, window, i) }
+}
+
+// Whether row i of `paired` includes the descendants in column j.
+spec fn is_solved(row: [Int], problem: Problem, i: Int, j: Int) -> Bool {
+  0 <= i < problem.first.ends.size
+    and 0 <= j < problem.second.ends.size
+    and j < row.size
+    and row[j] == cell(problem.savings, i, j) + problem.most_below(i, j)
+}
+
+spec fn is_complete(paired: [List<Int>], problem: Problem) -> Bool {
+  every i, row in paired {
+    every j in 0..row.size { is_solved(row, problem, i, j) }
+  }
+}
+
+// Whether `paired` is solved for the pairs whose subtrees' ends come before `(i_end, j_end)`, and
+// from row `from` on for those that have just those ends. The rest are as they were given.
+spec fn is_solved_before(
+  paired: [List<Int>],
+  problem: Problem,
+  i_end: Int,
+  j_end: Int,
+  from: Int,
+) -> Bool {
+  is_grid(paired, problem.first.ends.size, problem.second.ends.size)
+    and every i, a in problem.first.ends {
+      every j, b in problem.second.ends {
+        is_done = a < i_end or (a == i_end and (b < j_end or (b == j_end and i >= from)))
+        paired[i][j]
+          == cell(problem.savings, i, j) + if is_done { problem.most_below(i, j) } else { 0 }
+      }
+    }
 }

@@ -11,6 +11,12 @@ pub spec fn depth_limit(depths: [Int], at: Int) -> Int {
   if 0 < at <= depths.size { depths[at - 1] + 1 } else { 0 }
 }
 
+// Whether node `above` is an ancestor of node `below`.
+pub spec fn is_ancestor(depths: [Int], above: Int, below: Int) -> Bool {
+  0 <= above < below < depths.size
+    and every at in above + 1..below + 1 { depths[at] > depths[above] }
+}
+
 // Whether a node's descendants are just the nodes between it and `end`.
 pub spec fn is_subtree_end(depths: [Int], at: Int, end: Int) -> Bool {
   0 <= at < end <= depths.size
@@ -35,10 +41,21 @@ pub fn subtree_end(depths: [Size], at: Size) -> Size {
 
 // Returns every node's `subtree_end`, in time proportional to their number.
 pub fn subtree_ends(depths: [Size]) -> List<Size> {
+  claim result.size == depths.size
+  claim every at in 0..depths.size { is_subtree_end(depths, at, result[at]) }
+
   var ends = List.filled(depths.size, Size(0))
   for at in reverse 0..depths.size {
+    invariant every later in at..depths.size { is_subtree_end(depths, later, ends[later]) }
+
     var end = at + 1
-    while end < depths.size and depths[end] > depths[at] { end = ends[end] }
+    while end < depths.size and depths[end] > depths[at] {
+      invariant at < end <= depths.size
+        and every inner in at + 1..end { depths[inner] > depths[at] }
+
+      end = ends[end]
+    }
+
     ends[at] = end
   }
 

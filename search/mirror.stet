@@ -1,0 +1,103 @@
+// Mirror images of shapes, in which the order of all siblings is reversed.
+import ../trees/outline { is_outline }
+import ./shape { Shape, is_nested }
+
+// The mirror's node `at` is the forest's `originals[at]`, and the forest's is the mirror's
+// `images[at]`.
+pub data Mirror { shape: Shape, originals: List<Size>, images: List<Size> }
+
+// Whether moving each node `at` to `moved[at]` keeps its descendants and swaps left with right.
+pub spec fn is_reflection(from: [Int], to: [Int], moved: [Int]) -> Bool {
+  from.size == to.size
+    and moved.size == to.size
+    and (every image in moved { 0 <= image < to.size })
+    and every a, x in moved {
+      every b, y in moved {
+        if a < b {
+          if b < from[a] { x < y < to[x] } else { to[y] <= x }
+        }
+      }
+    }
+}
+
+pub spec fn Mirror.reflects(self, shape: Shape) -> Bool {
+  is_reflection(shape.ends, @shape.ends, @images)
+    and is_reflection(@shape.ends, shape.ends, @originals)
+    and every at, image in @images { @originals[image] == at }
+}
+
+pub fn Mirror.of(depths: [Size], shape: Shape) -> Mirror {
+  proved require is_outline(depths), shape.describes(depths)
+  claim result.reflects(shape)
+
+  // In the mirror, a node comes after its ancestors and the nodes that were to its right.
+  proof depth_grows_slowly(depths)
+  images = List.filled_by(depths.size, at => Size(depths[at] + depths.size - shape.ends[at]))
+  prove is_placed(shape.ends, images)
+
+  originals = inverse(images)
+  ends = List.filled_by(
+    depths.size,
+    image => Size(image + shape.ends[originals[image]] - originals[image]),
+  )
+  proof both_ways(shape.ends, ends, images, originals)
+  Mirror { shape: Shape.from_ends(ends), originals, images }
+}
+
+fn inverse(permutation: [Size]) -> List<Size> {
+  proved require permutation.all_distinct(at => at),
+    every at in permutation { at < permutation.size }
+  claim are_inverses(permutation, result)
+
+  var sources = List.filled(permutation.size, Size(0))
+  for source, target in permutation {
+    invariant sources.size == permutation.size
+      and every earlier in 0..source { sources[permutation[earlier]] == earlier }
+
+    sources[target] = source
+  }
+
+  proof pigeonhole_in_range(permutation, at => at, 0, permutation.size)
+  sources
+}
+
+spec fn are_inverses(images: [Int], originals: [Int]) -> Bool {
+  images.size == originals.size
+    and (every at, image in images { 0 <= image < images.size and originals[image] == at })
+    and every image, at in originals { 0 <= at < images.size and images[at] == image }
+}
+
+// Whether each subtree's image lies inside its ancestors', and before those that were to its left.
+spec fn is_placed(ends: [Int], images: [Int]) -> Bool {
+  images.size == ends.size
+    and (every a, x in images { 0 <= x and x + ends[a] - a <= ends.size })
+    and every a, x in images {
+      every b, y in images {
+        if a < b {
+          if b < ends[a] {
+            x < y and y + ends[b] - b <= x + ends[a] - a
+          } else {
+            y + ends[b] - b <= x
+          }
+        }
+      }
+    }
+}
+
+proof fn depth_grows_slowly(depths: [Int]) {
+  require is_outline(depths)
+  claim every a, x in depths {
+    x <= a and every b, y in depths {
+      if a <= b { y - x <= b - a }
+    }
+  }
+}
+
+proof fn both_ways(from: [Int], to: [Int], images: [Int], originals: [Int]) {
+  require is_nested(from),
+    is_placed(from, images),
+    are_inverses(images, originals),
+    to.size == from.size
+  require every image, at in originals { to[image] == image + from[at] - at }
+  claim is_nested(to) and is_reflection(from, to, images) and is_reflection(to, from, originals)
+}

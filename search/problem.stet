@@ -1,0 +1,74 @@
+// What the search is asked, and the recurrence that it works out.
+import ./shape { Shape, Span }
+
+// Pairing node i of the first shape with node j of the second saves `savings[i][j]`. The search
+// overwrites the real table, so this one is only for proofs.
+pub data Problem { first: Shape, second: Shape, savings: ProofOnly<List<List<Int>>> }
+
+// A span of each forest.
+pub data Window { first: Span, second: Span }
+
+pub fn Window.is_empty(self) -> Bool { @first.is_empty() or @second.is_empty() }
+
+pub spec fn is_grid(table: [List<Int>], rows: Int, columns: Int) -> Bool {
+  table.size == rows and every row in table { row.size == columns }
+}
+
+pub spec fn cell(table: [List<Int>], i: Int, j: Int) -> Int {
+  if 0 <= i < table.size and 0 <= j < table[i].size { table[i][j] } else { 0 }
+}
+
+pub spec fn Problem.is_closed(self, window: Window) -> Bool {
+  @first.is_closed(window.first.from, window.first.end)
+    and @second.is_closed(window.second.from, window.second.end)
+}
+
+// The most that can be saved between the nodes in `i..i_end` and those in `j..j_end`. Either node i
+// is left out, or node j is, or they're paired.
+pub spec fn Problem.most(self, i: Int, i_end: Int, j: Int, j_end: Int) -> Int {
+  opaque
+
+  decreases max(i_end - i, 0) + max(j_end - j, 0)
+  claim result >= 0
+
+  if not (0 <= i < i_end <= @first.ends.size and 0 <= j < j_end <= @second.ends.size) { return 0 }
+  (after_i, after_j) = (@first.ends[i], @second.ends[j])
+  if after_i > i_end or after_j > j_end { return 0 }
+  paired = cell(@savings, i, j)
+    + @most(i + 1, after_i, j + 1, after_j)
+    + @most(after_i, i_end, after_j, j_end)
+  max(paired, max(@most(i + 1, i_end, j, j_end), @most(i, i_end, j + 1, j_end)))
+}
+
+pub spec fn Problem.most_in(self, window: Window) -> Int {
+  @most(window.first.from, window.first.end, window.second.from, window.second.end)
+}
+
+// The most that can be saved between the descendants of nodes i and j.
+pub spec fn Problem.most_below(self, i: Int, j: Int) -> Int {
+  require 0 <= i < @first.ends.size, 0 <= j < @second.ends.size
+
+  @most(i + 1, @first.ends[i], j + 1, @second.ends[j])
+}
+
+pub proof fn nothing_in_empty(problem: Problem, i: Int, i_end: Int, j: Int, j_end: Int) {
+  about problem.most(i, i_end, j, j_end)
+  claim if i >= i_end or j >= j_end { problem.most(i, i_end, j, j_end) == 0 }
+
+  unfold problem.most(i, i_end, j, j_end)
+}
+
+pub proof fn three_choices(problem: Problem, i: Int, i_end: Int, j: Int, j_end: Int) {
+  require i < i_end,
+    j < j_end,
+    problem.first.is_closed(i, i_end),
+    problem.second.is_closed(j, j_end)
+  claim problem.most(i, i_end, j, j_end) == max(
+    cell(problem.savings, i, j)
+      + problem.most_below(i, j)
+      + problem.most(problem.first.ends[i], i_end, problem.second.ends[j], j_end),
+    max(problem.most(i + 1, i_end, j, j_end), problem.most(i, i_end, j + 1, j_end)),
+  )
+
+  unfold problem.most(i, i_end, j, j_end)
+}
