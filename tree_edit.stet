@@ -17,6 +17,9 @@ pub type Cost = pricing.Cost
 pub type Costs<Label: Owned> = pricing.Costs<Label>
 pub type Pair = pairing.Pair
 
+// A forest as the claims see it.
+pub type Model<Label> = forest.Model<Label>
+
 pub data Comparison<Label: Owned> {
   distance: Cost,
   // The nodes that are kept, in preorder. All the others are deleted or inserted.

@@ -34,6 +34,13 @@ BadScript is Shown {
 
 // Makes one edit. If it doesn't fit, the forest is left as it was.
 pub fn Forest.apply<Label: Owned + Equal + Copy>(edit self, change: Edit<Label>) fails Misfit {
+  claim succeeds == (old self).model().fits(change)
+  claim if succeeds {
+    @model() == (old self).model().edited(change)
+  } else {
+    identical(self, old self)
+  }
+
   match change {
     :relabel(at, from, to) => {
       @check_label(at, from)
@@ -61,10 +68,66 @@ fn Forest.check_label<Label: Owned + Equal>(self, at: Size, label: Label) fails 
 // Returns the forest that a script's edits make of this one, in order.
 pub fn Forest.after<Label: Owned + Equal + Copy>(self, script: [Edit<Label>]) -> Forest<Label>
     fails BadScript {
+  claim succeeds == (@model().replayed(script) is not none)
+  claim if succeeds { @model().replayed(script) == some(result.model()) }
+
   var forest = copy self
   for step, change in script {
-    forest.apply(change) catch reason { fail BadScript { step, reason } }
+    invariant @model().replayed(script[..step]) == some(forest.model())
+
+    forest.apply(change) catch reason {
+      proof stays_refused(@model(), script, step + 1)
+      fail BadScript { step, reason }
+    }
   }
 
   forest
+}
+
+// A forest as the claims see it, with no limit on its size.
+pub spec data Model<Label: Owned> { labels: List<Label>, depths: List<Int> }
+
+pub spec fn Forest.model(self) -> Model<Label> { Model { labels: @labels, depths: @depths } }
+
+pub spec fn Model.is_forest(self) -> Bool { @labels.size == @depths.size and is_outline(@depths) }
+
+pub spec fn Model.fits<Label: Owned + Equal>(self, change: Edit<Label>) -> Bool {
+  @labels.size == @depths.size and match change {
+    :relabel(at, label, _) | :delete(at, label) => at < @labels.size and @labels[at] == label
+    :insert(at, _, depth, descendants) => outline.can_insert(@depths, at, depth, descendants)
+  }
+}
+
+pub spec fn Model.without(self, at: Int) -> Model<Label> {
+  if not (0 <= at < @depths.size == @labels.size) { return self }
+  Model { labels: @labels.without(at), depths: outline.deleted(@depths, at) }
+}
+
+pub spec fn Model.edited<Label: Owned + Equal>(self, change: Edit<Label>) -> Model<Label> {
+  require @fits(change)
+
+  match change {
+    :relabel(at, _, to) => Model { labels: @labels.with_item_at(at, to), depths: @depths }
+    :delete(at, _) => @without(at)
+    :insert(at, label, depth, descendants) => Model {
+      labels: @labels[..at] + [label] + @labels[at..],
+      depths: outline.inserted(@depths, at, depth, descendants),
+    }
+  }
+}
+
+// What a script makes of a forest, or none if one of its edits doesn't fit.
+pub spec fn Model.replayed<Label: Owned + Equal>(self, script: [Edit<Label>]) -> Model<Label>? {
+  last = script.last() else return some(self)
+  before = @replayed(script[..script.size - 1]) else return none
+  if before.fits(last) { some(before.edited(last)) } else { none }
+}
+
+proof fn stays_refused<Label: Owned + Equal>(
+  start: Model<Label>,
+  script: [Edit<Label>],
+  steps: Int,
+) {
+  require 0 <= steps <= script.size, start.replayed(script[..steps]) is none
+  claim start.replayed(script) is none
 }

@@ -62,9 +62,45 @@ pub fn subtree_ends(depths: [Size]) -> List<Size> {
   ends
 }
 
+// The position just after a node's last descendant.
+pub spec fn end_of(depths: [Int], at: Int) -> Int {
+  opaque
+
+  require 0 <= at < depths.size
+  claim is_subtree_end(depths, at, result)
+
+  at + 1 + (depths[at + 1..].find_where(depth => depth <= depths[at]) else (depths.size - at - 1))
+}
+
+// The outline without a node. Its descendants move up a level, so its children take its place.
+pub spec fn deleted(depths: [Int], at: Int) -> [Int] {
+  require 0 <= at < depths.size
+
+  end = end_of(depths, at)
+  depths[..at] + depths[at + 1..end].map(depth => depth - 1) + depths[end..]
+}
+
+// The outline with a new node, below which the next `count` nodes have moved.
+pub spec fn inserted(depths: [Int], at: Int, depth: Int, count: Int) -> [Int] {
+  require 0 <= at <= at + count <= depths.size
+
+  depths[..at] + [depth] + depths[at..at + count].map(inner => inner + 1) + depths[at + count..]
+}
+
+// Whether a new node would have a place, and would adopt just a run of neighbouring siblings.
+pub spec fn can_insert(depths: [Int], at: Int, depth: Int, count: Int) -> Bool {
+  0 <= at <= at + count <= depths.size
+    and 0 <= depth <= depth_limit(depths, at)
+    and (at == depths.size or depths[at] <= depth)
+    and (every inner in at..at + count { depths[inner] >= depth })
+    and (at + count == depths.size or depths[at + count] <= depth)
+}
+
 // Removes a node, and puts its children in its place.
 pub fn delete(edit depths: List<Size>, at: Size) {
   require at < depths.size
+  claim depths == deleted(old depths, at)
+  claim if is_outline(old depths) { is_outline(depths) }
 
   for edit depth in depths[at + 1..subtree_end(depths, at)] { depth -= 1 }
   depths.remove(at)
@@ -88,6 +124,10 @@ pub fn is_run_of_siblings(depths: [Size], at: Size, depth: Size, count: Size) ->
 // Adds a node, and makes the next `descendants` nodes its descendants.
 pub fn insert(edit depths: List<Size>, at: Size, depth: Size, descendants: Size) {
   require at + descendants <= depths.size
+  claim depths == inserted(old depths, at, depth, descendants)
+  claim if is_outline(old depths) and can_insert(old depths, at, depth, descendants) {
+    is_outline(depths)
+  }
 
   for edit inner in depths[at..at + descendants] { inner += 1 }
   depths.insert(at, depth)
