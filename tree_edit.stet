@@ -44,6 +44,14 @@ pub fn compare<Label: Owned + Equal + Copy>(
   second: Forest<Label>,
   costs: Costs<Label>,
 ) -> Comparison<Label> fails CostOverflow {
+  claim if succeeds {
+    pairing.is_pairing(first.depths, second.depths, result.pairs)
+  }
+
+  claim if succeeds {
+    first.model().replayed(result.script) == some(second.model())
+  }
+
   deletions = first.labels.map(label => costs.delete(label))
   insertions = second.labels.map(label => costs.insert(label))
 

@@ -1,10 +1,10 @@
 // Writes the script that a pairing stands for.
-import ./forest { Edit, Forest }
+import ./forest { Edit, Forest, Model }
 import ./outline
-import ./pairing { Pair }
+import ./pairing { Pair, is_pairing }
+import ./pruning { is_cursor, pruned, pruned_is_part }
 
-// Returns the edits that turn the first forest into the second and keep just the nodes of `pairs`,
-// which are in preorder.
+// Returns the edits that turn the first forest into the second and keep just the nodes of `pairs`.
 //
 // It relabels, then deletes from the last node to the first, and then inserts from the first to the
 // last. So the nodes before an edit are always as they are in one of the two forests, and its
@@ -14,49 +14,173 @@ pub fn for_pairing<Label: Owned + Equal + Copy>(
   second: Forest<Label>,
   pairs: [Pair],
 ) -> List<Edit<Label>> {
-  var script = List<Edit<Label>>()
-  add_relabellings(edit script, first, second, pairs)
-  add_deletions(edit script, first, pairs.map(pair => pair.first))
-  add_insertions(edit script, second, pairs.map(pair => pair.second))
+  proved require is_pairing(first.depths, second.depths, pairs)
+  claim first.model().replayed(result) == some(second.model())
+
+  (kept_first, kept_second) = (pairs.map(pair => pair.first), pairs.map(pair => pair.second))
+  var script = relabellings(first, second, pairs)
+  spec renamed = first.model().replayed(script) else first.model()
+  proof same_when_pruned(renamed, second.model(), pairs, kept_first, kept_second)
+
+  deleting = deletions(first, kept_first, proof_only(renamed))
+  proof joined(first.model(), script, renamed, deleting)
+  script.append(deleting)
+
+  inserting = insertions(second, kept_second)
+  proof joined(first.model(), script, pruned(renamed, kept_first, 0, 0), inserting)
+  script.append(inserting)
   script
 }
 
-fn add_relabellings<Label: Owned + Equal + Copy>(
-  edit script: List<Edit<Label>>,
+fn relabellings<Label: Owned + Equal + Copy>(
   first: Forest<Label>,
   second: Forest<Label>,
   pairs: [Pair],
-) {
-  for pair in pairs {
+) -> List<Edit<Label>> {
+  proved require is_pairing(first.depths, second.depths, pairs)
+  claim first.model().replayed(result) is some(renamed)
+    and is_renamed(renamed, first.model(), second.model(), pairs)
+
+  var script = List<Edit<Label>>()
+  for done, pair in pairs {
+    invariant first.model().replayed(script) is some(renamed)
+      and is_renamed(renamed, first.model(), second.model(), pairs[..done])
+
     (from, to) = (first.labels[pair.first], second.labels[pair.second])
     if from != to { script.push(:relabel(pair.first, from, to)) }
   }
+
+  script
 }
 
-fn add_deletions<Label: Owned + Copy>(
-  edit script: List<Edit<Label>>,
+// Whether this is the first forest, but with the second's labels on the paired nodes.
+spec fn is_renamed<Label: Owned + Equal>(
+  renamed: Model<Label>,
+  first: Model<Label>,
+  second: Model<Label>,
+  pairs: [Pair],
+) -> Bool {
+  renamed.depths == first.depths
+    and renamed.labels.size == first.labels.size
+    and (every pair in pairs {
+      renamed.labels.get(pair.first) == second.labels.get(pair.second)
+    })
+    and every at, label in first.labels {
+      renamed.labels[at] == label or any pair in pairs { pair.first == at }
+    }
+}
+
+fn deletions<Label: Owned + Equal + Copy>(
   first: Forest<Label>,
   kept: [Size],
-) {
+  _renamed: ProofOnly<Model<Label>>,
+) -> List<Edit<Label>> {
+  proved require is_cursor(kept, first.depths.size, 0, 0),
+    _renamed.is_forest(),
+    _renamed.depths == first.depths
+  proved require every at, label in first.labels { _renamed.labels[at] == label or kept.has(at) }
+  claim _renamed.replayed(result) == some(pruned(_renamed, kept, 0, 0))
+
+  var script = List<Edit<Label>>()
   var next = kept.size  // The kept nodes from `next` on have been passed.
   for at, label in reverse first.labels {
-    if next > 0 and kept[next - 1] == at { next -= 1 } else { script.push(:delete(at, label)) }
+    invariant is_cursor(kept, first.depths.size, at, next)
+    invariant _renamed.replayed(script) == some(pruned(_renamed, kept, at, next))
+
+    if next > 0 and kept[next - 1] == at {
+      next -= 1
+    } else {
+      proof pruned_is_part(_renamed, kept, at + 1, next)
+      script.push(:delete(at, label))
+    }
   }
+
+  script
 }
 
-fn add_insertions<Label: Owned + Copy>(
-  edit script: List<Edit<Label>>,
+fn insertions<Label: Owned + Equal + Copy>(
   second: Forest<Label>,
   kept: [Size],
-) {
+) -> List<Edit<Label>> {
+  spec start = pruned(second.model(), kept, 0, 0)
+  proved require is_cursor(kept, second.depths.size, 0, 0)
+  claim start.replayed(result) == some(second.model())
+
   ends = outline.subtree_ends(second.depths)
+  var script = List<Edit<Label>>()
   var next = 0  // The kept nodes before `next` have been passed.
   for at, label in second.labels {
+    invariant is_cursor(kept, second.depths.size, at, next)
+    invariant start.replayed(script) == some(pruned(second.model(), kept, at, next))
+
     if next < kept.size and kept[next] == at {
       next += 1
     } else {
       descendants = kept.partition_point(node => node < ends[at]) - next
+      proof {
+        part = pruned(second.model(), kept, at + 1, next)
+        pruned_is_part(second.model(), kept, at + 1, next)
+        pruning.kept_descendants(part, second.model(), kept, at, next, ends[at], descendants)
+        put_back(part, at, descendants, :insert(at, label, second.depths[at], descendants))
+      }
+
       script.push(:insert(at, label, second.depths[at], descendants))
     }
   }
+
+  script
+}
+
+proof fn put_back<Label: Owned + Equal>(
+  forest: Model<Label>,
+  at: Int,
+  count: Int,
+  change: Edit<Label>,
+) {
+  require forest.is_forest(), outline.is_subtree_end(forest.depths, at, at + 1 + count)
+  require change is :insert(place, label, depth, descendants)
+    and place == at
+    and label == forest.labels[at]
+    and depth == forest.depths[at]
+    and descendants == count
+  claim forest.without(at).fits(change) and forest.without(at).edited(change) == forest
+
+  pruning.inserting_undoes_deleting(forest.depths, at, count)
+}
+
+// With only the paired nodes left, the two forests are the same.
+proof fn same_when_pruned<Label: Owned + Equal>(
+  first: Model<Label>,
+  second: Model<Label>,
+  pairs: [Pair],
+  kept_first: [Int],
+  kept_second: [Int],
+) {
+  require first.is_forest(), second.is_forest(), is_pairing(first.depths, second.depths, pairs)
+  require kept_first.size == pairs.size == kept_second.size
+  require every at, pair in pairs {
+    kept_first[at] == pair.first and kept_second[at] == pair.second
+  }
+
+  require every pair in pairs { first.labels[pair.first] == second.labels[pair.second] }
+  claim is_cursor(kept_first, first.depths.size, 0, 0)
+    and is_cursor(kept_second, second.depths.size, 0, 0)
+  claim pruned(first, kept_first, 0, 0) == pruned(second, kept_second, 0, 0)
+
+  pruned_is_part(first, kept_first, 0, 0)
+  pruned_is_part(second, kept_second, 0, 0)
+  pruning.ancestry_decides_depths(
+    pruned(first, kept_first, 0, 0).depths,
+    pruned(second, kept_second, 0, 0).depths,
+  )
+}
+
+proof fn joined<Label: Owned + Equal>(
+  start: Model<Label>,
+  earlier: [Edit<Label>],
+  middle: Model<Label>,
+  later: [Edit<Label>],
+) {
+  require start.replayed(earlier) == some(middle)
+  claim start.replayed(earlier + later) == middle.replayed(later)
 }
