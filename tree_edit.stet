@@ -3,6 +3,7 @@
 pub module
 
 import ./search/direction
+import ./search/problem { cell }
 import ./trees/costs as pricing
 import ./trees/forest
 import ./trees/pairing
@@ -52,6 +53,9 @@ pub fn compare<Label: Owned + Equal + Copy>(
     first.model().replayed(result.script) == some(second.model())
   }
 
+  claim if succeeds { costs.of_script(result.script) == result.distance }
+  claim fails == (costs.of_replacing(first.labels, second.labels) > Int.max_value())
+
   deletions = first.labels.map(label => costs.delete(label))
   insertions = second.labels.map(label => costs.insert(label))
 
@@ -62,16 +66,23 @@ pub fn compare<Label: Owned + Equal + Copy>(
     deletions[i] + insertions[j] - costs.of_change(first.labels[i], second.labels[j])
   }))
 
+  spec table = savings
   found = direction.best_pairing(first.depths, second.depths, savings)
-  pairs = found.pairs
+  proof sum_same(
+    found.pairs,
+    pair => cell(table, pair.first, pair.second),
+    pair => costs.saving(first.labels, second.labels, pair),
+  )
   Comparison {
     distance: replacement - found.saving,
-    pairs,
-    script: script.for_pairing(first, second, pairs),
+    pairs: found.pairs,
+    script: script.for_pairing(first, second, found.pairs, costs),
   }
 }
 
 fn total(amounts: [Cost]) -> Int fails CostOverflow {
+  claim if amounts.sum() > Int.max_value() { fails } else { succeeds and result == amounts.sum() }
+
   var sum = 0
   for amount in amounts { sum = sum.checked_add(amount) else fail CostOverflow {} }
   sum

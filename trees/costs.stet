@@ -1,5 +1,6 @@
 // What edits cost.
 import ./forest { Edit }
+import ./pairing { Pair }
 
 pub type Cost = Int where it >= 0
 
@@ -31,4 +32,36 @@ pub fn Costs.of<Label: Owned + Equal>(self, change: Edit<Label>) -> Cost {
     :delete(_, label) => @delete(label)
     :insert(_, label, _, _) => @insert(label)
   }
+}
+
+// What all of a script's edits cost.
+pub spec fn Costs.of_script<Label: Owned + Equal>(self, script: [Edit<Label>]) -> Int {
+  script.sum(change => @of(change))
+}
+
+// What it costs to delete all of one forest and insert all of the other.
+pub spec fn Costs.of_replacing(self, first: [Label], second: [Label]) -> Int {
+  first.sum(label => @delete(label)) + second.sum(label => @insert(label))
+}
+
+// How much less than that it costs to keep one pair.
+pub spec fn Costs.saving<Label: Owned + Equal>(
+  self,
+  first: [Label],
+  second: [Label],
+  pair: Pair,
+) -> Int {
+  if pair.first >= first.size or pair.second >= second.size { return 0 }
+  (from, to) = (first[pair.first], second[pair.second])
+  @delete(from) + @insert(to) - @of_change(from, to)
+}
+
+// What it costs to relabel the paired nodes, and to delete or insert the rest.
+pub spec fn Costs.of_pairing<Label: Owned + Equal>(
+  self,
+  first: [Label],
+  second: [Label],
+  pairs: [Pair],
+) -> Int {
+  @of_replacing(first, second) - pairs.sum(pair => @saving(first, second, pair))
 }

@@ -1,4 +1,5 @@
 // Writes the script that a pairing stands for.
+import ./costs { Costs }
 import ./forest { Edit, Forest, Model }
 import ./outline
 import ./pairing { Pair, is_pairing }
@@ -9,25 +10,30 @@ import ./pruning { is_cursor, pruned, pruned_is_part }
 // It relabels, then deletes from the last node to the first, and then inserts from the first to the
 // last. So the nodes before an edit are always as they are in one of the two forests, and its
 // position needs no adjusting. Only kept nodes come after it, which makes it quick to apply.
+//
+// Here and in its helpers, the costs are only for the claims.
 pub fn for_pairing<Label: Owned + Equal + Copy>(
   first: Forest<Label>,
   second: Forest<Label>,
   pairs: [Pair],
+  costs: Costs<Label>,
 ) -> List<Edit<Label>> {
   proved require is_pairing(first.depths, second.depths, pairs)
   claim first.model().replayed(result) == some(second.model())
+  claim costs.of_script(result) == costs.of_pairing(first.labels, second.labels, pairs)
 
   (kept_first, kept_second) = (pairs.map(pair => pair.first), pairs.map(pair => pair.second))
-  var script = relabellings(first, second, pairs)
+  var script = relabellings(first, second, pairs, costs)
   spec renamed = first.model().replayed(script) else first.model()
   proof same_when_pruned(renamed, second.model(), pairs, kept_first, kept_second)
 
-  deleting = deletions(first, kept_first, proof_only(renamed))
+  deleting = deletions(first, kept_first, proof_only(renamed), costs)
   proof joined(first.model(), script, renamed, deleting)
   script.append(deleting)
 
-  inserting = insertions(second, kept_second)
+  inserting = insertions(second, kept_second, costs)
   proof joined(first.model(), script, pruned(renamed, kept_first, 0, 0), inserting)
+  proof three_parts(costs, first.labels, second.labels, pairs, kept_first, kept_second)
   script.append(inserting)
   script
 }
@@ -36,13 +42,18 @@ fn relabellings<Label: Owned + Equal + Copy>(
   first: Forest<Label>,
   second: Forest<Label>,
   pairs: [Pair],
+  _costs: Costs<Label>,
 ) -> List<Edit<Label>> {
   proved require is_pairing(first.depths, second.depths, pairs)
   claim first.model().replayed(result) is some(renamed)
     and is_renamed(renamed, first.model(), second.model(), pairs)
+  claim _costs.of_script(result)
+    == pairs.sum(pair => _costs.of_change(first.labels[pair.first], second.labels[pair.second]))
 
   var script = List<Edit<Label>>()
   for done, pair in pairs {
+    invariant _costs.of_script(script)
+      == pairs[..done].sum(p => _costs.of_change(first.labels[p.first], second.labels[p.second]))
     invariant first.model().replayed(script) is some(renamed)
       and is_renamed(renamed, first.model(), second.model(), pairs[..done])
 
@@ -74,18 +85,25 @@ fn deletions<Label: Owned + Equal + Copy>(
   first: Forest<Label>,
   kept: [Size],
   _renamed: ProofOnly<Model<Label>>,
+  _costs: Costs<Label>,
 ) -> List<Edit<Label>> {
   proved require is_cursor(kept, first.depths.size, 0, 0),
     _renamed.is_forest(),
     _renamed.depths == first.depths
   proved require every at, label in first.labels { _renamed.labels[at] == label or kept.has(at) }
   claim _renamed.replayed(result) == some(pruned(_renamed, kept, 0, 0))
+  claim _costs.of_script(result)
+    == first.labels.sum(label => _costs.delete(label))
+      - kept.sum(at => _costs.delete(first.labels[at]))
 
   var script = List<Edit<Label>>()
   var next = kept.size  // The kept nodes from `next` on have been passed.
   for at, label in reverse first.labels {
     invariant is_cursor(kept, first.depths.size, at, next)
     invariant _renamed.replayed(script) == some(pruned(_renamed, kept, at, next))
+    invariant _costs.of_script(script)
+      == first.labels[at..].sum(each => _costs.delete(each))
+        - kept[next..].sum(node => _costs.delete(first.labels[node]))
 
     if next > 0 and kept[next - 1] == at {
       next -= 1
@@ -101,10 +119,14 @@ fn deletions<Label: Owned + Equal + Copy>(
 fn insertions<Label: Owned + Equal + Copy>(
   second: Forest<Label>,
   kept: [Size],
+  _costs: Costs<Label>,
 ) -> List<Edit<Label>> {
   spec start = pruned(second.model(), kept, 0, 0)
   proved require is_cursor(kept, second.depths.size, 0, 0)
   claim start.replayed(result) == some(second.model())
+  claim _costs.of_script(result)
+    == second.labels.sum(label => _costs.insert(label))
+      - kept.sum(at => _costs.insert(second.labels[at]))
 
   ends = outline.subtree_ends(second.depths)
   var script = List<Edit<Label>>()
@@ -112,6 +134,9 @@ fn insertions<Label: Owned + Equal + Copy>(
   for at, label in second.labels {
     invariant is_cursor(kept, second.depths.size, at, next)
     invariant start.replayed(script) == some(pruned(second.model(), kept, at, next))
+    invariant _costs.of_script(script)
+      == second.labels[..at].sum(each => _costs.insert(each))
+        - kept[..next].sum(node => _costs.insert(second.labels[node]))
 
     if next < kept.size and kept[next] == at {
       next += 1
@@ -183,4 +208,31 @@ proof fn joined<Label: Owned + Equal>(
 ) {
   require start.replayed(earlier) == some(middle)
   claim start.replayed(earlier + later) == middle.replayed(later)
+}
+
+// The pairs' savings are the deletions and insertions that they avoid, less their relabellings.
+proof fn three_parts<Label: Owned + Equal>(
+  costs: Costs<Label>,
+  first: [Label],
+  second: [Label],
+  pairs: [Pair],
+  kept_first: [Size],
+  kept_second: [Size],
+) {
+  require every pair in pairs { pair.first < first.size and pair.second < second.size }
+  require kept_first.size == pairs.size == kept_second.size
+  require every at, pair in pairs {
+    kept_first[at] == pair.first and kept_second[at] == pair.second
+  }
+
+  decreases pairs.size
+  claim pairs.sum(pair => costs.saving(first, second, pair))
+    == kept_first.sum(at => costs.delete(first[at]))
+      + kept_second.sum(at => costs.insert(second[at]))
+      - pairs.sum(pair => costs.of_change(first[pair.first], second[pair.second]))
+
+  last = pairs.size - 1
+  if last >= 0 {
+    three_parts(costs, first, second, pairs[..last], kept_first[..last], kept_second[..last])
+  }
 }
