@@ -3,10 +3,12 @@
 pub module
 
 import ./search/direction
+import ./search/pairings { saved }
 import ./search/problem { cell }
 import ./trees/costs as pricing
 import ./trees/forest
 import ./trees/pairing
+import ./trees/rivals { edits_each_once, obeys_triangle }
 import ./trees/script
 
 pub type Forest<Label: Owned> = forest.Forest<Label>
@@ -40,21 +42,68 @@ CostOverflow is Shown {
   }
 }
 
+// Returns the distance between two forests, which of their nodes correspond, and a cheapest script
+// that turns the first into the second. It takes 16 bytes for each pair of their nodes.
 pub fn compare<Label: Owned + Equal + Copy>(
   first: Forest<Label>,
   second: Forest<Label>,
   costs: Costs<Label>,
 ) -> Comparison<Label> fails CostOverflow {
-  claim if succeeds {
-    pairing.is_pairing(first.depths, second.depths, result.pairs)
-  }
+  claim fails == (costs.of_replacing(first.labels, second.labels) > Int.max_value())
 
+  // The script gives the second forest, and its costs add up to the distance.
   claim if succeeds {
     first.model().replayed(result.script) == some(second.model())
   }
 
   claim if succeeds { costs.of_script(result.script) == result.distance }
+
+  // The pairing is one-to-one, preserves ancestry and order, and costs the distance too.
+  claim if succeeds {
+    pairing.is_pairing(first.depths, second.depths, result.pairs)
+  }
+
+  claim if succeeds {
+    costs.of_pairing(first.labels, second.labels, result.pairs) == result.distance
+  }
+
+  // No script that edits each node at most once is cheaper, and under the triangle inequality none
+  // is.
+  claim if succeeds {
+    every rival: List<Edit<Label>> {
+      if first.model().replayed(rival) == some(second.model())
+          and (edits_each_once(first.labels, rival) or obeys_triangle(costs)) {
+        result.distance <= costs.of_script(rival)
+      }
+    }
+  }
+
+  (pairs, distance) = cheapest_pairing(first, second, costs)
+  prove every rival: List<Edit<Label>> {
+    if first.model().replayed(rival) == some(second.model())
+        and (edits_each_once(first.labels, rival) or obeys_triangle(costs)) {
+      distance <= costs.of_script(rival)
+    }
+  } by {
+    rivals.no_script_is_cheaper(costs, first.model(), second.model(), distance, rival)
+  }
+
+  edits = script.for_pairing(first, second, pairs, costs)
+  Comparison { distance, pairs, script: edits }
+}
+
+// Returns a cheapest pairing, and its cost.
+fn cheapest_pairing<Label: Owned + Equal>(
+  first: Forest<Label>,
+  second: Forest<Label>,
+  costs: Costs<Label>,
+) -> (List<Pair>, Cost) fails CostOverflow {
   claim fails == (costs.of_replacing(first.labels, second.labels) > Int.max_value())
+  claim if succeeds {
+    pairing.is_pairing(first.depths, second.depths, result.0)
+      and costs.of_pairing(first.labels, second.labels, result.0) == result.1
+      and rivals.no_pairing_is_cheaper(costs, first.model(), second.model(), result.1)
+  }
 
   deletions = first.labels.map(label => costs.delete(label))
   insertions = second.labels.map(label => costs.insert(label))
@@ -67,17 +116,18 @@ pub fn compare<Label: Owned + Equal + Copy>(
   }))
 
   spec table = savings
-  found = direction.best_pairing(first.depths, second.depths, savings)
-  proof sum_same(
-    found.pairs,
-    pair => cell(table, pair.first, pair.second),
-    pair => costs.saving(first.labels, second.labels, pair),
-  )
-  Comparison {
-    distance: replacement - found.saving,
-    pairs: found.pairs,
-    script: script.for_pairing(first, second, found.pairs, costs),
+  prove every pairs: List<Pair> {
+    saved(table, pairs) == pairs.sum(pair => costs.saving(first.labels, second.labels, pair))
+  } by {
+    sum_same(
+      pairs,
+      pair => cell(table, pair.first, pair.second),
+      pair => costs.saving(first.labels, second.labels, pair),
+    )
   }
+
+  found = direction.best_pairing(first.depths, second.depths, savings)
+  (found.pairs, replacement - found.saving)
 }
 
 fn total(amounts: [Cost]) -> Int fails CostOverflow {
