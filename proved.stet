@@ -1,7 +1,7 @@
 // This file is only here for the proofs, and the package's users can't import it. A generic
 // function is proved for the labels and cost functions that the package gives it, so this gives
 // `compare` numbered labels and costs from any tables at all.
-import ./tree_edit { BadScript, Comparison, Cost, CostOverflow, Costs, Edit, Forest }
+import ./tree_edit { BadScript, Cost, CostOverflow, Costs, Forest }
 
 pub data CostTables {
   insert: Map<Int, Cost>,
@@ -22,13 +22,11 @@ fn relabel_cost(from: Int, to: Int, tables: CostTables) -> Cost {
   tables.relabel.get((from, to)) else tables.otherwise
 }
 
-pub fn compare_by_tables(
-  first: Forest<Int>,
-  second: Forest<Int>,
-  tables: CostTables,
-) -> Comparison<Int> fails CostOverflow {
-  // The script that comes back is accepted, and gives the second forest.
-  claim if succeeds { first.after(result.script) == second }
+// Compares two forests, and applies the script to the first, as a user would.
+pub fn compare_and_apply(first: Forest<Int>, second: Forest<Int>, tables: CostTables) -> Forest<Int>
+    fails CostOverflow | BadScript {
+  claim never fails BadScript
+  claim if succeeds { result == second }
 
   costs = Costs<Int> {
     insert: insert_cost(_, tables),
@@ -36,9 +34,5 @@ pub fn compare_by_tables(
     relabel: relabel_cost(_, _, tables),
   }
 
-  tree_edit.compare(first, second, costs)
-}
-
-pub fn run_script(forest: Forest<Int>, script: [Edit<Int>]) -> Forest<Int> fails BadScript {
-  forest.after(script)
+  first.after(tree_edit.compare(first, second, costs).script)
 }

@@ -22,11 +22,20 @@ fn one_for_two<Label: Owned>(_from: Label, _to: Label) -> Cost { 1 }
 
 // Returns what it costs to turn one label into another, which is nothing if they're equal.
 pub fn Costs.of_change<Label: Owned + Equal>(self, from: Label, to: Label) -> Cost {
+  // The code and the claims about it both use this, so it needs its own.
+  claim if from == to { result == 0 }
+  claim if from != to { result == @relabel(from, to) }
+
   if from == to { 0 } else { @relabel(from, to) }
 }
 
 // Returns what an edit costs.
 pub fn Costs.of<Label: Owned + Equal>(self, change: Edit<Label>) -> Cost {
+  claim if change is :relabel(_, from, to) and from != to { result == @relabel(from, to) }
+  claim if change is :relabel(_, from, to) and from == to { result == 0 }
+  claim if change is :delete(_, label) { result == @delete(label) }
+  claim if change is :insert(_, label, _, _) { result == @insert(label) }
+
   match change {
     :relabel(_, from, to) => @of_change(from, to)
     :delete(_, label) => @delete(label)
