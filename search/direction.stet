@@ -37,11 +37,6 @@ pub fn best_pairing(first: [Size], second: [Size], take savings: List<List<Int>>
 
   pairs = in_preorder(found.pairs, problem)
   proof pairings.same_in_depths(problem, first, second, pairs)
-  prove every rival: List<Pair> {
-    if is_pairing(first, second, rival) { is_valid(problem, rival) }
-  } by {
-    pairings.same_in_depths(problem, first, second, rival)
-  }
 
   Found { pairs, saving: found.saving }
 }

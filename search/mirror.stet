@@ -33,14 +33,12 @@ pub fn Mirror.of(depths: [Size], shape: Shape) -> Mirror {
   // In the mirror, a node comes after its ancestors and the nodes that were to its right.
   proof depth_grows_slowly(depths)
   images = List.filled_by(depths.size, at => Size(depths[at] + depths.size - shape.ends[at]))
-  prove is_placed(shape.ends, images)
 
   originals = inverse(images)
   ends = List.filled_by(
     depths.size,
     image => Size(image + shape.ends[originals[image]] - originals[image]),
   )
-  proof both_ways(shape.ends, ends, images, originals)
   Mirror { shape: Shape.from_ends(ends), originals, images }
 }
 
@@ -50,12 +48,7 @@ fn inverse(permutation: [Size]) -> List<Size> {
   claim are_inverses(permutation, result)
 
   var sources = List.filled(permutation.size, Size(0))
-  for source, target in permutation {
-    invariant sources.size == permutation.size
-      and every earlier in 0..source { sources[permutation[earlier]] == earlier }
-
-    sources[target] = source
-  }
+  for source, target in permutation { sources[target] = source }
 
   proof pigeonhole_in_range(permutation, at => at, 0, permutation.size)
   sources
@@ -67,23 +60,6 @@ spec fn are_inverses(images: [Int], originals: [Int]) -> Bool {
     and every image, at in originals { 0 <= at < images.size and images[at] == image }
 }
 
-// Whether each subtree's image lies inside its ancestors', and before those that were to its left.
-spec fn is_placed(ends: [Int], images: [Int]) -> Bool {
-  images.size == ends.size
-    and (every a, x in images { 0 <= x and x + ends[a] - a <= ends.size })
-    and every a, x in images {
-      every b, y in images {
-        if a < b {
-          if b < ends[a] {
-            x < y and y + ends[b] - b <= x + ends[a] - a
-          } else {
-            y + ends[b] - b <= x
-          }
-        }
-      }
-    }
-}
-
 proof fn depth_grows_slowly(depths: [Int]) {
   require is_outline(depths)
   claim every a, x in depths {
@@ -91,13 +67,4 @@ proof fn depth_grows_slowly(depths: [Int]) {
       if a <= b { y - x <= b - a }
     }
   }
-}
-
-proof fn both_ways(from: [Int], to: [Int], images: [Int], originals: [Int]) {
-  require is_nested(from),
-    is_placed(from, images),
-    are_inverses(images, originals),
-    to.size == from.size
-  require every image, at in originals { to[image] == image + from[at] - at }
-  claim is_nested(to) and is_reflection(from, to, images) and is_reflection(to, from, originals)
 }

@@ -1,8 +1,6 @@
 // What the search's proofs say about pairings. None of this runs.
-import ../trees/outline { is_ancestor }
 import ../trees/pairing { Pair, is_pairing }
 import ./problem { Problem, Window, cell, three_choices }
-import ./shape { Shape }
 
 // Whether p comes before q in both forests, and is q's ancestor in both or in neither.
 pub spec fn precedes(problem: Problem, p: Pair, q: Pair) -> Bool {
@@ -35,16 +33,6 @@ pub spec fn is_ordered(problem: Problem, pairs: [Pair]) -> Bool {
 pub proof fn same_in_depths(problem: Problem, first: [Int], second: [Int], pairs: [Pair]) {
   require problem.first.describes(first), problem.second.describes(second)
   claim is_ordered(problem, pairs) == is_pairing(first, second, pairs)
-
-  ancestors_by_ends(problem.first, first)
-  ancestors_by_ends(problem.second, second)
-}
-
-proof fn ancestors_by_ends(shape: Shape, depths: [Int]) {
-  require shape.describes(depths)
-  claim every a, end in shape.ends {
-    every b in 0..depths.size { is_ancestor(depths, a, b) == (a < b < end) }
-  }
 }
 
 pub spec fn saved(savings: [List<Int>], pairs: [Pair]) -> Int {
@@ -67,11 +55,6 @@ pub proof fn most_is_unbeaten(problem: Problem) {
     if is_valid(problem, rival) { saved(problem.savings, rival) <= problem.most(0, n, 0, m) }
   } by {
     none_saves_more(problem, rival, 0, n, 0, m)
-    sum_same(
-      rival,
-      pair => cell(problem.savings, pair.first, pair.second),
-      pair => share(problem, pair, 0, n, 0, m),
-    )
   }
 }
 
@@ -98,10 +81,7 @@ proof fn none_saves_more(problem: Problem, pairs: [Pair], i: Int, i_end: Int, j:
   claim pairs.sum(pair => share(problem, pair, i, i_end, j, j_end))
     <= problem.most(i, i_end, j, j_end)
 
-  if i == i_end or j == j_end {
-    sum_bounds(pairs, pair => share(problem, pair, i, i_end, j, j_end), 0, 0)
-    return
-  }
+  if i == i_end or j == j_end { return }
 
   three_choices(problem, i, i_end, j, j_end)
   if pairs.find_where(pair => pair.first == i and pair.second == j) is some(at) {
@@ -118,18 +98,8 @@ proof fn none_saves_more(problem: Problem, pairs: [Pair], i: Int, i_end: Int, j:
   } else {
     if pairs.any(pair => pair.first == i and is_within(pair, i, i_end, j, j_end)) {
       none_saves_more(problem, pairs, i, i_end, j + 1, j_end)
-      sum_same(
-        pairs,
-        pair => share(problem, pair, i, i_end, j, j_end),
-        pair => share(problem, pair, i, i_end, j + 1, j_end),
-      )
     } else {
       none_saves_more(problem, pairs, i + 1, i_end, j, j_end)
-      sum_same(
-        pairs,
-        pair => share(problem, pair, i, i_end, j, j_end),
-        pair => share(problem, pair, i + 1, i_end, j, j_end),
-      )
     }
   }
 }

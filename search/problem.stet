@@ -54,8 +54,6 @@ pub spec fn Problem.most_below(self, i: Int, j: Int) -> Int {
 pub proof fn nothing_in_empty(problem: Problem, i: Int, i_end: Int, j: Int, j_end: Int) {
   about problem.most(i, i_end, j, j_end)
   claim if i >= i_end or j >= j_end { problem.most(i, i_end, j, j_end) == 0 }
-
-  unfold problem.most(i, i_end, j, j_end)
 }
 
 pub proof fn three_choices(problem: Problem, i: Int, i_end: Int, j: Int, j_end: Int) {
@@ -69,6 +67,4 @@ pub proof fn three_choices(problem: Problem, i: Int, i_end: Int, j: Int, j_end: 
       + problem.most(problem.first.ends[i], i_end, problem.second.ends[j], j_end),
     max(problem.most(i + 1, i_end, j, j_end), problem.most(i, i_end, j + 1, j_end)),
   )
-
-  unfold problem.most(i, i_end, j, j_end)
 }

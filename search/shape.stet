@@ -50,11 +50,7 @@ pub fn Shape.key_spans(self) -> List<Span> {
   claim @are_key_spans(result, 0)
 
   var spans = List.filled_by(@ends.size + 1, end => Span { from: end, end })
-  for at, end in reverse @ends {
-    invariant @are_key_spans(spans, at)
-
-    spans[end].from = at + 1
-  }
+  for at, end in reverse @ends { spans[end].from = at + 1 }
 
   spans
 }

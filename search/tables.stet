@@ -147,7 +147,8 @@ fn Tables.solved(problem: Problem, take savings: List<List<Int>>) -> Tables {
   first_spans = problem.first.key_spans()
   second_spans = problem.second.key_spans()
   for i_end, first in first_spans {
-    invariant tables.has_room(problem) and is_solved_before(tables.paired, problem, i_end, 0, i_end)
+    // Every pair whose first subtree ends before this span is complete, and no other is touched.
+    invariant is_solved_before(tables.paired, problem, i_end, 0, i_end)
 
     if first.is_empty() { continue }
     for j_end, second in second_spans {
@@ -180,7 +181,6 @@ fn Tables.solve(edit self, problem: Problem, window: Window) {
 
   @clear_last_row(problem, window)
   for i in reverse window.first.from..window.first.end {
-    invariant @has_room(problem) and has_rows_from(@best, problem, window, i)
     invariant is_solved_before(@paired, problem, i_end, j_end, i - 1)
 
     @fill_row(problem, window, i)
@@ -203,12 +203,6 @@ fn add_descendants(edit paired: [Int], inside: [Int], second: Shape, columns: Sp
   }
 
   for j in columns.from..columns.end {
-    invariant every k, end in second.ends {
-      paired[k]
-        == (old paired)[k]
-          + if end == columns.end and columns.from <= k + 1 < j { inside[k + 1] } else { 0 }
-    }
-
     if second.ends[j - 1] == columns.end { paired[j - 1] += inside[j] }
   }
 }
@@ -221,13 +215,7 @@ fn Tables.fill(edit self, problem: Problem, window: Window) {
     and has_rows_from(@best, problem, window, window.first.from)
 
   @clear_last_row(problem, window)
-  for i in reverse window.first.from..window.first.end {
-    invariant @has_room(problem)
-      and @paired == old @paired
-      and has_rows_from(@best, problem, window, i)
-
-    @fill_row(problem, window, i)
-  }
+  for i in reverse window.first.from..window.first.end { @fill_row(problem, window, i) }
 }
 
 fn Tables.clear_last_row(edit self, _problem: Problem, window: Window) {
@@ -288,9 +276,8 @@ inline fn fill_cells(
       row[k] == problem.most(i, window.first.end, k, window.second.end)
     }
 
-    proof three_choices(problem, i, window.first.end, j, window.second.end)
-
     // Leave out node j, or leave out node i, or pair the two.
+    proof three_choices(problem, i, window.first.end, j, window.second.end)
     best = max(best, max(next[j], paired[j] + after_subtree[ends[j]]))
     row[j] = best
   }

@@ -1,48 +1,16 @@
 // What's left of a forest as its unpaired nodes are deleted, for the script's proofs. None of this
 // runs.
 import ./forest { Model }
-import ./outline { can_insert, deleted, end_of, inserted, is_ancestor, is_outline, is_subtree_end }
+import ./outline { deleted, is_ancestor, is_outline, is_subtree_end }
 
 // Where a node was before the one at `at` was deleted.
 pub spec fn before_deleting(at: Int, node: Int) -> Int {
   if node < at { node } else { node + 1 }
 }
 
-pub proof fn deleted_depths(depths: [Int], at: Int) {
-  require 0 <= at < depths.size
-  claim deleted(depths, at).size == depths.size - 1
-  claim every node in 0..depths.size - 1 {
-    deleted(depths, at)[node]
-      == depths[before_deleting(at, node)] - if at <= node < end_of(depths, at) - 1 { 1 } else { 0 }
-  }
-}
-
 pub proof fn deleting_keeps_outline(depths: [Int], at: Int) {
   require is_outline(depths), 0 <= at < depths.size
   claim is_outline(deleted(depths, at))
-
-  deleted_depths(depths, at)
-}
-
-// Deleting a node doesn't change which of the others are ancestors of which.
-pub proof fn deleting_keeps_ancestry(depths: [Int], at: Int, a: Int, b: Int) {
-  require is_outline(depths), 0 <= at < depths.size, 0 <= a < b < depths.size - 1
-  decreases b
-  claim is_ancestor(deleted(depths, at), a, b)
-    == is_ancestor(depths, before_deleting(at, a), before_deleting(at, b))
-
-  deleted_depths(depths, at)
-  if a < b - 1 { deleting_keeps_ancestry(depths, at, a, b - 1) }
-}
-
-pub proof fn inserting_undoes_deleting(depths: [Int], at: Int, count: Int) {
-  require is_outline(depths), is_subtree_end(depths, at, at + 1 + count)
-  claim can_insert(deleted(depths, at), at, depths[at], count)
-  claim inserted(deleted(depths, at), at, depths[at], count) == depths
-
-  prove end_of(depths, at) == at + 1 + count
-
-  deleted_depths(depths, at)
 }
 
 // A node's depth follows from which of the earlier nodes are its ancestors.
@@ -69,13 +37,11 @@ proof fn same_depth(a: [Int], b: [Int], at: Int) {
   if a[at] > 0 {
     parent = parent_of(a, at, at)
     same_depth(a, b, parent)
-    prove is_ancestor(a, parent, at) and is_ancestor(b, parent, at)
   }
 
   if b[at] > 0 {
     parent = parent_of(b, at, at)
     same_depth(a, b, parent)
-    prove is_ancestor(b, parent, at) and is_ancestor(a, parent, at)
   }
 }
 
@@ -158,9 +124,6 @@ pub proof fn pruned_is_part<Label: Owned + Equal>(
   if from == forest.depths.size { return }
   if next < kept.size and kept[next] == from {
     pruned_is_part(forest, kept, from + 1, next + 1)
-    prove every at in 0..from + kept.size - next {
-      source(kept, from, next, at) == source(kept, from + 1, next + 1, at)
-    }
   } else {
     pruned_is_part(forest, kept, from + 1, next)
     smaller_part(pruned(forest, kept, from + 1, next), forest, kept, from, next)
@@ -177,15 +140,12 @@ proof fn smaller_part<Label: Owned + Equal>(
   require 0 <= from, 0 <= next <= kept.size, is_part(part, forest, kept, from + 1, next)
   claim is_part(part.without(from), forest, kept, from, next)
 
-  deleted_depths(part.depths, from)
   deleting_keeps_outline(part.depths, from)
   prove every t in 0..part.depths.size - 1 {
     every s in 0..t {
       is_ancestor(deleted(part.depths, from), s, t)
         == is_ancestor(part.depths, before_deleting(from, s), before_deleting(from, t))
     }
-  } by {
-    deleting_keeps_ancestry(part.depths, from, s, t)
   }
 }
 
@@ -204,14 +164,4 @@ pub proof fn kept_descendants<Label: Owned + Equal>(
   require is_subtree_end(forest.depths, at, end),
     is_cursor(kept, forest.depths.size, end, next + count)
   claim is_subtree_end(part.depths, at, at + 1 + count)
-
-  prove 0 <= count
-  prove every t in at + 1..part.depths.size {
-    is_ancestor(part.depths, at, t) == (t < at + 1 + count)
-  } by {
-    prove is_ancestor(forest.depths, at, source(kept, at + 1, next, t)) == (t < at + 1 + count)
-  }
-
-  if count > 0 { prove is_ancestor(part.depths, at, at + count) }
-  if at + 1 + count < part.depths.size { prove not is_ancestor(part.depths, at, at + 1 + count) }
 }

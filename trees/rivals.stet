@@ -108,12 +108,10 @@ proof fn edit_is_tracked<Label: Owned + Equal>(
 
   if change is :delete(at, _) {
     pruning.deleting_keeps_outline(now.depths, at)
-    deleting_keeps_all_ancestry(now.depths, at)
+    deleting_keeps_ancestry(now.depths, at)
   }
 
   if change is :insert(at, _, depth, count) {
-    deleting_undoes_inserting(now.depths, at, depth, count)
-    deleting_keeps_all_ancestry(inserted(now.depths, at, depth, count), at)
     prove every t in 0..now.depths.size + 1 {
       every s in 0..t {
         if s != at and t != at {
@@ -121,38 +119,19 @@ proof fn edit_is_tracked<Label: Owned + Equal>(
             == is_ancestor(now.depths, s - Int(s > at), t - Int(t > at))
         }
       }
-    } by {
-      pruning.deleting_keeps_ancestry(
-        inserted(now.depths, at, depth, count),
-        at,
-        s - Int(s > at),
-        t - Int(t > at),
-      )
     }
   }
 }
 
-proof fn deleting_keeps_all_ancestry(depths: [Int], at: Int) {
+// Deleting a node doesn't change which of the others are ancestors of which.
+proof fn deleting_keeps_ancestry(depths: [Int], at: Int) {
   require outline.is_outline(depths), 0 <= at < depths.size
   claim every t in 0..depths.size - 1 {
     every s in 0..t {
       is_ancestor(outline.deleted(depths, at), s, t)
         == is_ancestor(depths, before_deleting(at, s), before_deleting(at, t))
     }
-  } by {
-    pruning.deleting_keeps_ancestry(depths, at, s, t)
   }
-}
-
-proof fn deleting_undoes_inserting(depths: [Int], at: Int, depth: Int, count: Int) {
-  require outline.is_outline(depths), outline.can_insert(depths, at, depth, count)
-  claim outline.is_outline(inserted(depths, at, depth, count))
-  claim outline.deleted(inserted(depths, at, depth, count), at) == depths
-
-  prove outline.is_subtree_end(inserted(depths, at, depth, count), at, at + 1 + count)
-  prove outline.end_of(inserted(depths, at, depth, count), at) == at + 1 + count
-
-  pruning.deleted_depths(inserted(depths, at, depth, count), at)
 }
 
 // What it costs to have this node, beyond deleting all of `start`.
@@ -203,25 +182,7 @@ proof fn direct_is_cheapest<Label: Owned + Equal>(
     if start.replayed(earlier) is some(now) {
       edit_pays_its_way(costs, start.labels, tracked(start.labels, earlier), now, last)
     }
-  } else {
-    nothing_is_free(costs, start.labels, tracked(start.labels, script), start.labels.size)
   }
-}
-
-proof fn nothing_is_free<Label: Owned + Equal>(
-  costs: Costs<Label>,
-  start: [Label],
-  nodes: [Tracked<Label>],
-  size: Int,
-) {
-  require 0 <= size <= nodes.size == start.size,
-    every at, node in nodes { node.origin == at and node.label == start[at] }
-  decreases size
-  claim start[..size].sum(label => costs.delete(label))
-      + nodes[..size].sum(node => extra(costs, start, node))
-    == 0
-
-  if size > 0 { nothing_is_free(costs, start, nodes, size - 1) }
 }
 
 proof fn edit_pays_its_way<Label: Owned + Equal>(
@@ -311,6 +272,4 @@ pub proof fn no_script_is_cheaper<Label: Owned + Equal>(
   script_is_tracked(first, script)
   direct_is_cheapest(costs, first, script)
   kept_pairs_cost(costs, first.labels, second.labels, nodes, nodes.size)
-  prove is_pairing(first.depths, second.depths, kept_pairs(nodes, nodes.size))
-  prove cost <= costs.of_pairing(first.labels, second.labels, kept_pairs(nodes, nodes.size))
 }

@@ -52,8 +52,6 @@ fn relabellings<Label: Owned + Equal + Copy>(
 
   var script = List<Edit<Label>>()
   for done, pair in pairs {
-    invariant _costs.of_script(script)
-      == pairs[..done].sum(p => _costs.of_change(first.labels[p.first], second.labels[p.second]))
     invariant first.model().replayed(script) is some(renamed)
       and is_renamed(renamed, first.model(), second.model(), pairs[..done])
 
@@ -169,8 +167,6 @@ proof fn put_back<Label: Owned + Equal>(
     and depth == forest.depths[at]
     and descendants == count
   claim forest.without(at).fits(change) and forest.without(at).edited(change) == forest
-
-  pruning.inserting_undoes_deleting(forest.depths, at, count)
 }
 
 // With only the paired nodes left, the two forests are the same.
