@@ -1,0 +1,53 @@
+// What the tables hold as the search goes on. None of this runs.
+part of tables
+
+spec fn Tables.has_room(self, problem: Problem) -> Bool {
+  is_grid(@paired, problem.first.ends.size, problem.second.ends.size)
+    and is_grid(@best, problem.first.ends.size + 1, problem.second.ends.size + 1)
+}
+
+// Whether this is row i of `best` for the window.
+spec fn is_row(row: [Int], problem: Problem, window: Window, i: Int) -> Bool {
+  window.second.end < row.size and every j in window.second.from..window.second.end + 1 {
+    row[j] == problem.most(i, window.first.end, j, window.second.end)
+  }
+}
+
+spec fn has_rows_from(best: [List<Int>], problem: Problem, window: Window, from: Int) -> Bool {
+  0 <= from
+    and window.first.end < best.size
+    and every i in from..window.first.end + 1 { is_row(best[i], problem, window, i) }
+}
+
+// Whether row i of `paired` includes the descendants in column j.
+spec fn is_solved(row: [Int], problem: Problem, i: Int, j: Int) -> Bool {
+  0 <= i < problem.first.ends.size
+    and 0 <= j < problem.second.ends.size
+    and j < row.size
+    and row[j] == cell(problem.savings, i, j) + problem.most_below(i, j)
+}
+
+spec fn is_complete(paired: [List<Int>], problem: Problem) -> Bool {
+  every i, row in paired {
+    every j in 0..row.size { is_solved(row, problem, i, j) }
+  }
+}
+
+// Whether `paired` is solved for the pairs whose subtrees' ends come before `(i_end, j_end)`, and
+// from row `from` on for those that have just those ends. The rest are as they were given.
+spec fn is_solved_before(
+  paired: [List<Int>],
+  problem: Problem,
+  i_end: Int,
+  j_end: Int,
+  from: Int,
+) -> Bool {
+  is_grid(paired, problem.first.ends.size, problem.second.ends.size)
+    and every i, a in problem.first.ends {
+      every j, b in problem.second.ends {
+        is_done = a < i_end or (a == i_end and (b < j_end or (b == j_end and i >= from)))
+        paired[i][j]
+          == cell(problem.savings, i, j) + if is_done { problem.most_below(i, j) } else { 0 }
+      }
+    }
+}
