@@ -1,5 +1,5 @@
 import tree_edit { Cost, CostOverflow, Costs, Edit, Forest, Pair, compare }
-import ../trees/samples { Color, Prices, Sketch, drawn, parse }
+import ../trees/samples { Color, Price, Prices, Sketch, drawn, parse }
 import ./textbook
 
 fn edits_between(first: Str, second: Str) -> Int {
@@ -140,4 +140,28 @@ test "the script deletes and inserts just the nodes that aren't paired" (
 test "equal forests need no edits, even where edits are free" (sketch: Sketch, prices: Prices) {
   expect compare(drawn(sketch), drawn(sketch), prices.costs()).script.is_empty()
   expect compare(parse("a(a a(a))"), parse("a(a a(a))"), flat_costs(0, 0, 0)).script.is_empty()
+}
+
+fn scaled(color: Color, prices: [Price; 3], factor: Cost) -> Cost { prices[Int(color)] * factor }
+
+fn scaled_change(from: Color, to: Color, prices: [[Price; 3]; 3], factor: Cost) -> Cost {
+  prices[Int(from)][Int(to)] * factor
+}
+
+test "no sum overflows when the costs are as large as they can be" (
+  first: Sketch,
+  second: Sketch,
+  prices: Prices,
+) {
+  (a, b) = (drawn(first), drawn(second))
+  replacement = a.labels.sum(color => Int(prices.delete[Int(color)]))
+    + b.labels.sum(color => Int(prices.insert[Int(color)]))
+  factor = Int.max_value() / max(replacement, 9)  // Each price has to fit too.
+  costs = Costs<Color> {
+    insert: scaled(_, prices.insert, factor),
+    delete: scaled(_, prices.delete, factor),
+    relabel: scaled_change(_, _, prices.relabel, factor),
+  }
+
+  expect compare(a, b, costs).distance == textbook.distance(a, b, prices) * factor
 }
