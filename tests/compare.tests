@@ -52,12 +52,12 @@ test "costs may add up to the largest Int, and no more" {
 
 fn pairs_between(first: Str, second: Str) -> Text {
   found = compare(parse(first), parse(second), Costs.unit())
-  found.pairs.map(pair => "{pair.first}-{pair.second}").join(" ")
+  found.pairs.map(pair => "{pair}").join(" ")
 }
 
 test pairs_between {
-  "f(d(a c(b)) e)", "f(c(d(a b)) e)" => "0-0 1-2 2-3 4-4 5-5"
-  "a(b(c))", "b(c)"                  => "1-0 2-1"
+  "f(d(a c(b)) e)", "f(c(d(a b)) e)" => "0->0 1->2 2->3 4->4 5->5"
+  "a(b(c))", "b(c)"                  => "1->0 2->1"
   "a", ""                            => ""
 }
 

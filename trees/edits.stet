@@ -11,6 +11,17 @@ pub type Edit<Label: Owned> =
   | delete(at: Size, label: Label)
   | insert(at: Size, label: Label, depth: Size, descendants: Size)
 
+Edit<Label: Owned + Shown> is Shown {
+  fn text(self) -> Text {
+    match self {
+      :relabel(at, from, to) => "relabel {from} at {at} to {to}"
+      :delete(at, label) => "delete {label} at {at}"
+      :insert(at, label, depth, descendants) =>
+        "insert {label} at {at}, depth {depth}, above {descendants.with_noun("node", "nodes")}"
+    }
+  }
+}
+
 // Why an edit doesn't fit a forest.
 pub type Misfit = no_such_node | wrong_label | no_such_place | not_siblings
 

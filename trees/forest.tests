@@ -89,3 +89,11 @@ test "a script's edits are made in order" {
   expect "{BadScript { step: 1, reason: :wrong_label }}"
     == "edit 1 doesn't fit: the node has another label"
 }
+
+fn shown(change: Edit<Char>) -> Text { "{change}" }
+
+test shown {
+  :relabel(2, 'c', 'x') => "relabel c at 2 to x"
+  :delete(0, 'a')       => "delete a at 0"
+  :insert(2, 'x', 1, 3) => "insert x at 2, depth 1, above 3 nodes"
+}
