@@ -13,29 +13,34 @@ import ./pruning { is_cursor, pruned, pruned_is_part }
 // last. So the nodes before an edit are always as they are in one of the two forests, and its
 // position needs no adjusting. Only kept nodes come after it, which makes it quick to apply.
 //
-// Here and in its helpers, the costs are only for the claims.
+// Here and in its helpers, the costs are only for the claims. Those have conditions in place of a
+// `proved require`, which each user would have to prove again for their own labels, and couldn't if
+// those held floats or Maps.
 pub fn for_pairing<Label: Owned + Equal + Copy>(
   first: Forest<Label>,
   second: Forest<Label>,
   pairs: [Pair],
   costs: Costs<Label>,
 ) -> List<Edit<Label>> {
-  proved require is_pairing(first.depths, second.depths, pairs)
-  claim first.model().replayed(result) == some(second.model())
-  claim costs.of_script(result) == costs.of_pairing(first.labels, second.labels, pairs)
+  spec is_valid = is_pairing(first.depths, second.depths, pairs)
+  claim if is_valid { first.model().replayed(result) == some(second.model()) }
+  claim if is_valid {
+    costs.of_script(result) == costs.of_pairing(first.labels, second.labels, pairs)
+  }
 
   (kept_first, kept_second) = (pairs.map(pair => pair.first), pairs.map(pair => pair.second))
   var script = relabellings(first, second, pairs, costs)
   spec renamed = first.model().replayed(script) else first.model()
-  proof same_when_pruned(renamed, second.model(), pairs, kept_first, kept_second)
-
   deleting = deletions(first, kept_first, proof_only(renamed), costs)
-  proof joined(first.model(), script, renamed, deleting)
-  script.append(deleting)
-
   inserting = insertions(second, kept_second, costs)
-  proof joined(first.model(), script, pruned(renamed, kept_first, 0, 0), inserting)
-  proof three_parts(costs, first.labels, second.labels, pairs, kept_first, kept_second)
+  proof if is_valid {
+    same_when_pruned(renamed, second.model(), pairs, kept_first, kept_second)
+    joined(first.model(), script, renamed, deleting)
+    joined(first.model(), script + deleting, pruned(renamed, kept_first, 0, 0), inserting)
+    three_parts(costs, first.labels, second.labels, pairs, kept_first, kept_second)
+  }
+
+  script.append(deleting)
   script.append(inserting)
   script
 }
@@ -46,16 +51,28 @@ fn relabellings<Label: Owned + Equal + Copy>(
   pairs: [Pair],
   _costs: Costs<Label>,
 ) -> List<Edit<Label>> {
-  proved require is_pairing(first.depths, second.depths, pairs)
-  claim first.model().replayed(result) is some(renamed)
-    and is_renamed(renamed, first.model(), second.model(), pairs)
-  claim _costs.of_script(result)
-    == pairs.sum(pair => _costs.of_change(first.labels[pair.first], second.labels[pair.second]))
+  spec is_valid = is_pairing(first.depths, second.depths, pairs)
+  claim if is_valid {
+    first.model().replayed(result) is some(renamed)
+      and is_renamed(renamed, first.model(), second.model(), pairs)
+  }
+
+  claim if is_valid {
+    _costs.of_script(result)
+      == pairs.sum(pair => _costs.of_change(first.labels[pair.first], second.labels[pair.second]))
+  }
 
   var script = List<Edit<Label>>()
   for done, pair in pairs {
-    invariant first.model().replayed(script) is some(renamed)
-      and is_renamed(renamed, first.model(), second.model(), pairs[..done])
+    invariant if is_valid {
+      first.model().replayed(script) is some(renamed)
+        and is_renamed(renamed, first.model(), second.model(), pairs[..done])
+    }
+
+    invariant if is_valid {
+      _costs.of_script(script)
+        == pairs[..done].sum(p => _costs.of_change(first.labels[p.first], second.labels[p.second]))
+    }
 
     (from, to) = (first.labels[pair.first], second.labels[pair.second])
     if from != to { script.push(:relabel(pair.first, from, to)) }
@@ -64,34 +81,42 @@ fn relabellings<Label: Owned + Equal + Copy>(
   script
 }
 
+// `_renamed` is the first forest after the relabellings, which is what these edits are made to.
 fn deletions<Label: Owned + Equal + Copy>(
   first: Forest<Label>,
   kept: [Size],
   _renamed: ProofOnly<Model<Label>>,
   _costs: Costs<Label>,
 ) -> List<Edit<Label>> {
-  proved require is_cursor(kept, first.depths.size, 0, 0),
-    _renamed.is_forest(),
-    _renamed.depths == first.depths
-  proved require every at, label in first.labels { _renamed.labels[at] == label or kept.has(at) }
-  claim _renamed.replayed(result) == some(pruned(_renamed, kept, 0, 0))
-  claim _costs.of_script(result)
-    == first.labels.sum(label => _costs.delete(label))
-      - kept.sum(at => _costs.delete(first.labels[at]))
+  spec is_valid = is_cursor(kept, first.depths.size, 0, 0)
+    and _renamed.is_forest()
+    and _renamed.depths == first.depths
+    and every at, label in first.labels { _renamed.labels[at] == label or kept.has(at) }
+  claim if is_valid {
+    _renamed.replayed(result) == some(pruned(_renamed, kept, 0, 0))
+  }
+
+  claim if is_valid {
+    _costs.of_script(result)
+      == first.labels.sum(label => _costs.delete(label))
+        - kept.sum(at => _costs.delete(first.labels[at]))
+  }
 
   var script = List<Edit<Label>>()
   var next = kept.size  // The kept nodes from `next` on have been passed.
   for at, label in reverse first.labels {
-    invariant is_cursor(kept, first.depths.size, at, next)
-    invariant _renamed.replayed(script) == some(pruned(_renamed, kept, at, next))
-    invariant _costs.of_script(script)
-      == first.labels[at..].sum(each => _costs.delete(each))
-        - kept[next..].sum(node => _costs.delete(first.labels[node]))
+    invariant if is_valid {
+      is_cursor(kept, first.depths.size, at, next)
+        and _renamed.replayed(script) == some(pruned(_renamed, kept, at, next))
+        and _costs.of_script(script)
+          == first.labels[at..].sum(each => _costs.delete(each))
+            - kept[next..].sum(node => _costs.delete(first.labels[node]))
+    }
 
     if next > 0 and kept[next - 1] == at {
       next -= 1
     } else {
-      proof pruned_is_part(_renamed, kept, at + 1, next)
+      proof if is_valid { pruned_is_part(_renamed, kept, at + 1, next) }
       script.push(:delete(at, label))
     }
   }
@@ -104,28 +129,32 @@ fn insertions<Label: Owned + Equal + Copy>(
   kept: [Size],
   _costs: Costs<Label>,
 ) -> List<Edit<Label>> {
+  spec is_valid = is_cursor(kept, second.depths.size, 0, 0)
   spec start = pruned(second.model(), kept, 0, 0)
-  proved require is_cursor(kept, second.depths.size, 0, 0)
-  claim start.replayed(result) == some(second.model())
-  claim _costs.of_script(result)
-    == second.labels.sum(label => _costs.insert(label))
-      - kept.sum(at => _costs.insert(second.labels[at]))
+  claim if is_valid { start.replayed(result) == some(second.model()) }
+  claim if is_valid {
+    _costs.of_script(result)
+      == second.labels.sum(label => _costs.insert(label))
+        - kept.sum(at => _costs.insert(second.labels[at]))
+  }
 
   ends = outline.subtree_ends(second.depths)
   var script = List<Edit<Label>>()
   var next = 0  // The kept nodes before `next` have been passed.
   for at, label in second.labels {
-    invariant is_cursor(kept, second.depths.size, at, next)
-    invariant start.replayed(script) == some(pruned(second.model(), kept, at, next))
-    invariant _costs.of_script(script)
-      == second.labels[..at].sum(each => _costs.insert(each))
-        - kept[..next].sum(node => _costs.insert(second.labels[node]))
+    invariant if is_valid {
+      is_cursor(kept, second.depths.size, at, next)
+        and start.replayed(script) == some(pruned(second.model(), kept, at, next))
+        and _costs.of_script(script)
+          == second.labels[..at].sum(each => _costs.insert(each))
+            - kept[..next].sum(node => _costs.insert(second.labels[node]))
+    }
 
     if next < kept.size and kept[next] == at {
       next += 1
     } else {
       descendants = kept.partition_point(node => node < ends[at]) - next
-      proof {
+      proof if is_valid {
         part = pruned(second.model(), kept, at + 1, next)
         pruned_is_part(second.model(), kept, at + 1, next)
         pruning.kept_descendants(part, second.model(), kept, at, next, ends[at], descendants)
