@@ -15,3 +15,16 @@
 5. If my costs obey the triangle inequality, no script at all is cheaper.
 6. An edit that doesn't fit my tree is refused, and never leaves me with a broken tree.
 7. Memory grows only with the product of the trees' sizes, however deep or wide they are.
+
+## Other rules
+- The same trees and costs always give the same answer. Equal trees give an empty script, even if
+  edits are free.
+- Where pairing two nodes ties with leaving one out, they're paired. So a relabelling is preferred
+  to a deletion and an insertion that cost the same. Other ties go to the leftmost or the rightmost
+  nodes, depending on the direction that the search took.
+- `relabel` is never asked about equal labels.
+- A relabelling or a deletion is refused if the node doesn't have the label that the edit names.
+- A child that's given to `Forest.tree` may be a forest, and then each of its roots is a child.
+- `from_outline` fails with `Orphan` at the first node that's more than one level below the node
+  before it, or if the first node isn't a root.
+- Asking for the relatives of a node that doesn't exist is a panic.

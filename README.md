@@ -1,3 +1,118 @@
 # tree_edit
 
-A Stet package that compares two ordered trees by the Zhang-Shasha algorithm, under your own costs.
+A Stet package that compares two ordered trees by the Zhang-Shasha algorithm, under your own labels
+and costs. It returns their distance, which of their nodes correspond, and a cheapest script of edits
+that turns the first into the second.
+
+Add it with `stet add path/to/this/folder me/tree_edit`, and then:
+
+```stet
+import me/tree_edit { Cost, Costs, Forest, compare }
+
+// Adding or removing a heading costs its length, and renaming one costs 2.
+fn length(heading: Text) -> Cost { heading.size }
+fn rename(_from: Text, _to: Text) -> Cost { 2 }
+
+fn main() {
+  // Build a tree from its subtrees, or from each node's depth and label.
+  first = Forest<Text>.tree("Bread", [Forest.leaf("Intro"), Forest.leaf("Flour")])
+  second = Forest<Text>.from_outline([(0, "Bread"), (1, "Preface"), (1, "Dough"), (2, "Flour")])
+
+  found = compare(first, second, Costs { insert: length, delete: length, relabel: rename })
+  Console.print("distance {found.distance}, pairs {found.pairs}")
+  for change in found.script { Console.print("{change}") }
+  Console.print("{first} becomes {first.after(found.script)}")
+}
+```
+
+```text
+distance 7, pairs [0->0, 1->1, 2->3]
+relabel Intro at 1 to Preface
+insert Dough at 2, depth 1, above 1 node
+Bread(Intro Flour) becomes Bread(Preface Dough(Flour))
+```
+
+demo/main.stet compares two outlines and two RNA folds.
+
+## Trees
+
+A tree is a `Forest<Label>` with one root. Deleting a root leaves several, or none, and those can be
+compared and edited too. Nodes are numbered from 0 in preorder. Read them with `size()`,
+`labels[at]`, `depths[at]`, `parent(at)`, `children(at)` and `subtree_end(at)`.
+
+A label can be of any type that can be copied and compared with `==`. It has to equal itself, so it
+can't hold a NaN.
+
+## Costs
+
+`Costs` holds three named functions. To give one more data, write `relabel: lookup(_, _, matrix)`.
+`Costs.unit()` charges 1 for every edit, and `costs.of(edit)` is what one edit costs.
+
+A `Cost` is an Int that isn't negative, so scale fractions up. Keeping a label is always free. A
+relabelling can cost as much as `Int.max_value()`, which rules it out. `compare` fails with
+`CostOverflow` if deleting every node and inserting every node would cost more than an Int holds.
+
+## Edits
+
+| Edit | What it does |
+|-|-|
+| `:relabel(at, from, to)` | Changes a node's label. |
+| `:delete(at, label)` | Removes a node, and puts its children in its place. |
+| `:insert(at, label, depth, descendants)` | Adds a node at that position and depth. It adopts a run of siblings, whose subtrees are the next `descendants` nodes. |
+
+`at` is a position in the forest as it stands when the edit is made. `forest.apply(edit)` makes one
+edit in place, and `forest.after(script)` returns a new forest. Both fail if an edit doesn't fit.
+
+A script from `compare` relabels, then deletes from last to first, and then inserts from first to
+last. So the `at` of a relabelling or a deletion is also that node's number in the first tree, and
+the `at` of an insertion is its number in the second.
+
+## Time and memory
+
+`compare` takes 16 bytes for each pair of nodes, which is 400 MB for two trees of 5,000, and a few
+hundred bytes for each node. It works from the left or from the right, whichever is less work, so
+trees that both lean one way are quick. Trees that zigzag take the fourth power of their size. There's
+no limit on size or depth, so set your own if the trees come from strangers.
+
+| Two trees | Nodes | Time on one core |
+|-|-|-|
+| Random, of up to 8 levels | 1,000 each | 0.04 s |
+| | 5,000 each | 1.2 s |
+| | 12,000 each | 7 s |
+| | 1,000,000 and 5 | 0.3 s |
+| Chains, stars, or combs that lean the same way | 5,000 each | 0.4 s |
+| Zigzags | 500 each | 1.5 s |
+| | 1,200 each | 72 s |
+
+test/large.stet prints such times. It takes a factor to scale its trees by.
+
+## What's proved
+
+Whenever `compare` returns:
+
+- Applying its script to the first tree succeeds, and gives the second.
+- The script's costs add up to the distance.
+- The pairing is one-to-one, and preserves ancestry and left-to-right order. Relabelling its pairs,
+  and deleting or inserting the other nodes, costs the distance too.
+- No script that edits each node at most once is cheaper. Inserting a node counts as its one edit.
+- No script at all is cheaper, if the costs obey the triangle inequality. That is, going through
+  another label never makes a relabelling, a deletion or an insertion cheaper.
+
+Also, `compare` fails exactly when the costs overflow as described above. Every node of a forest is a
+root or has a parent, whatever edits are made, and an edit that's refused changes nothing.
+
+The proofs are checked for all forests of Int labels under any table of costs (proved.stet), and the
+code is the same for other labels.
+
+## What's only tested
+
+- That `compare` does return. Its indexes and sums are checked as it runs, and it's tested with costs
+  as large as they can be, and on trees that are 200,000 nodes deep or wide.
+- That the edits, which the proofs define on lists of depths, are just those that SPEC.md describes.
+  They're compared with edits on nested trees.
+- That the script deletes and inserts just the unpaired nodes, the order of its edits, and how ties
+  break.
+- That building, reading and printing a forest give what you asked for.
+
+The distance is also compared with the textbook recurrence, and with a search of every script on
+forests of up to four nodes. Time and memory were measured by hand.
