@@ -140,7 +140,6 @@ proof fn smaller_part<Label: Owned + Equal>(
   require 0 <= from, 0 <= next <= kept.size, is_part(part, forest, kept, from + 1, next)
   claim is_part(part.without(from), forest, kept, from, next)
 
-  deleting_keeps_outline(part.depths, from)
   prove every t in 0..part.depths.size - 1 {
     every s in 0..t {
       is_ancestor(deleted(part.depths, from), s, t)
