@@ -20,8 +20,8 @@
 - The same trees and costs always give the same answer. Equal trees give an empty script, even if
   edits are free.
 - Where pairing two nodes ties with leaving one out, they're paired. So a relabelling is preferred
-  to a deletion and an insertion that cost the same. Other ties go to the leftmost or the rightmost
-  nodes, depending on the direction that the search took.
+  to a deletion and an insertion that cost the same. Which of several equally cheap pairings is
+  returned also depends on the direction that the search took.
 - `relabel` is never asked about equal labels.
 - A relabelling or a deletion is refused if the node doesn't have the label that the edit names.
 - A child that's given to `Forest.tree` may be a forest, and then each of its roots is a child.
