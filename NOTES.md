@@ -15,13 +15,15 @@
 5. If my costs obey the triangle inequality, no script at all is cheaper.
 6. An edit that doesn't fit my tree is refused, and never leaves me with a broken tree.
 7. Memory grows only with the product of the trees' sizes, however deep or wide they are.
+8. I'm never given a deletion and an insertion where I could have had one more pair for the same
+   cost. If a deleted node and an inserted one could be added to the pairs, keeping ancestry and
+   order, then pairing them costs strictly more than deleting the one and inserting the other.
+9. Equal trees give an empty script, even if edits are free.
 
 ## Other rules
-- The same trees and costs always give the same answer. Equal trees give an empty script, even if
-  edits are free.
-- Where pairing two nodes ties with leaving one out, they're paired. So a relabelling is preferred
-  to a deletion and an insertion that cost the same. Which of several equally cheap pairings is
-  returned also depends on the direction that the search took.
+- The same trees and costs always give the same answer.
+- Where several cheapest pairings keep rule 8, any of them may be returned, and it needn't be the one
+  with the most pairs.
 - `relabel` is never asked about equal labels.
 - A relabelling or a deletion is refused if the node doesn't have the label that the edit names.
 - A child that's given to `Forest.tree` may be a forest, and then each of its roots is a child.

@@ -67,6 +67,17 @@ pub fn compare<Label: Owned + Equal + Copy>(
     costs.of_pairing(first.labels, second.labels, result.pairs) == result.distance
   }
 
+  // A node is never deleted and another inserted if they could be one more pair for the same cost.
+  claim if succeeds {
+    every i, from in first.labels {
+      every j, to in second.labels {
+        if pairing.can_add(first.depths, second.depths, result.pairs, i, j) {
+          costs.of_change(from, to) > costs.delete(from) + costs.insert(to)
+        }
+      }
+    }
+  }
+
   // No script that edits each node at most once is cheaper, and under the triangle inequality none
   // is.
   claim if succeeds {

@@ -71,15 +71,18 @@ fn is_ancestor(forest: Forest<Color>, above: Size, below: Size) -> Bool {
   parent == above or is_ancestor(forest, above, parent)
 }
 
-fn check_pairing(first: Forest<Color>, second: Forest<Color>, pairs: [Pair]) {
+fn is_pairing(first: Forest<Color>, second: Forest<Color>, pairs: [Pair]) -> Bool {
   for at, later in pairs {
-    expect later.first < first.size() and later.second < second.size()
+    if later.first >= first.size() or later.second >= second.size() { return false }
     for earlier in pairs[..at] {
-      expect earlier.first < later.first and earlier.second < later.second
-      expect is_ancestor(first, earlier.first, later.first)
+      keeps_order = earlier.first < later.first and earlier.second < later.second
+      keeps_ancestry = is_ancestor(first, earlier.first, later.first)
         == is_ancestor(second, earlier.second, later.second)
+      if not (keeps_order and keeps_ancestry) { return false }
     }
   }
+
+  true
 }
 
 test "the pairing is one-to-one, and preserves ancestry and order" (
@@ -87,7 +90,7 @@ test "the pairing is one-to-one, and preserves ancestry and order" (
   second: Sketch,
   prices: Prices,
 ) {
-  check_pairing(
+  expect is_pairing(
     drawn(first),
     drawn(second),
     compare(drawn(first), drawn(second), prices.costs()).pairs,
@@ -138,7 +141,8 @@ test "the script deletes and inserts just the nodes that aren't paired" (
 }
 
 test "equal forests need no edits, even where edits are free" (sketch: Sketch, prices: Prices) {
-  expect compare(drawn(sketch), drawn(sketch), prices.costs()).script.is_empty()
+  costs = scaled_costs(each(prices, with_more_ties(prices)), each(0, 1))
+  expect compare(drawn(sketch), drawn(sketch), costs).script.is_empty()
   expect compare(parse("a(a a(a))"), parse("a(a a(a))"), flat_costs(0, 0, 0)).script.is_empty()
 }
 
@@ -148,20 +152,61 @@ fn scaled_change(from: Color, to: Color, prices: [[Price; 3]; 3], factor: Cost) 
   prices[Int(from)][Int(to)] * factor
 }
 
+// The most that the prices can be multiplied by, if these forests are to be compared.
+fn largest_factor(first: Forest<Color>, second: Forest<Color>, prices: Prices) -> Cost {
+  replacement = first.labels.sum(color => Int(prices.delete[Int(color)]))
+    + second.labels.sum(color => Int(prices.insert[Int(color)]))
+  Int.max_value() / max(replacement, 9)  // Each price has to fit too.
+}
+
+fn scaled_costs(prices: Prices, factor: Cost) -> Costs<Color> {
+  Costs {
+    insert: scaled(_, prices.insert, factor),
+    delete: scaled(_, prices.delete, factor),
+    relabel: scaled_change(_, _, prices.relabel, factor),
+  }
+}
+
 test "no sum overflows when the costs are as large as they can be" (
   first: Sketch,
   second: Sketch,
   prices: Prices,
 ) {
   (a, b) = (drawn(first), drawn(second))
-  replacement = a.labels.sum(color => Int(prices.delete[Int(color)]))
-    + b.labels.sum(color => Int(prices.insert[Int(color)]))
-  factor = Int.max_value() / max(replacement, 9)  // Each price has to fit too.
-  costs = Costs<Color> {
-    insert: scaled(_, prices.insert, factor),
-    delete: scaled(_, prices.delete, factor),
-    relabel: scaled_change(_, _, prices.relabel, factor),
+  factor = largest_factor(a, b, prices)
+  expect compare(a, b, scaled_costs(prices, factor)).distance
+    == textbook.distance(a, b, prices) * factor
+}
+
+// Prices under which many edits are free, and many relabellings tie with deleting and inserting.
+fn with_more_ties(prices: Prices) -> Prices {
+  var low = copy prices
+  for a in 0..3 {
+    low.insert[a] %= 2
+    low.delete[a] %= 2
+    for b in 0..3 { low.relabel[a][b] %= 3 }
   }
 
-  expect compare(a, b, costs).distance == textbook.distance(a, b, prices) * factor
+  low
+}
+
+test "no deletion and insertion could have been one more pair for the same cost" (
+  first: Sketch,
+  second: Sketch,
+  any_prices: Prices,
+) {
+  (a, b) = (drawn(first), drawn(second))
+  prices = each(any_prices, with_more_ties(any_prices))
+  costs = scaled_costs(prices, each(0, 1, largest_factor(a, b, prices)))
+  found = compare(a, b, costs)
+  for deletion in found.script {
+    :delete(i, from) = deletion else continue
+    for insertion in found.script {
+      :insert(j, to, _, _) = insertion else continue
+      pairs = (found.pairs + [Pair { first: i, second: j }]).sorted_by(pair => pair.first)
+      if is_pairing(a, b, pairs) {
+        expect costs.of(:relabel(i, from, to)) > costs.of(deletion) + costs.of(insertion)
+      }
+    }
+  }
 }

@@ -21,3 +21,14 @@ pub spec fn is_pairing(first: [Int], second: [Int], pairs: [Pair]) -> Bool {
       }
     }
 }
+
+// Whether nodes i and j are both unpaired, and pairing them too would preserve ancestry and order.
+pub spec fn can_add(first: [Int], second: [Int], pairs: [Pair], i: Int, j: Int) -> Bool {
+  every pair in pairs {
+    pair.first != i
+      and pair.second != j
+      and (pair.first < i) == (pair.second < j)
+      and is_ancestor(first, pair.first, i) == is_ancestor(second, pair.second, j)
+      and is_ancestor(first, i, pair.first) == is_ancestor(second, j, pair.second)
+  }
+}
