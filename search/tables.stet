@@ -59,6 +59,9 @@ pub fn best_pairing(problem: Problem, take savings: List<List<Int>>) -> Found {
 
 // Follows the choices that gave a window its `best`, and adds their pairs to `pairs`. A pair's
 // descendants are added to `pending` if they need a window of their own.
+//
+// A node of the first forest is only left out if no best pairing could add it to the pairs so far.
+// So no pair can be added afterwards for nothing.
 fn Tables.trace(
   self,
   problem: Problem,
@@ -80,45 +83,56 @@ fn Tables.trace(
     invariant is_partial(problem, pairs, pending) and is_free(problem, pairs, pending, rest)
     invariant promised(problem, pairs, pending) + problem.most_in(rest) == goal
 
-    (i, j) = (rest.first.from, rest.second.from)
-    proof three_choices(problem, i, rest.first.end, j, rest.second.end)
-    if @best[i][j] == @paired[i][j] + @best[problem.first.ends[i]][problem.second.ends[j]] {
-      rest = pair_first_nodes(problem, rest, edit pairs, edit pending)
-    } else if @best[i][j] == @best[i + 1][j] {
-      rest.first.from += 1
+    if @partner(problem, rest) is some(j) {
+      rest = pair_first_node(problem, rest, j, edit pairs, edit pending)
     } else {
-      rest.second.from += 1
+      rest.first.from += 1
     }
   }
 }
 
-// Pairs the two nodes that a window starts with, and returns what's left of it.
-fn pair_first_nodes(
+// A window's first node is its first in the first forest. Returns the earliest node that any best
+// pairing of the window pairs it with, or none if they all leave it out. This has to try the whole
+// row, since leaving the node out can tie with pairing it further on.
+fn Tables.partner(self, problem: Problem, window: Window) -> Size? {
+  i = window.first.from
+  most = @best[i][window.second.from]
+  after_subtree = @best[problem.first.ends[i]]
+  for j in window.second.from..window.second.end {
+    if @paired[i][j] + after_subtree[problem.second.ends[j]] == most { return j }
+  }
+
+  none
+}
+
+// Pairs a window's first node with node j, and returns what's left of the window.
+fn pair_first_node(
   problem: Problem,
   window: Window,
+  j: Size,
   edit pairs: List<Pair>,
   edit pending: List<Window>,
 ) -> Window {
   spec a = window.first.from
-  spec b = window.second.from
   proved require not window.is_empty(),
+    window.second.from <= j < window.second.end,
     is_partial(problem, pairs, pending),
     is_free(problem, pairs, pending, window)
   claim result.first.end == window.first.end and result.second.end == window.second.end
-  claim result.first.from > a and result.second.from > b
+  claim result.first.from > a and result.second.from > j
   claim is_partial(problem, pairs, pending) and is_free(problem, pairs, pending, result)
   claim promised(problem, pairs, pending) + problem.most_in(result)
     == promised(problem, old pairs, old pending)
-      + cell(problem.savings, a, b)
-      + problem.most_below(a, b)
+      + cell(problem.savings, a, j)
+      + problem.most_below(a, j)
       + problem.most(
         problem.first.ends[a],
         window.first.end,
-        problem.second.ends[b],
+        problem.second.ends[j],
         window.second.end,
       )
 
-  (i, j) = (window.first.from, window.second.from)
+  i = window.first.from
   pairs.push(Pair { first: i, second: j })
   inside = Window { first: problem.first.descendants(i), second: problem.second.descendants(j) }
 
