@@ -103,7 +103,7 @@ pub fn compare<Label: Owned + Equal + Copy>(
   Comparison { distance, pairs, script: edits }
 }
 
-// Returns a cheapest pairing, and its cost.
+// Returns a cheapest pairing to which no pair can be added for nothing, and its cost.
 fn cheapest_pairing<Label: Owned + Equal>(
   first: Forest<Label>,
   second: Forest<Label>,

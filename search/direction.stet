@@ -10,9 +10,10 @@ import ./pairings { is_valid, saved }
 import ./problem { Problem, cell, is_grid }
 import ./shape { Shape }
 import ./tables { Found }
+import ./ties { fits, is_full }
 
 // Returns a pairing of two outlines that saves the most, if pairing nodes i and j saves
-// `savings[i][j]`. The pairs are in preorder.
+// `savings[i][j]`. No pair can be added to it for nothing. The pairs are in preorder.
 pub fn best_pairing(first: [Size], second: [Size], take savings: List<List<Int>>) -> Found {
   proved require is_outline(first), is_outline(second), is_grid(savings, first.size, second.size)
   claim is_pairing(first, second, result.pairs)
@@ -20,6 +21,8 @@ pub fn best_pairing(first: [Size], second: [Size], take savings: List<List<Int>>
   claim every rival: List<Pair> {
     if is_pairing(first, second, rival) { saved(old savings, rival) <= result.saving }
   }
+
+  claim ties.is_full_in_depths(first, second, old savings, result.pairs)
 
   problem = Problem {
     first: Shape.of(first),
@@ -37,6 +40,7 @@ pub fn best_pairing(first: [Size], second: [Size], take savings: List<List<Int>>
 
   pairs = in_preorder(found.pairs, problem)
   proof pairings.same_in_depths(problem, first, second, pairs)
+  proof ties.full_in_depths(problem, first, second, pairs)
 
   Found { pairs, saving: found.saving }
 }
@@ -45,6 +49,7 @@ fn in_preorder(pairs: [Pair], _problem: Problem) -> List<Pair> {
   proved require is_valid(_problem, pairs)
   claim pairings.is_ordered(_problem, result)
     and saved(_problem.savings, result) == saved(_problem.savings, pairs)
+  claim every pair in pairs { result.has(pair) }
 
   pairs.sorted_by(pair => pair.first)
 }
@@ -83,6 +88,13 @@ fn best_in_mirror(
     })
 
     carries_over(_problem, image, first.images, second.images, rival, seen)
+  }
+
+  prove every extra: Pair {
+    if fits(_problem, pairs, extra) { cell(_problem.savings, extra.first, extra.second) < 0 }
+  } by {
+    seen = Pair { first: first.images[extra.first], second: second.images[extra.second] }
+    prove fits(image, found.pairs, seen)
   }
 
   Found { pairs, saving: found.saving }

@@ -58,12 +58,12 @@ pub proof fn most_is_unbeaten(problem: Problem) {
   }
 }
 
-spec fn is_within(pair: Pair, i: Int, i_end: Int, j: Int, j_end: Int) -> Bool {
+pub spec fn is_within(pair: Pair, i: Int, i_end: Int, j: Int, j_end: Int) -> Bool {
   i <= pair.first < i_end and j <= pair.second < j_end
 }
 
 // What a pair saves, if it's within these spans.
-spec fn share(problem: Problem, pair: Pair, i: Int, i_end: Int, j: Int, j_end: Int) -> Int {
+pub spec fn share(problem: Problem, pair: Pair, i: Int, i_end: Int, j: Int, j_end: Int) -> Int {
   if is_within(pair, i, i_end, j, j_end) {
     cell(problem.savings, pair.first, pair.second)
   } else {
@@ -73,7 +73,14 @@ spec fn share(problem: Problem, pair: Pair, i: Int, i_end: Int, j: Int, j_end: I
 
 // Any pairing makes one of the recurrence's three choices: if it uses both node i and node j, it
 // can only keep their order by pairing them with each other.
-proof fn none_saves_more(problem: Problem, pairs: [Pair], i: Int, i_end: Int, j: Int, j_end: Int) {
+pub proof fn none_saves_more(
+  problem: Problem,
+  pairs: [Pair],
+  i: Int,
+  i_end: Int,
+  j: Int,
+  j_end: Int,
+) {
   require is_valid(problem, pairs),
     problem.first.is_closed(i, i_end),
     problem.second.is_closed(j, j_end)

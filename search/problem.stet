@@ -51,6 +51,15 @@ pub spec fn Problem.most_below(self, i: Int, j: Int) -> Int {
   @most(i + 1, @first.ends[i], j + 1, @second.ends[j])
 }
 
+// The most that can be saved in a window by pairing the first node of its first span with node j.
+pub spec fn Problem.most_with(self, window: Window, j: Int) -> Int {
+  i = window.first.from
+  if not (i < @first.ends.size and 0 <= j < @second.ends.size) { return 0 }
+  cell(@savings, i, j)
+    + @most_below(i, j)
+    + @most(@first.ends[i], window.first.end, @second.ends[j], window.second.end)
+}
+
 pub proof fn nothing_in_empty(problem: Problem, i: Int, i_end: Int, j: Int, j_end: Int) {
   about problem.most(i, i_end, j, j_end)
   claim if i >= i_end or j >= j_end { problem.most(i, i_end, j, j_end) == 0 }

@@ -10,6 +10,7 @@ import ../trees/pairing { Pair }
 import ./pairings { is_free, is_partial, promised }
 import ./problem { Problem, Window, cell, is_grid, three_choices }
 import ./shape { Shape, Span }
+import ./ties { misses_none }
 
 type Tables {
   // What's saved by pairing nodes i and j, along with the best pairing of their descendants once
@@ -22,11 +23,13 @@ type Tables {
 // The pairs are in no particular order.
 pub data Found { pairs: List<Pair>, saving: Int }
 
-// Whether this is a pairing, that's what it saves, and no other saves more.
+// Whether this is a pairing, that's what it saves, no other saves more, and no pair can be added
+// for nothing.
 pub spec fn Found.is_best(self, problem: Problem) -> Bool {
   pairings.is_valid(problem, @pairs)
     and pairings.saved(problem.savings, @pairs) == @saving
     and pairings.is_unbeaten(problem, @saving)
+    and ties.is_full(problem, @pairs)
 }
 
 // Returns a pairing that saves the most. `savings` is the problem's table.
@@ -45,15 +48,18 @@ pub fn best_pairing(problem: Problem, take savings: List<List<Int>>) -> Found {
   // Keeping every window's `best` would take too much memory, so each is worked out again if the
   // pairing leads into it.
   var pairs = List<Pair>(), pending = List<Window>()
+  proof ties.none_missed_at_first(problem, whole)
   tables.trace(problem, whole, edit pairs, edit pending)
   while pending.pop() is some(window) {
     invariant tables.has_room(problem) and is_complete(tables.paired, problem)
     invariant is_partial(problem, pairs, pending) and promised(problem, pairs, pending) == saving
+    invariant misses_none(problem, pairs, pending)
 
     tables.fill(problem, window)
     tables.trace(problem, window, edit pairs, edit pending)
   }
 
+  proof ties.full_at_last(problem, pairs)
   Found { pairs, saving }
 }
 
@@ -74,7 +80,9 @@ fn Tables.trace(
     is_complete(@paired, problem),
     has_rows_from(@best, problem, window, window.first.from)
   proved require is_partial(problem, pairs, pending), is_free(problem, pairs, pending, window)
+  proved require misses_none(problem, pairs, pending + [window])
   claim is_partial(problem, pairs, pending) and promised(problem, pairs, pending) == goal
+  claim misses_none(problem, pairs, pending)
 
   var rest = copy window
   while not rest.is_empty() {
@@ -82,23 +90,42 @@ fn Tables.trace(
     invariant rest.first.from >= window.first.from and rest.second.from >= window.second.from
     invariant is_partial(problem, pairs, pending) and is_free(problem, pairs, pending, rest)
     invariant promised(problem, pairs, pending) + problem.most_in(rest) == goal
+    invariant misses_none(problem, pairs, pending + [rest])
 
     if @partner(problem, rest) is some(j) {
       rest = pair_first_node(problem, rest, j, edit pairs, edit pending)
     } else {
+      spec before = rest
       rest.first.from += 1
+      proof ties.none_missed_by_skipping(problem, pairs, pending, before, rest)
     }
   }
+
+  proof ties.none_missed_in_empty(problem, pairs, pending + [rest], pending)
 }
 
 // A window's first node is its first in the first forest. Returns the earliest node that any best
 // pairing of the window pairs it with, or none if they all leave it out. This has to try the whole
 // row, since leaving the node out can tie with pairing it further on.
 fn Tables.partner(self, problem: Problem, window: Window) -> Size? {
+  proved require @has_room(problem),
+    is_complete(@paired, problem),
+    has_rows_from(@best, problem, window, window.first.from)
+  proved require problem.is_closed(window), not window.is_empty()
+  claim if result is some(j) {
+    window.second.from <= j < window.second.end
+      and problem.most_with(window, j) == problem.most_in(window)
+  } else {
+    ties.has_no_partner(problem, window)
+  }
+
   i = window.first.from
   most = @best[i][window.second.from]
   after_subtree = @best[problem.first.ends[i]]
   for j in window.second.from..window.second.end {
+    invariant every k in window.second.from..j { problem.most_with(window, k) != most }
+
+    prove @paired[i][j] + after_subtree[problem.second.ends[j]] == problem.most_with(window, j)
     if @paired[i][j] + after_subtree[problem.second.ends[j]] == most { return j }
   }
 
@@ -113,40 +140,43 @@ fn pair_first_node(
   edit pairs: List<Pair>,
   edit pending: List<Window>,
 ) -> Window {
-  spec a = window.first.from
   proved require not window.is_empty(),
     window.second.from <= j < window.second.end,
-    is_partial(problem, pairs, pending),
-    is_free(problem, pairs, pending, window)
+    problem.most_with(window, j) == problem.most_in(window)
+  proved require is_partial(problem, pairs, pending), is_free(problem, pairs, pending, window)
+  proved require misses_none(problem, pairs, pending + [window])
   claim result.first.end == window.first.end and result.second.end == window.second.end
-  claim result.first.from > a and result.second.from > j
+  claim result.first.from > window.first.from and result.second.from > j
   claim is_partial(problem, pairs, pending) and is_free(problem, pairs, pending, result)
   claim promised(problem, pairs, pending) + problem.most_in(result)
-    == promised(problem, old pairs, old pending)
-      + cell(problem.savings, a, j)
-      + problem.most_below(a, j)
-      + problem.most(
-        problem.first.ends[a],
-        window.first.end,
-        problem.second.ends[j],
-        window.second.end,
-      )
+    == promised(problem, old pairs, old pending) + problem.most_in(window)
+  claim misses_none(problem, pairs, pending + [result])
 
-  i = window.first.from
-  pairs.push(Pair { first: i, second: j })
-  inside = Window { first: problem.first.descendants(i), second: problem.second.descendants(j) }
+  pair = Pair { first: window.first.from, second: j }
+  inside = Window {
+    first: problem.first.descendants(pair.first),
+    second: problem.second.descendants(j),
+  }
+
+  after = Window {
+    first: Span { from: inside.first.end, end: window.first.end },
+    second: Span { from: inside.second.end, end: window.second.end },
+  }
+
+  proof ties.none_missed_by_pairing(problem, pairs, pending, window, pair, inside, after)
+  spec both = pending + [inside, after]
+  pairs.push(pair)
 
   // If the descendants end where this window does, its `best` is theirs too. Filling it again
   // would take cubic time on two chains.
   if inside.first.end == window.first.end and inside.second.end == window.second.end {
+    proof ties.none_missed_in_empty(problem, pairs, both, pending + [inside])
     return inside
   }
 
   if not inside.is_empty() { pending.push(inside) }
-  Window {
-    first: Span { from: inside.first.end, end: window.first.end },
-    second: Span { from: inside.second.end, end: window.second.end },
-  }
+  proof ties.none_missed_in_empty(problem, pairs, both, pending + [after])
+  after
 }
 
 // Makes tables in which `paired` is complete.
