@@ -86,10 +86,11 @@ fn Tables.trace(
 
   var rest = copy window
   while not rest.is_empty() {
-    invariant rest.first.end == window.first.end and rest.second.end == window.second.end
-    invariant rest.first.from >= window.first.from and rest.second.from >= window.second.from
+    // The pairs so far can still be completed to a best pairing.
     invariant is_partial(problem, pairs, pending) and is_free(problem, pairs, pending, rest)
     invariant promised(problem, pairs, pending) + problem.most_in(rest) == goal
+
+    // No best pairing that has them uses a node that was passed over.
     invariant misses_none(problem, pairs, pending + [rest])
 
     if @partner(problem, rest) is some(j) {
@@ -123,9 +124,6 @@ fn Tables.partner(self, problem: Problem, window: Window) -> Size? {
   most = @best[i][window.second.from]
   after_subtree = @best[problem.first.ends[i]]
   for j in window.second.from..window.second.end {
-    invariant every k in window.second.from..j { problem.most_with(window, k) != most }
-
-    prove @paired[i][j] + after_subtree[problem.second.ends[j]] == problem.most_with(window, j)
     if @paired[i][j] + after_subtree[problem.second.ends[j]] == most { return j }
   }
 

@@ -41,14 +41,6 @@ pub proof fn full_in_depths(problem: Problem, first: [Int], second: [Int], pairs
   require problem.first.describes(first), problem.second.describes(second)
   require is_valid(problem, pairs), is_full(problem, pairs)
   claim is_full_in_depths(first, second, problem.savings, pairs)
-
-  prove every i in 0..first.size {
-    every j in 0..second.size {
-      if can_add(first, second, pairs, i, j) { cell(problem.savings, i, j) < 0 }
-    }
-  } by {
-    prove fits(problem, pairs, Pair { first: i, second: j })
-  }
 }
 
 // Unlike a list in code, this can always have one more pair.
@@ -103,11 +95,6 @@ pub proof fn none_missed_at_first(problem: Problem, whole: Window) {
     if is_best_with(problem, rival.pairs, []) { is_confined(problem, rival.pairs, [], [whole]) }
   } by {
     none_saves_more(problem, rival.pairs, 0, whole.first.end, 0, whole.second.end)
-    sum_same(
-      rival.pairs,
-      pair => share(problem, pair, 0, whole.first.end, 0, whole.second.end),
-      pair => cell(problem.savings, pair.first, pair.second),
-    )
   }
 }
 
@@ -131,12 +118,6 @@ pub proof fn none_missed_in_empty(problem: Problem, pairs: [Pair], all: [Window]
   require misses_none(problem, pairs, all), every window in kept { all.has(window) }
   require every window in all { window.is_empty() or kept.has(window) }
   claim misses_none(problem, pairs, kept)
-
-  prove every rival: Rival {
-    if is_best_with(problem, rival.pairs, pairs) { is_confined(problem, rival.pairs, pairs, kept) }
-  } by {
-    prove is_confined(problem, rival.pairs, pairs, all)
-  }
 }
 
 // A rival that pairs a window's first node has its other pairs there below that pair or after it.
@@ -190,12 +171,8 @@ pub proof fn none_missed_by_pairing(
       is_confined(problem, rival.pairs, pairs + [pair], pending + [inside, after])
     }
   } by {
-    prove is_best_with(problem, rival.pairs, pairs)
-    prove is_confined(problem, rival.pairs, pairs, pending + [window])
-    prove is_best_in(problem, rival.pairs, window)
     prove rival.pairs.has(pair)
     if rival.pairs.find(pair) is some(at) { splits_at(problem, rival.pairs, window, at) }
-    prove is_best_in(problem, rival.pairs, inside) and is_best_in(problem, rival.pairs, after)
     prove every other in rival.pairs {
       if is_in(other, window) { other == pair or is_in(other, inside) or is_in(other, after) }
     }
@@ -230,8 +207,6 @@ pub proof fn none_missed_by_skipping(
       is_confined(problem, rival.pairs, pairs, pending + [rest])
     }
   } by {
-    prove is_confined(problem, rival.pairs, pairs, pending + [window])
-    prove is_best_in(problem, rival.pairs, window)
     prove every at, pair in rival.pairs {
       if is_in(pair, window) { is_in(pair, rest) }
     } by {
@@ -247,7 +222,6 @@ pub proof fn none_missed_by_skipping(
         problem, pair, rest.first.from, rest.first.end, rest.second.from, rest.second.end,
       ),
     )
-    prove is_best_in(problem, rival.pairs, rest)
   }
 }
 
@@ -269,9 +243,4 @@ proof fn row_is_at_most(problem: Problem, window: Window, j: Int) {
   if j == window.second.end { return }
 
   row_is_at_most(problem, window, j + 1)
-  three_choices(problem, i, window.first.end, j, window.second.end)
-  prove problem.most_with(window, j) <= most
-  if i + 1 < window.first.end {
-    three_choices(problem, i + 1, window.first.end, j, window.second.end)
-  }
 }
