@@ -1,12 +1,5 @@
 # Notes
 
-## Open questions
-- SPEC.md doesn't say what kind of number a cost is. Here it's a whole number, so that a script's
-  costs add up to the distance exactly. Fractions have to be scaled.
-- SPEC.md doesn't say whether relabelling a node to the label that it already has can cost anything.
-  Here it can't: the empty script already does that for nothing, and no script may be cheaper than
-  the distance.
-
 ## Rules that must always hold
 1. Applying the script to my first tree gives my second tree.
 2. The script's costs add up to the distance.

@@ -52,6 +52,9 @@ A `Cost` is an Int that isn't negative, so scale fractions up. Keeping a label i
 relabelling can cost as much as `Int.max_value()`, which rules it out. `compare` fails with
 `CostOverflow` if deleting every node and inserting every node would cost more than an Int holds.
 
+A relabelling is preferred to a deletion and an insertion that cost the same, wherever the two nodes
+could be added to the pairs.
+
 ## Edits
 
 | Edit | What it does |
@@ -94,6 +97,9 @@ Whenever `compare` returns:
 - The script's costs add up to the distance.
 - The pairing is one-to-one, and preserves ancestry and left-to-right order. Relabelling its pairs,
   and deleting or inserting the other nodes, costs the distance too.
+- No pair can be added for the same cost. If two unpaired nodes could be added to the pairing,
+  keeping ancestry and order, then pairing them costs strictly more than deleting the one and
+  inserting the other.
 - No script that edits each node at most once is cheaper. Inserting a node counts as its one edit.
 - No script at all is cheaper, if the costs obey the triangle inequality. That is, going through
   another label never makes a relabelling, a deletion or an insertion cheaper.
@@ -110,8 +116,8 @@ code is the same for other labels.
   as large as they can be, and on trees that are 200,000 nodes deep or wide.
 - That the edits, which the proofs define on lists of depths, are just those that SPEC.md describes.
   They're compared with edits on nested trees.
-- That the script deletes and inserts just the unpaired nodes, the order of its edits, and how ties
-  break.
+- That the script deletes and inserts just the unpaired nodes, the order of its edits, and that it's
+  empty for equal trees even when edits are free.
 - That building, reading and printing a forest give what you asked for.
 
 The distance is also compared with the textbook recurrence, and with a search of every script on
