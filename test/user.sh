@@ -1,0 +1,58 @@
+#!/bin/sh
+# Adds the package to a new program, as a user would, and then proves and runs that program.
+#
+# A user has to prove the package's generic `proved require`s again for their own labels. That
+# can't be done for labels that hold floats or Maps, and the package's own proofs wouldn't notice.
+set -eu
+
+package=$PWD
+program=$(mktemp -d)
+trap 'rm -rf "$program"' EXIT
+cd "$program"
+
+stet new . tool empty
+stet add "$package" me/tree_edit
+
+cat > src/main.stet <<'END'
+import me/tree_edit { Cost, Costs, Forest, compare }
+
+data Element { width: F64, attributes: Map<Text, Text> }
+
+fn element(width: F64, take attributes: List<(Text, Text)>) -> Element {
+  Element { width, attributes: Map.of_pairs(attributes) }
+}
+
+fn weight(element: Element) -> Cost { 1 + element.attributes.size }
+fn restyle(_from: Element, _to: Element) -> Cost { 1 }
+
+fn report<Label: Owned + Equal + Copy>(
+  first: Forest<Label>,
+  second: Forest<Label>,
+  costs: Costs<Label>,
+) {
+  found = compare(first, second, costs)
+  Console.print("{found.distance} {found.pairs} {first.after(found.script) == second}")
+}
+
+fn main() {
+  report(
+    Forest<F64>.from_outline([(0, 0.0), (1, 1.5)]),
+    Forest<F64>.from_outline([(0, -0.0), (1, 2.5), (2, 1.5)]),
+    Costs.unit(),
+  )
+
+  // The roots are equal, though their Maps are in different orders.
+  report(
+    Forest.tree(element(1.0, [("a", "1"), ("b", "2")]), [Forest.leaf(element(0.5, []))]),
+    Forest.tree(element(1.0, [("b", "2"), ("a", "1")]), [Forest.leaf(element(0.25, []))]),
+    Costs { insert: weight, delete: weight, relabel: restyle },
+  )
+}
+END
+
+stet prove --thorough
+stet run > printed.txt
+diff - printed.txt <<'END'
+1 [0->0, 1->2] true
+1 [0->0, 1->1] true
+END
