@@ -43,6 +43,7 @@ fn compare_outlines() {
   found = compare(first, second, Costs.unit())
   Console.print("The drafts are {found.distance} edits apart:")
   for change in found.script { Console.print("  {describe(change, second)}") }
+  Console.print("Making them gives {first.after(found.script)}")
 }
 
 // A fold is a forest in which a pair of bases is the parent of all that it encloses.

@@ -9,6 +9,7 @@ test "the demo describes both comparisons" {
     "  rename Intro to Preface",
     "  remove Timers",
     "  add Ingredients under Bread",
+    "Making them gives Bread(Preface Ingredients(Flour Water) Baking(Ovens))",
     "((..((...))..)) and ((.(((...))))) are 5 apart, with 8 nodes kept",
   ]
 }
