@@ -49,6 +49,7 @@ pub fn compare<Label: Owned + Equal + Copy>(
   second: Forest<Label>,
   costs: Costs<Label>,
 ) -> Comparison<Label> fails CostOverflow {
+  claim terminates
   claim fails == (costs.of_replacing(first.labels, second.labels) > Int.max_value())
 
   // The script gives the second forest, and its costs add up to the distance.

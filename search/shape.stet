@@ -18,6 +18,7 @@ pub spec fn is_nested(ends: [Int]) -> Bool {
 pub data Span { from: Size, end: Size }
 
 pub fn Span.is_empty(self) -> Bool { @from >= @end }
+pub spec fn Span.size(self) -> Int { max(@end - @from, 0) }
 
 // Whether the nodes in `from..end` are whole subtrees.
 pub spec fn Shape.is_closed(self, from: Int, end: Int) -> Bool {

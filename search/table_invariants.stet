@@ -51,3 +51,7 @@ spec fn is_solved_before(
       }
     }
 }
+
+// The pending windows, and their nodes in the first forest. Tracing a window makes this smaller,
+// since each window that it adds is paid for by the node that was paired above it.
+spec fn backlog(pending: [Window]) -> Int { pending.sum(window => 1 + window.first.size()) }

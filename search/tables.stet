@@ -54,6 +54,7 @@ pub fn best_pairing(problem: Problem, take savings: List<List<Int>>) -> Found {
     invariant tables.has_room(problem) and is_complete(tables.paired, problem)
     invariant is_partial(problem, pairs, pending) and promised(problem, pairs, pending) == saving
     invariant misses_none(problem, pairs, pending)
+    decreases backlog(pending)
 
     tables.fill(problem, window)
     tables.trace(problem, window, edit pairs, edit pending)
@@ -83,6 +84,7 @@ fn Tables.trace(
   proved require misses_none(problem, pairs, pending + [window])
   claim is_partial(problem, pairs, pending) and promised(problem, pairs, pending) == goal
   claim misses_none(problem, pairs, pending)
+  claim backlog(pending) <= backlog(old pending) + window.first.size()
 
   var rest = copy window
   while not rest.is_empty() {
@@ -92,6 +94,9 @@ fn Tables.trace(
 
     // No best pairing that has them uses a node that was passed over.
     invariant misses_none(problem, pairs, pending + [rest])
+
+    invariant backlog(pending) + rest.first.size() <= backlog(old pending) + window.first.size()
+    decreases rest.first.size()
 
     if @partner(problem, rest) is some(j) {
       rest = pair_first_node(problem, rest, j, edit pairs, edit pending)
@@ -149,6 +154,7 @@ fn pair_first_node(
   claim promised(problem, pairs, pending) + problem.most_in(result)
     == promised(problem, old pairs, old pending) + problem.most_in(window)
   claim misses_none(problem, pairs, pending + [result])
+  claim backlog(pending) + result.first.size() <= backlog(old pending) + window.first.size()
 
   pair = Pair { first: window.first.from, second: j }
   inside = Window {

@@ -52,6 +52,7 @@ pub fn subtree_ends(depths: [Size]) -> List<Size> {
     while end < depths.size and depths[end] > depths[at] {
       invariant at < end <= depths.size
         and every inner in at + 1..end { depths[inner] > depths[at] }
+      decreases depths.size - end
 
       end = ends[end]
     }
