@@ -2,9 +2,12 @@
 
 pub module
 
+must not panic
+
 import ./search/direction
 import ./search/pairings { saved }
 import ./search/problem { cell }
+import ./search/stakes { Stakes }
 import ./trees/costs as pricing
 import ./trees/forest
 import ./trees/pairing
@@ -128,6 +131,11 @@ fn cheapest_pairing<Label: Owned + Equal>(
   }))
 
   spec table = savings
+  spec stakes = Stakes { first: deletions, second: insertions }
+  found = direction.best_pairing(first.depths, second.depths, savings, proof_only(stakes))
+
+  // This has to come after the search. Users prove its `proved require`s for their own costs, along
+  // with every step above it, and this one is false of a cost that can panic.
   prove every pairs: List<Pair> {
     saved(table, pairs) == pairs.sum(pair => costs.saving(first.labels, second.labels, pair))
   } by {
@@ -138,7 +146,6 @@ fn cheapest_pairing<Label: Owned + Equal>(
     )
   }
 
-  found = direction.best_pairing(first.depths, second.depths, savings)
   (found.pairs, replacement - found.saving)
 }
 

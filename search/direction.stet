@@ -9,13 +9,21 @@ import ./mirror { Mirror }
 import ./pairings { is_valid, saved }
 import ./problem { Problem, cell, is_grid }
 import ./shape { Shape }
+import ./stakes { Stakes, picked, picked_once }
 import ./tables { Found }
 import ./ties { fits, is_full }
 
 // Returns a pairing of two outlines that saves the most, if pairing nodes i and j saves
 // `savings[i][j]`. No pair can be added to it for nothing. The pairs are in preorder.
-pub fn best_pairing(first: [Size], second: [Size], take savings: List<List<Int>>) -> Found {
+pub fn best_pairing(
+  first: [Size],
+  second: [Size],
+  take savings: List<List<Int>>,
+  stakes: ProofOnly<Stakes>,
+) -> Found {
   proved require is_outline(first), is_outline(second), is_grid(savings, first.size, second.size)
+  proved require stakes.cover(savings, first.size, second.size)
+  claim 0 <= result.saving <= stakes.total()
   claim is_pairing(first, second, result.pairs)
     and saved(old savings, result.pairs) == result.saving
   claim every rival: List<Pair> {
@@ -24,12 +32,7 @@ pub fn best_pairing(first: [Size], second: [Size], take savings: List<List<Int>>
 
   claim ties.is_full_in_depths(first, second, old savings, result.pairs)
 
-  problem = Problem {
-    first: Shape.of(first),
-    second: Shape.of(second),
-    savings: proof_only(savings),
-  }
-
+  problem = Problem(Shape.of(first), Shape.of(second), proof_only(savings), stakes)
   (first_mirror, second_mirror) =
     (Mirror.of(first, problem.first), Mirror.of(second, problem.second))
   found = if work(problem.first, problem.second) <= work(first_mirror.shape, second_mirror.shape) {
@@ -54,10 +57,11 @@ fn in_preorder(pairs: [Pair], _problem: Problem) -> List<Pair> {
   pairs.sorted_by(pair => pair.first)
 }
 
-// The number of cells that the search fills.
-fn work(first: Shape, second: Shape) -> i128 { i128(rows(first)) * i128(rows(second)) }
+// The number of cells that the search fills. That can be the fourth power of a size, which no
+// integer is sure to hold, and a float is exact for any search that could finish.
+fn work(first: Shape, second: Shape) -> F64 { rows(first) * rows(second) }
 
-fn rows(shape: Shape) -> Int { shape.key_spans().sum(span => span.end - span.from) }
+fn rows(shape: Shape) -> F64 { shape.key_spans().sum(span => F64(span.end - span.from)) }
 
 fn best_in_mirror(
   _problem: Problem,
@@ -71,7 +75,14 @@ fn best_in_mirror(
   claim result.is_best(_problem)
 
   table = mirrored(savings, first, second)
-  image = Problem { first: first.shape, second: second.shape, savings: proof_only(table) }
+  spec stakes = Stakes {
+    first: picked(_problem.stakes.first, first.originals),
+    second: picked(_problem.stakes.second, second.originals),
+  }
+
+  proof picked_once(_problem.stakes.first, first.originals)
+  proof picked_once(_problem.stakes.second, second.originals)
+  image = Problem(first.shape, second.shape, proof_only(table), proof_only(stakes))
   found = tables.best_pairing(image, table)
   pairs = found.pairs.map(pair => Pair {
     first: first.originals[pair.first],
@@ -102,6 +113,9 @@ fn best_in_mirror(
 
 // This takes the table so that it's freed before the search makes its second one.
 fn mirrored(take savings: List<List<Int>>, first: Mirror, second: Mirror) -> List<List<Int>> {
+  proved require is_grid(savings, first.originals.size, second.originals.size)
+  proved require every i in first.originals { i < first.originals.size }
+  proved require every j in second.originals { j < second.originals.size }
   claim is_grid(result, first.originals.size, second.originals.size)
   claim every i, a in first.originals {
     every j, b in second.originals { result[i][j] == cell(old savings, a, b) }

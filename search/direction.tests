@@ -18,7 +18,12 @@ test "both directions find the same saving" (first: Sketch, second: Sketch, seed
   (a, b) = (drawn(first).depths, drawn(second).depths)
   savings =
     List.filled_by(a.size, i => List.filled_by(b.size, j => (i * 7 + j * j + seed) % 11 - 3))
-  problem = Problem { first: Shape.of(a), second: Shape.of(b), savings: proof_only(savings) }
+  problem = Problem(
+    Shape.of(a),
+    Shape.of(b),
+    proof_only(savings),
+    proof_only(Stakes { first: a.map(_ => 7), second: b.map(_ => 0) }),
+  )
   direct = tables.best_pairing(problem, savings)
   mirror = best_in_mirror(problem, mirror_of(a), mirror_of(b), savings)
   expect direct.saving == mirror.saving

@@ -1,9 +1,27 @@
 // What the search is asked, and the recurrence that it works out.
 import ./shape { Shape, Span }
+import ./stakes { Stakes }
 
 // Pairing node i of the first shape with node j of the second saves `savings[i][j]`. The search
 // overwrites the real table, so this one is only for proofs.
-pub data Problem { first: Shape, second: Shape, savings: ProofOnly<List<List<Int>>> }
+pub type Problem {
+  pub readonly first: Shape,
+  pub readonly second: Shape,
+  pub readonly savings: ProofOnly<List<List<Int>>>,
+  pub readonly stakes: ProofOnly<Stakes>,
+}
+  claim @stakes.cover(@savings, @first.ends.size, @second.ends.size)
+
+pub fn Problem.new(
+  take first: Shape,
+  take second: Shape,
+  savings: ProofOnly<List<List<Int>>>,
+  stakes: ProofOnly<Stakes>,
+) -> Problem {
+  proved require stakes.cover(savings, first.ends.size, second.ends.size)
+
+  Problem { first, second, savings, stakes }
+}
 
 // A span of each forest.
 pub data Window { first: Span, second: Span }
@@ -76,4 +94,40 @@ pub proof fn three_choices(problem: Problem, i: Int, i_end: Int, j: Int, j_end: 
       + problem.most(problem.first.ends[i], i_end, problem.second.ends[j], j_end),
     max(problem.most(i + 1, i_end, j, j_end), problem.most(i, i_end, j + 1, j_end)),
   )
+}
+
+// No more can be saved between two spans than is at stake in them.
+pub proof fn most_is_at_stake(problem: Problem, i: Int, i_end: Int, j: Int, j_end: Int) {
+  require problem.first.is_closed(i, i_end), problem.second.is_closed(j, j_end)
+  decreases i_end - i + j_end - j
+  claim problem.most(i, i_end, j, j_end)
+    <= problem.stakes.first[i..i_end].sum() + problem.stakes.second[j..j_end].sum()
+
+  if i == i_end or j == j_end { return }
+
+  (after_i, after_j) = (problem.first.ends[i], problem.second.ends[j])
+  three_choices(problem, i, i_end, j, j_end)
+  most_is_at_stake(problem, i + 1, i_end, j, j_end)
+  most_is_at_stake(problem, i, i_end, j + 1, j_end)
+  most_is_at_stake(problem, i + 1, after_i, j + 1, after_j)
+  most_is_at_stake(problem, after_i, i_end, after_j, j_end)
+}
+
+pub proof fn most_fits(problem: Problem, i: Int, i_end: Int, j: Int, j_end: Int) {
+  require problem.first.is_closed(i, i_end), problem.second.is_closed(j, j_end)
+  claim problem.most(i, i_end, j, j_end) <= problem.stakes.total() <= Int.max_value()
+
+  most_is_at_stake(problem, i, i_end, j, j_end)
+}
+
+// What a pair saves along with its descendants fits in an Int too.
+pub proof fn subtrees_fit(problem: Problem) {
+  claim every i in 0..problem.first.ends.size {
+    every j in 0..problem.second.ends.size {
+      cell(problem.savings, i, j) + problem.most_below(i, j) <= Int.max_value()
+    }
+  } by {
+    three_choices(problem, i, problem.first.ends[i], j, problem.second.ends[j])
+    most_fits(problem, i, problem.first.ends[i], j, problem.second.ends[j])
+  }
 }

@@ -43,7 +43,11 @@ pub fn Shape.from_ends(take ends: List<Size>) -> Shape {
 
 pub fn Shape.whole(self) -> Span { Span { from: 0, end: @ends.size } }
 
-pub fn Shape.descendants(self, at: Size) -> Span { Span { from: at + 1, end: @ends[at] } }
+pub fn Shape.descendants(self, at: Size) -> Span {
+  require at < @ends.size
+
+  Span { from: at + 1, end: @ends[at] }
+}
 
 // For each position, returns the descendants of the highest node whose subtree ends there, or an
 // empty span if there's none. Those nodes are Zhang and Shasha's keyroots.
@@ -56,11 +60,13 @@ pub fn Shape.key_spans(self) -> List<Span> {
   spans
 }
 
-// Whether each span is whole subtrees, and has the descendants of every node from `from` on that
-// ends with it.
+// Whether each span is whole subtrees, comes after a node unless it's empty, and has the
+// descendants of every node from `from` on that ends with it.
 pub spec fn Shape.are_key_spans(self, spans: [Span], from: Int) -> Bool {
   spans.size == @ends.size + 1
-    and (every end, span in spans { span.end == end and @is_closed(span.from, end) })
+    and (every end, span in spans {
+      span.end == end and @is_closed(span.from, end) and (span.from > 0 or end == 0)
+    })
     and every at, end in @ends {
       if at >= from { spans[end].from <= at + 1 }
     }

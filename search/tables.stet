@@ -8,7 +8,7 @@ part table_invariants
 
 import ../trees/pairing { Pair }
 import ./pairings { is_free, is_partial, promised }
-import ./problem { Problem, Window, cell, is_grid, three_choices }
+import ./problem { Problem, Window, cell, is_grid, most_fits, subtrees_fit, three_choices }
 import ./shape { Shape, Span }
 import ./ties { misses_none }
 
@@ -28,6 +28,7 @@ pub data Found { pairs: List<Pair>, saving: Int }
 pub spec fn Found.is_best(self, problem: Problem) -> Bool {
   pairings.is_valid(problem, @pairs)
     and pairings.saved(problem.savings, @pairs) == @saving
+    and 0 <= @saving <= problem.stakes.total()
     and pairings.is_unbeaten(problem, @saving)
     and ties.is_full(problem, @pairs)
 }
@@ -44,6 +45,7 @@ pub fn best_pairing(problem: Problem, take savings: List<List<Int>>) -> Found {
   saving = tables.best[0][0]
   prove saving == problem.most_in(whole)
   proof pairings.most_is_unbeaten(problem)
+  proof most_fits(problem, 0, whole.first.end, 0, whole.second.end)
 
   // Keeping every window's `best` would take too much memory, so each is worked out again if the
   // pairing leads into it.
@@ -218,6 +220,7 @@ fn Tables.solve(edit self, problem: Problem, window: Window) {
   spec i_end = window.first.end
   spec j_end = window.second.end
   proved require @has_room(problem), problem.is_closed(window)
+  proved require window.first.from > 0, window.second.from > 0
   proved require every i, end in problem.first.ends {
     if end == i_end { window.first.from <= i + 1 }
   }
@@ -235,6 +238,7 @@ fn Tables.solve(edit self, problem: Problem, window: Window) {
 
     @fill_row(problem, window, i)
     if problem.first.ends[i - 1] == window.first.end {
+      proof subtrees_fit(problem)
       add_descendants(edit @paired[i - 1], @best[i], problem.second, window.second)
     }
   }
@@ -245,7 +249,13 @@ fn Tables.solve(edit self, problem: Problem, window: Window) {
 fn add_descendants(edit paired: [Int], inside: [Int], second: Shape, columns: Span) {
   proved require paired.size == second.ends.size,
     inside.size == paired.size + 1,
-    columns.from <= columns.end <= paired.size
+    0 < columns.from <= columns.end <= paired.size
+  proved require every j in columns.from..columns.end {
+    if second.ends[j - 1] == columns.end {
+      inside[j] >= 0 and paired[j - 1] + inside[j] <= Int.max_value()
+    }
+  }
+
   claim every j, end in second.ends {
     paired[j]
       == (old paired)[j]
@@ -328,6 +338,7 @@ inline fn fill_cells(
 
     // Leave out node j, or leave out node i, or pair the two.
     proof three_choices(problem, i, window.first.end, j, window.second.end)
+    proof most_fits(problem, i, window.first.end, j, window.second.end)
     best = max(best, max(next[j], paired[j] + after_subtree[ends[j]]))
     row[j] = best
   }

@@ -2,7 +2,8 @@
 # Adds the package to a new program, as a user would, and then proves and runs that program.
 #
 # A user has to prove the package's generic `proved require`s again for their own labels. That
-# can't be done for labels that hold floats or Maps, and the package's own proofs wouldn't notice.
+# can't be done for labels that hold floats or Maps, or for costs that can panic, and the package's
+# own proofs wouldn't notice.
 set -eu
 
 package=$PWD
@@ -11,7 +12,8 @@ trap 'rm -rf "$program"' EXIT
 cd "$program"
 
 stet new . tool empty
-stet add "$package" me/tree_edit
+stet add "$package" me/tree_edit > added.txt 2>&1 || { cat added.txt; exit 1; }
+if grep 'could panic' added.txt; then exit 1; fi
 
 cat > src/main.stet <<'END'
 import me/tree_edit { Cost, Costs, Forest, compare }
@@ -24,6 +26,22 @@ fn element(width: F64, take attributes: List<(Text, Text)>) -> Element {
 
 fn weight(element: Element) -> Cost { 1 + element.attributes.size }
 fn restyle(_from: Element, _to: Element) -> Cost { 1 }
+
+// This label is recursive, and its costs recurse and can panic.
+type Term = number(F64) | sum(List<Term>)
+
+fn value(term: Term) -> Cost {
+  match term {
+    :number(x) => x.to_int() else panic("not a whole number")
+    :sum(terms) => terms.sum(inner => value(inner))
+  }
+}
+
+fn gap(from: Term, to: Term) -> Cost { (value(from) - value(to)).abs() }
+
+// These costs panic on a label that isn't in their table.
+fn listed(base: Char, table: Map<Char, Int>) -> Cost { table[base] }
+fn dearer(from: Char, to: Char, table: Map<Char, Int>) -> Cost { max(table[from], table[to]) }
 
 fn report<Label: Owned + Equal + Copy>(
   first: Forest<Label>,
@@ -47,6 +65,19 @@ fn main() {
     Forest.tree(element(1.0, [("b", "2"), ("a", "1")]), [Forest.leaf(element(0.25, []))]),
     Costs { insert: weight, delete: weight, relabel: restyle },
   )
+
+  report(
+    Forest<Term>.leaf(:number(5.0)),
+    Forest<Term>.leaf(:sum([:number(3.0), :number(4.0)])),
+    Costs { insert: value, delete: value, relabel: gap },
+  )
+
+  table = Map<Char, Int>.of_pairs([('a', 2), ('u', 3)])
+  report(
+    Forest<Char>.leaf('a'),
+    Forest<Char>.from_outline([(0, 'u'), (1, 'a')]),
+    Costs { insert: listed(_, table), delete: listed(_, table), relabel: dearer(_, _, table) },
+  )
 }
 END
 
@@ -55,4 +86,6 @@ stet run > printed.txt
 diff - printed.txt <<'END'
 1 [0->0, 1->2] true
 1 [0->0, 1->1] true
+2 [0->0] true
+3 [0->1] true
 END

@@ -125,11 +125,11 @@ pub fn is_run_of_siblings(depths: [Size], at: Size, depth: Size, count: Size) ->
 // Adds a node, and makes the next `descendants` nodes its descendants.
 pub fn insert(edit depths: List<Size>, at: Size, depth: Size, descendants: Size) {
   require at + descendants <= depths.size
+  proved require is_outline(depths)
   claim depths == inserted(old depths, at, depth, descendants)
-  claim if is_outline(old depths) and can_insert(old depths, at, depth, descendants) {
-    is_outline(depths)
-  }
+  claim if can_insert(old depths, at, depth, descendants) { is_outline(depths) }
 
+  prove every node in 0..depths.size { depths[node] <= node }
   for edit inner in depths[at..at + descendants] { inner += 1 }
   depths.insert(at, depth)
 }

@@ -15,7 +15,8 @@ import ./pruning { is_cursor, pruned, pruned_is_part }
 //
 // Here and in its helpers, the costs are only for the claims. Those have conditions in place of a
 // `proved require`, which each user would have to prove again for their own labels, and couldn't if
-// those held floats or Maps.
+// those held floats or Maps, or if their costs could panic.
+// allow(slow-guard): it goes through the pairs anyway
 pub fn for_pairing<Label: Owned + Equal + Copy>(
   first: Forest<Label>,
   second: Forest<Label>,
@@ -23,6 +24,7 @@ pub fn for_pairing<Label: Owned + Equal + Copy>(
   costs: Costs<Label>,
 ) -> List<Edit<Label>> {
   spec is_valid = is_pairing(first.depths, second.depths, pairs)
+  require pairs.all(pair => pair.first < first.size() and pair.second < second.size())
   claim if is_valid { first.model().replayed(result) == some(second.model()) }
   claim if is_valid {
     costs.of_script(result) == costs.of_pairing(first.labels, second.labels, pairs)
@@ -52,6 +54,7 @@ fn relabellings<Label: Owned + Equal + Copy>(
   _costs: Costs<Label>,
 ) -> List<Edit<Label>> {
   spec is_valid = is_pairing(first.depths, second.depths, pairs)
+  require pairs.all(pair => pair.first < first.size() and pair.second < second.size())
   claim if is_valid {
     first.model().replayed(result) is some(renamed)
       and is_renamed(renamed, first.model(), second.model(), pairs)
@@ -153,7 +156,7 @@ fn insertions<Label: Owned + Equal + Copy>(
     if next < kept.size and kept[next] == at {
       next += 1
     } else {
-      descendants = kept.partition_point(node => node < ends[at]) - next
+      descendants = kept[next..].partition_point(node => node < ends[at])
       proof if is_valid {
         part = pruned(second.model(), kept, at + 1, next)
         pruned_is_part(second.model(), kept, at + 1, next)
