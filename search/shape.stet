@@ -15,10 +15,10 @@ pub spec fn is_nested(ends: [Int]) -> Bool {
 }
 
 // The nodes in `from..end`.
-pub data Span { from: Size, end: Size }
+pub data Span { from: Size, end: Size } where from <= end
 
 pub fn Span.is_empty(self) -> Bool { @from >= @end }
-pub spec fn Span.size(self) -> Int { max(@end - @from, 0) }
+pub spec fn Span.size(self) -> Int { @end - @from }
 
 // Whether the nodes in `from..end` are whole subtrees.
 pub spec fn Shape.is_closed(self, from: Int, end: Int) -> Bool {

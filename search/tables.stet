@@ -52,16 +52,20 @@ pub fn best_pairing(problem: Problem, take savings: List<List<Int>>) -> Found {
   var pairs = List<Pair>(), pending = List<Window>()
   proof ties.none_missed_at_first(problem, whole)
   tables.trace(problem, whole, edit pairs, edit pending)
-  while pending.pop() is some(window) {
+
+  // Each window is below its own node of the first forest, so this many passes are enough.
+  for done in 0..whole.first.end {
     invariant tables.has_room(problem) and is_complete(tables.paired, problem)
     invariant is_partial(problem, pairs, pending) and promised(problem, pairs, pending) == saving
     invariant misses_none(problem, pairs, pending)
-    decreases backlog(pending)
+    invariant backlog(pending) <= whole.first.end - done
 
+    window = pending.pop() else break
     tables.fill(problem, window)
     tables.trace(problem, window, edit pairs, edit pending)
   }
 
+  prove pending.is_empty()
   proof ties.full_at_last(problem, pairs)
   Found { pairs, saving }
 }
@@ -98,7 +102,7 @@ fn Tables.trace(
     invariant misses_none(problem, pairs, pending + [rest])
 
     invariant backlog(pending) + rest.first.size() <= backlog(old pending) + window.first.size()
-    decreases rest.first.size()
+    decreases rest.first.end - rest.first.from
 
     if @partner(problem, rest) is some(j) {
       rest = pair_first_node(problem, rest, j, edit pairs, edit pending)

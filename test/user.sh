@@ -13,7 +13,7 @@ cd "$program"
 
 stet new . tool empty
 stet add "$package" me/tree_edit > added.txt 2>&1 || { cat added.txt; exit 1; }
-if grep 'could panic' added.txt; then exit 1; fi
+if grep -E 'could panic|may not terminate' added.txt; then exit 1; fi
 
 cat > src/main.stet <<'END'
 import me/tree_edit { Cost, Costs, Forest, compare }

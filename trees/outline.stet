@@ -47,6 +47,7 @@ pub fn subtree_ends(depths: [Size]) -> List<Size> {
   var ends = List.filled(depths.size, Size(0))
   for at in reverse 0..depths.size {
     invariant every later in at..depths.size { is_subtree_end(depths, later, ends[later]) }
+    invariant every later in at..depths.size { later < ends[later] }
 
     var end = at + 1
     while end < depths.size and depths[end] > depths[at] {
