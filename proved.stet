@@ -25,8 +25,13 @@ fn relabel_cost(from: Int, to: Int, tables: CostTables) -> Cost {
 // Compares two forests, and applies the script to the first, as a user would.
 pub fn compare_and_apply(first: Forest<Int>, second: Forest<Int>, tables: CostTables) -> Forest<Int>
     fails CostOverflow | BadScript {
+  claim never panics
+  claim terminates
   claim never fails BadScript
   claim if succeeds { result == second }
+
+  // The cost of relabelling is never asked about equal labels.
+  claim before relabel_cost(from, to, _) { from != to }
 
   costs = Costs<Int> {
     insert: insert_cost(_, tables),

@@ -36,6 +36,18 @@ test "keeping a label is free, whatever the costs say" {
   expect compare(parse("a(b)"), parse("a(b)"), flat_costs(1, 1, 5)).distance == 0
 }
 
+fn never_equal(from: Color, to: Color) -> Cost {
+  if from == to { panic("relabel was asked about equal labels") }
+  1
+}
+
+test "the cost of relabelling is never asked about equal labels" (first: Sketch, second: Sketch) {
+  costs = Costs<Color> { ..Costs<Color>.unit(), relabel: never_equal }
+  found = compare(drawn(first), drawn(second), costs)
+  expect found.script.sum(change => costs.of(change)) == found.distance
+  expect costs.of(:relabel(0, :red, :red)) == 0
+}
+
 test "the largest cost rules relabelling out" {
   costs = flat_costs(2, 3, Int.max_value())
   expect compare(parse("a(b(c) d)"), parse("x(y(c) z)"), costs).distance == 15
