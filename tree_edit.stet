@@ -13,6 +13,7 @@ import ./trees/forest
 import ./trees/pairing
 import ./trees/rivals { edits_each_once, obeys_triangle }
 import ./trees/script
+import ./trees/script_rules { is_called_for, is_complete, is_in_order }
 
 pub type Forest<Label: Owned> = forest.Forest<Label>
 pub type Orphan = forest.Orphan
@@ -71,12 +72,39 @@ pub fn compare<Label: Owned + Equal + Copy>(
     costs.of_pairing(first.labels, second.labels, result.pairs) == result.distance
   }
 
+  // The script relabels just the pairs whose labels differ, and deletes and inserts just the
+  // unpaired nodes, in the order and with the numbers that `Comparison` gives.
+  claim if succeeds {
+    every change in result.script {
+      is_called_for(change, first.model(), second.model(), result.pairs)
+    }
+  }
+
+  claim if succeeds {
+    is_complete(result.script, first.model(), second.model(), result.pairs)
+  }
+
+  claim if succeeds { is_in_order(result.script) }
+
   // A node is never deleted and another inserted if they could be one more pair for the same cost.
   claim if succeeds {
     every i, from in first.labels {
       every j, to in second.labels {
         if pairing.can_add(first.depths, second.depths, result.pairs, i, j) {
           costs.of_change(from, to) > costs.delete(from) + costs.insert(to)
+        }
+      }
+    }
+  }
+
+  // The same holds of the script's own edits, which are what a user is shown.
+  claim if succeeds {
+    every deletion in result.script {
+      every insertion in result.script {
+        if deletion is :delete(i, from)
+            and insertion is :insert(j, to, _, _)
+            and pairing.can_add(first.depths, second.depths, result.pairs, i, j) {
+          costs.of_change(from, to) > costs.of(deletion) + costs.of(insertion)
         }
       }
     }

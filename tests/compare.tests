@@ -152,6 +152,36 @@ test "the script deletes and inserts just the nodes that aren't paired" (
   expect in_second.sorted() == List.filled_by(second.size, at => Int(at))
 }
 
+// The script that README.md describes for a pairing.
+fn script_for(first: Forest<Color>, second: Forest<Color>, pairs: [Pair]) -> List<Edit<Color>> {
+  var script = List<Edit<Color>>()
+  for pair in pairs {
+    (from, to) = (first.labels[pair.first], second.labels[pair.second])
+    if from != to { script.push(:relabel(pair.first, from, to)) }
+  }
+
+  for at, label in reverse first.labels {
+    if pairs.all(pair => pair.first != at) { script.push(:delete(at, label)) }
+  }
+
+  for at, label in second.labels {
+    if pairs.any(pair => pair.second == at) { continue }
+    descendants = pairs.count(pair => is_ancestor(second, at, pair.second))
+    script.push(:insert(at, label, second.depths[at], descendants))
+  }
+
+  script
+}
+
+test "the script relabels, deletes from last to first, and inserts from first to last" (
+  first: Sketch,
+  second: Sketch,
+  prices: Prices,
+) {
+  found = compare(drawn(first), drawn(second), prices.costs())
+  expect found.script == script_for(drawn(first), drawn(second), found.pairs)
+}
+
 test "equal forests need no edits, even where edits are free" (sketch: Sketch, prices: Prices) {
   costs = scaled_costs(each(prices, with_more_ties(prices)), each(0, 1))
   expect compare(drawn(sketch), drawn(sketch), costs).script.is_empty()

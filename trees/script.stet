@@ -6,6 +6,7 @@ import ./forest { Edit, Forest, Model }
 import ./outline
 import ./pairing { Pair, is_pairing }
 import ./pruning { is_cursor, pruned, pruned_is_part }
+import ./script_rules { deletes, inserts, is_called_for, is_complete, is_in_order, relabels }
 
 // Returns the edits that turn the first forest into the second and keep just the nodes of `pairs`.
 //
@@ -30,6 +31,13 @@ pub fn for_pairing<Label: Owned + Equal + Copy>(
     costs.of_script(result) == costs.of_pairing(first.labels, second.labels, pairs)
   }
 
+  claim if is_valid { is_in_order(result) }
+  claim if is_valid {
+    every change in result { is_called_for(change, first.model(), second.model(), pairs) }
+  }
+
+  claim if is_valid { is_complete(result, first.model(), second.model(), pairs) }
+
   (kept_first, kept_second) = (pairs.map(pair => pair.first), pairs.map(pair => pair.second))
   var script = relabellings(first, second, pairs, costs)
   spec renamed = first.model().replayed(script) else first.model()
@@ -40,6 +48,16 @@ pub fn for_pairing<Label: Owned + Equal + Copy>(
     joined(first.model(), script, renamed, deleting)
     joined(first.model(), script + deleting, pruned(renamed, kept_first, 0, 0), inserting)
     three_parts(costs, first.labels, second.labels, pairs, kept_first, kept_second)
+    parts_follow_rules(
+      first.model(),
+      second.model(),
+      pairs,
+      kept_first,
+      kept_second,
+      script,
+      deleting,
+      inserting,
+    )
   }
 
   script.append(deleting)
@@ -65,6 +83,10 @@ fn relabellings<Label: Owned + Equal + Copy>(
       == pairs.sum(pair => _costs.of_change(first.labels[pair.first], second.labels[pair.second]))
   }
 
+  claim if is_valid {
+    are_relabellings(result, first.model(), second.model(), pairs, pairs.size)
+  }
+
   var script = List<Edit<Label>>()
   for done, pair in pairs {
     invariant if is_valid {
@@ -75,6 +97,10 @@ fn relabellings<Label: Owned + Equal + Copy>(
     invariant if is_valid {
       _costs.of_script(script)
         == pairs[..done].sum(p => _costs.of_change(first.labels[p.first], second.labels[p.second]))
+    }
+
+    invariant if is_valid {
+      are_relabellings(script, first.model(), second.model(), pairs, done)
     }
 
     (from, to) = (first.labels[pair.first], second.labels[pair.second])
@@ -105,6 +131,8 @@ fn deletions<Label: Owned + Equal + Copy>(
         - kept.sum(at => _costs.delete(first.labels[at]))
   }
 
+  claim if is_valid { are_deletions(result, first.model(), kept, 0) }
+
   var script = List<Edit<Label>>()
   var next = kept.size  // The kept nodes from `next` on have been passed.
   for at, label in reverse first.labels {
@@ -115,6 +143,8 @@ fn deletions<Label: Owned + Equal + Copy>(
           == first.labels[at..].sum(each => _costs.delete(each))
             - kept[next..].sum(node => _costs.delete(first.labels[node]))
     }
+
+    invariant if is_valid { are_deletions(script, first.model(), kept, at) }
 
     if next > 0 and kept[next - 1] == at {
       next -= 1
@@ -141,6 +171,10 @@ fn insertions<Label: Owned + Equal + Copy>(
         - kept.sum(at => _costs.insert(second.labels[at]))
   }
 
+  claim if is_valid {
+    are_insertions(result, second.model(), kept, second.labels.size)
+  }
+
   ends = outline.subtree_ends(second.depths)
   var script = List<Edit<Label>>()
   var next = 0  // The kept nodes before `next` have been passed.
@@ -153,6 +187,8 @@ fn insertions<Label: Owned + Equal + Copy>(
             - kept[..next].sum(node => _costs.insert(second.labels[node]))
     }
 
+    invariant if is_valid { are_insertions(script, second.model(), kept, at) }
+
     if next < kept.size and kept[next] == at {
       next += 1
     } else {
@@ -161,6 +197,7 @@ fn insertions<Label: Owned + Equal + Copy>(
         part = pruned(second.model(), kept, at + 1, next)
         pruned_is_part(second.model(), kept, at + 1, next)
         pruning.kept_descendants(part, second.model(), kept, at, next, ends[at], descendants)
+        kept_below(second.depths, kept, at, next, ends[at], descendants)
         put_back(part, at, descendants, :insert(at, label, second.depths[at], descendants))
       }
 

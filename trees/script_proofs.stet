@@ -98,3 +98,103 @@ proof fn three_parts<Label: Owned + Equal>(
     three_parts(costs, first, second, pairs[..last], kept_first[..last], kept_second[..last])
   }
 }
+
+// Whether these are the relabellings of the first `done` pairs, in order.
+spec fn are_relabellings<Label: Owned + Equal>(
+  script: [Edit<Label>],
+  first: Model<Label>,
+  second: Model<Label>,
+  pairs: [Pair],
+  done: Int,
+) -> Bool {
+  0 <= done <= pairs.size
+    and is_in_order(script)
+    and (every change in script {
+      change is :relabel(at, _, _)
+        and is_called_for(change, first, second, pairs)
+        and (done == pairs.size or at < pairs[done].first)
+    })
+    and every pair in pairs[..done] {
+      first.labels.get(pair.first) == second.labels.get(pair.second) or relabels(script, pair.first)
+    }
+}
+
+// Whether these are the deletions of the nodes from `from` on that aren't kept, in order.
+spec fn are_deletions<Label: Owned + Equal>(
+  script: [Edit<Label>],
+  first: Model<Label>,
+  kept: [Int],
+  from: Int,
+) -> Bool {
+  is_in_order(script)
+    and (every change in script {
+      change is :delete(at, label)
+        and at >= from
+        and first.labels.get(at) == some(label)
+        and not kept.has(at)
+    })
+    and every at in from..first.labels.size { kept.has(at) or deletes(script, at) }
+}
+
+// Whether these are the insertions of the nodes before `end` that aren't kept, in order.
+spec fn are_insertions<Label: Owned + Equal>(
+  script: [Edit<Label>],
+  second: Model<Label>,
+  kept: [Int],
+  end: Int,
+) -> Bool {
+  is_in_order(script)
+    and (every change in script {
+      change is :insert(at, label, depth, descendants)
+        and at < end
+        and second.labels.get(at) == some(label)
+        and second.depths.get(at) == some(depth)
+        and descendants == count_below(second.depths, kept, at)
+        and not kept.has(at)
+    })
+    and every at in 0..end { kept.has(at) or inserts(script, at) }
+}
+
+spec fn count_below(depths: [Int], kept: [Int], at: Int) -> Int {
+  kept.count(node => outline.is_ancestor(depths, at, node))
+}
+
+// The kept nodes below a node are a run of `kept`.
+proof fn kept_below(depths: [Int], kept: [Int], at: Int, next: Int, end: Int, count: Int) {
+  require is_cursor(kept, depths.size, at + 1, next),
+    is_cursor(kept, depths.size, end, next + count)
+  require outline.is_subtree_end(depths, at, end), count >= 0
+  claim count_below(depths, kept, at) == count
+
+  prove every t, node in kept {
+    outline.is_ancestor(depths, at, node) == (next <= t < next + count)
+  }
+
+  prove count_below(depths, kept[..next], at) == 0
+  prove count_below(depths, kept[next..next + count], at) == count
+  prove count_below(depths, kept[next + count..], at) == 0
+  prove kept == kept[..next] + kept[next..next + count] + kept[next + count..]
+}
+
+// One after another, the three parts are the script that README.md describes.
+proof fn parts_follow_rules<Label: Owned + Equal>(
+  first: Model<Label>,
+  second: Model<Label>,
+  pairs: [Pair],
+  kept_first: [Int],
+  kept_second: [Int],
+  relabelling: [Edit<Label>],
+  deleting: [Edit<Label>],
+  inserting: [Edit<Label>],
+) {
+  require kept_first == pairs.map(pair => Int(pair.first))
+  require kept_second == pairs.map(pair => Int(pair.second))
+  require are_relabellings(relabelling, first, second, pairs, pairs.size)
+  require are_deletions(deleting, first, kept_first, 0)
+  require are_insertions(inserting, second, kept_second, second.labels.size)
+
+  spec script = relabelling + deleting + inserting
+  claim is_in_order(script)
+  claim every change in script { is_called_for(change, first, second, pairs) }
+  claim is_complete(script, first, second, pairs)
+}
