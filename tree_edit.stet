@@ -8,6 +8,7 @@ import ./search/direction
 import ./search/pairings { saved }
 import ./search/problem { cell }
 import ./search/stakes { Stakes }
+import ./search/twins { are_level }
 import ./trees/costs as pricing
 import ./trees/forest
 import ./trees/pairing
@@ -110,6 +111,9 @@ pub fn compare<Label: Owned + Equal + Copy>(
     }
   }
 
+  // Equal forests need no edits, even if edits are free.
+  claim if succeeds and first == second { result.script.is_empty() }
+
   // No script that edits each node at most once is cheaper, and under the triangle inequality none
   // is.
   claim if succeeds {
@@ -148,12 +152,16 @@ fn cheapest_pairing<Label: Owned + Equal>(
       and rivals.no_pairing_is_cheaper(costs, first.model(), second.model(), result.1)
   }
 
+  claim if succeeds and first == second { are_level(result.0) }
+
   deletions = first.labels.map(label => costs.delete(label))
   insertions = second.labels.map(label => costs.insert(label))
 
   // No saving is more than this, so once it fits, all of the search's sums do.
   replacement = total(deletions).checked_add(total(insertions)) else fail CostOverflow {}
 
+  prove every deletion in deletions { deletion <= deletions.sum() }
+  prove every insertion in insertions { insertion <= insertions.sum() }
   savings = List.filled_by(first.size(), i => List.filled_by(second.size(), j => {
     deletions[i] + insertions[j] - costs.of_change(first.labels[i], second.labels[j])
   }))

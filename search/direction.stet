@@ -12,6 +12,7 @@ import ./shape { Shape }
 import ./stakes { Stakes, picked, picked_once }
 import ./tables { Found }
 import ./ties { fits, is_full }
+import ./twins { are_level, are_twins, keeping_is_free }
 
 // Returns a pairing of two outlines that saves the most, if pairing nodes i and j saves
 // `savings[i][j]`. No pair can be added to it for nothing. The pairs are in preorder.
@@ -31,10 +32,15 @@ pub fn best_pairing(
   }
 
   claim ties.is_full_in_depths(first, second, old savings, result.pairs)
+  claim if first == second and keeping_is_free(old savings, stakes) { are_level(result.pairs) }
 
   problem = Problem(Shape.of(first), Shape.of(second), proof_only(savings), stakes)
   (first_mirror, second_mirror) =
     (Mirror.of(first, problem.first), Mirror.of(second, problem.second))
+  prove if first == second {
+    problem.first == problem.second and first_mirror == second_mirror
+  }
+
   found = if work(problem.first, problem.second) <= work(first_mirror.shape, second_mirror.shape) {
     tables.best_pairing(problem, savings)
   } else {
@@ -53,6 +59,7 @@ fn in_preorder(pairs: [Pair], _problem: Problem) -> List<Pair> {
   claim pairings.is_ordered(_problem, result)
     and saved(_problem.savings, result) == saved(_problem.savings, pairs)
   claim every pair in pairs { result.has(pair) }
+  claim if are_level(pairs) { are_level(result) }
 
   pairs.sorted_by(pair => pair.first)
 }
@@ -73,6 +80,7 @@ fn best_in_mirror(
     is_grid(savings, _problem.first.ends.size, _problem.second.ends.size)
   proved require first.reflects(_problem.first), second.reflects(_problem.second)
   claim result.is_best(_problem)
+  claim if are_twins(_problem) and first == second { are_level(result.pairs) }
 
   table = mirrored(savings, first, second)
   spec stakes = Stakes {

@@ -11,6 +11,7 @@ import ./pairings { is_free, is_partial, promised }
 import ./problem { Problem, Window, cell, is_grid, most_fits, subtrees_fit, three_choices }
 import ./shape { Shape, Span }
 import ./ties { misses_none }
+import ./twins { stays_level }
 
 type Tables {
   // What's saved by pairing nodes i and j, along with the best pairing of their descendants once
@@ -38,6 +39,7 @@ pub fn best_pairing(problem: Problem, take savings: List<List<Int>>) -> Found {
   proved require savings == problem.savings,
     is_grid(savings, problem.first.ends.size, problem.second.ends.size)
   claim result.is_best(problem)
+  claim if twins.are_twins(problem) { twins.are_level(result.pairs) }
 
   whole = Window { first: problem.first.whole(), second: problem.second.whole() }
   var tables = Tables.solved(problem, savings)
@@ -57,7 +59,7 @@ pub fn best_pairing(problem: Problem, take savings: List<List<Int>>) -> Found {
   for done in 0..whole.first.end {
     invariant tables.has_room(problem) and is_complete(tables.paired, problem)
     invariant is_partial(problem, pairs, pending) and promised(problem, pairs, pending) == saving
-    invariant misses_none(problem, pairs, pending)
+    invariant misses_none(problem, pairs, pending) and stays_level(problem, pairs, pending)
     invariant backlog(pending) <= whole.first.end - done
 
     window = pending.pop() else break
@@ -88,8 +90,9 @@ fn Tables.trace(
     has_rows_from(@best, problem, window, window.first.from)
   proved require is_partial(problem, pairs, pending), is_free(problem, pairs, pending, window)
   proved require misses_none(problem, pairs, pending + [window])
+  proved require stays_level(problem, pairs, pending + [window])
   claim is_partial(problem, pairs, pending) and promised(problem, pairs, pending) == goal
-  claim misses_none(problem, pairs, pending)
+  claim misses_none(problem, pairs, pending) and stays_level(problem, pairs, pending)
   claim backlog(pending) <= backlog(old pending) + window.first.size()
 
   var rest = copy window
@@ -101,9 +104,11 @@ fn Tables.trace(
     // No best pairing that has them uses a node that was passed over.
     invariant misses_none(problem, pairs, pending + [rest])
 
+    invariant stays_level(problem, pairs, pending + [rest])
     invariant backlog(pending) + rest.first.size() <= backlog(old pending) + window.first.size()
     decreases rest.first.end - rest.first.from
 
+    proof twins.own_partner(problem, rest)
     if @partner(problem, rest) is some(j) {
       rest = pair_first_node(problem, rest, j, edit pairs, edit pending)
     } else {
@@ -129,6 +134,10 @@ fn Tables.partner(self, problem: Problem, window: Window) -> Size? {
       and problem.most_with(window, j) == problem.most_in(window)
   } else {
     ties.has_no_partner(problem, window)
+  }
+
+  claim if problem.most_with(window, window.second.from) == problem.most_in(window) {
+    result == window.second.from
   }
 
   i = window.first.from
@@ -160,6 +169,10 @@ fn pair_first_node(
   claim promised(problem, pairs, pending) + problem.most_in(result)
     == promised(problem, old pairs, old pending) + problem.most_in(window)
   claim misses_none(problem, pairs, pending + [result])
+  claim if j == window.first.from and stays_level(problem, old pairs, old pending + [window]) {
+    stays_level(problem, pairs, pending + [result])
+  }
+
   claim backlog(pending) + result.first.size() <= backlog(old pending) + window.first.size()
 
   pair = Pair { first: window.first.from, second: j }
