@@ -1,0 +1,47 @@
+// Large trees of awkward shapes, for the scripts beside this file.
+import random
+import tree_edit { Forest }
+
+pub type Kind = chain | star | bushy | left_comb | right_comb | zigzag
+
+fn depths(kind: Kind, size: Size, edit rng: random.Rng) -> List<Int> {
+  match kind {
+    :chain => List.filled_by(size, at => Int(at))
+    :star => List.filled_by(size, at => min(at, 1))
+    :bushy => bushy(size, edit rng)
+    :left_comb => comb(size / 2, _ => false)
+    :right_comb => comb(size / 2, _ => true)
+    :zigzag => comb(size / 2, depth => depth % 2 == 0)
+  }
+}
+
+// A random tree of up to eight levels.
+fn bushy(size: Size, edit rng: random.Rng) -> List<Int> {
+  var depths: List<Int> = [0]
+  for at in 1..size {
+    var depth = min(depths[at - 1] + 1, 7)
+    while depth > 1 and rng.below(2) == 0 { depth -= 1 }
+    depths.push(depth)
+  }
+
+  depths
+}
+
+// A chain with one leaf beside each node but the root.
+fn comb(levels: Size, is_leaf_first: fn(Int) -> Bool) -> List<Int> {
+  var depths: List<Int> = [0]
+  for depth in 1..=levels {
+    if is_leaf_first(depth) { depths.push(depth) }
+    depths.push(depth)
+  }
+
+  for depth in reverse 1..=levels {
+    if not is_leaf_first(depth) { depths.push(depth) }
+  }
+
+  depths
+}
+
+pub fn tree(kind: Kind, size: Size, edit rng: random.Rng) -> Forest<Int> {
+  Forest.from_outline(depths(kind, size, edit rng).map(depth => (Size(depth), rng.below(10))))
+}
