@@ -24,7 +24,7 @@ fn check(kind: Kind, first_size: Size, second_size: Size, at_start: Int) {
   var rng = random.new(1)
   first = tree(kind, first_size, edit rng)
   second = tree(kind, second_size, edit rng)
-  _ = compare(first, second, Costs.unit())
+  _ = first.after(compare(first, second, Costs.unit()).script)
   used = peak_memory() - at_start
   allowed = bytes_per_pair * first.size() * second.size()
     + bytes_per_node * (first.size() + second.size())

@@ -2,7 +2,7 @@
 // any depth.
 part edits
 
-import ./outline { is_outline }
+import ./outline { depth_limit, is_ancestor, is_outline }
 
 // Any number of trees, side by side. A tree is a forest with one root, and deleting that root
 // leaves a forest of its children. Nodes are numbered from 0 in preorder, and each has a label and
@@ -22,6 +22,18 @@ Orphan is Shown {
 
 // Makes a forest from each node's depth and label, in preorder. A root has depth 0.
 pub fn Forest.from_outline(take lines: List<(Size, Label)>) -> Forest<Label> fails Orphan {
+  spec given = (old lines).map(line => line.0)
+  claim succeeds == is_outline(given)
+  claim if succeeds {
+    result.depths == given and identical(result.labels, (old lines).map(line => line.1))
+  }
+
+  claim if fails Orphan(orphan) {
+    orphan.at < given.size
+      and is_outline(given[..orphan.at])
+      and given[orphan.at] > depth_limit(given, orphan.at)
+  }
+
   var labels = List<Label>(), depths = List<Size>()
   for at, (depth, label) in take lines {
     if not outline.can_follow(depths, depth) { fail Orphan { at } }
@@ -33,11 +45,18 @@ pub fn Forest.from_outline(take lines: List<(Size, Label)>) -> Forest<Label> fai
 }
 
 // Makes a tree of one node.
-pub fn Forest.leaf(take label: Label) -> Forest<Label> { Forest { labels: [label], depths: [0] } }
+pub fn Forest.leaf(take label: Label) -> Forest<Label> {
+  claim identical(result.labels, [old label]) and result.depths == [0]
+
+  Forest { labels: [label], depths: [0] }
+}
 
 // Makes a tree from its root's label and its subtrees. It moves all of their nodes, so use
 // `from_outline` to build a tree that's thousands of levels deep.
 pub fn Forest.tree(take label: Label, take children: List<Forest<Label>>) -> Forest<Label> {
+  claim result.depths
+    == [0] + (old children).flat_map(child => child.depths.map(depth => depth + 1))
+
   var labels: List<Label> = [label], depths: List<Size> = [0]
   for child in take children {
     for depth in child.depths { depths.push(depth + 1) }
@@ -53,6 +72,8 @@ pub fn Forest.size(self) -> Size { @depths.size }
 // Returns the position just after a node's last descendant.
 pub fn Forest.subtree_end(self, at: Size) -> Size {
   require at < @depths.size
+  claim at < result <= @depths.size
+  claim every node in 0..@depths.size { is_ancestor(@depths, at, node) == (at < node < result) }
 
   outline.subtree_end(@depths, at)
 }
@@ -60,6 +81,8 @@ pub fn Forest.subtree_end(self, at: Size) -> Size {
 // Returns the position of a node's parent, or none for a root.
 pub fn Forest.parent(self, at: Size) -> Int? {
   require at < @depths.size
+  claim (result is none) == (@depths[at] == 0)
+  claim if result is some(parent) { outline.is_parent(@depths, parent, at) }
 
   @depths[..at].find_last_where(depth => depth < @depths[at])
 }
@@ -67,6 +90,12 @@ pub fn Forest.parent(self, at: Size) -> Int? {
 // Returns the positions of a node's children, from left to right.
 pub fn Forest.children(self, at: Size) -> List<Size> {
   require at < @depths.size
+  claim every child in result { outline.is_parent(@depths, at, child) }
+  claim every node in 0..@depths.size {
+    if outline.is_parent(@depths, at, node) { result.has(node) }
+  }
+
+  claim every i in 1..result.size { result[i - 1] < result[i] }
 
   var children = List<Size>()
   for inner in at + 1..@subtree_end(at) {

@@ -1,4 +1,6 @@
-import ./samples { parse }
+import sim
+import tasks
+import ./samples { Color, Sketch, drawn, parse }
 
 test "a tree is built from its subtrees" {
   tree = Forest.tree('a', [Forest.tree('b', [Forest.leaf('c')]), Forest.leaf('d')])
@@ -8,6 +10,11 @@ test "a tree is built from its subtrees" {
 
 test "a child that's a forest gives each of its roots" {
   expect Forest.tree('a', [parse("b c(d)"), parse(""), parse("e")]) == parse("a(b c(d) e)")
+}
+
+test "a tree has its subtrees' labels in order" (a: Sketch, b: Sketch, c: Sketch, root: Color) {
+  tree = Forest.tree(root, [drawn(a), drawn(b), drawn(c)])
+  expect tree.labels == [root].list() + drawn(a).labels + drawn(b).labels + drawn(c).labels
 }
 
 fn with_depths(depths: [Size]) -> Forest<Char> {
@@ -27,6 +34,26 @@ test "a node's relatives are found" {
   expect all.map(at => forest.parent(at)) == [none, 0, 1, 1, 0, none]
   expect all.map(at => forest.subtree_end(at)) == [5, 4, 3, 4, 5, 6]
   expect all.map(at => forest.children(at)) == [[1, 4], [2, 3], [], [], [], []]
+}
+
+test "asking for the relatives of a node that doesn't exist is a panic" {
+  forest = parse("a(b)")
+  missing = forest.size()
+  sim.allow_panics(3)
+  expect tasks.isolated(() => forest.parent(missing)) fails tasks.StopReport { .. }
+  expect tasks.isolated(() => forest.children(missing)) fails tasks.StopReport { .. }
+  expect tasks.isolated(() => forest.subtree_end(missing)) fails tasks.StopReport { .. }
+}
+
+test "a forest that's shown reads back the same" (sketch: Sketch) {
+  colored = drawn(sketch)
+  lines =
+    List.filled_by(colored.size(), at => { (colored.depths[at], Char(colored.labels[at].name[0])) })
+
+  forest = Forest.from_outline(lines)
+  text = "{forest}"
+  expect parse(text) == forest
+  expect text.count("(") == text.count(")")
 }
 
 test "a forest is shown with its children in brackets" {

@@ -17,6 +17,10 @@ pub spec fn is_ancestor(depths: [Int], above: Int, below: Int) -> Bool {
     and every at in above + 1..below + 1 { depths[at] > depths[above] }
 }
 
+pub spec fn is_parent(depths: [Int], above: Int, below: Int) -> Bool {
+  is_ancestor(depths, above, below) and depths[below] == depths[above] + 1
+}
+
 // Whether a node's descendants are just the nodes between it and `end`.
 pub spec fn is_subtree_end(depths: [Int], at: Int, end: Int) -> Bool {
   0 <= at < end <= depths.size
