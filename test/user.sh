@@ -89,3 +89,9 @@ diff - printed.txt <<'END'
 2 [0->0] true
 3 [0->1] true
 END
+
+# The example in README.md prints what README.md says.
+block() { sed -n '/^```'"$1"'$/,/^```$/p' "$package/README.md" | grep -v '^```'; }
+block stet > src/main.stet
+stet run > printed.txt
+block text | diff - printed.txt
