@@ -160,8 +160,6 @@ fn cheapest_pairing<Label: Owned + Equal>(
   // No saving is more than this, so once it fits, all of the search's sums do.
   replacement = total(deletions).checked_add(total(insertions)) else fail CostOverflow {}
 
-  prove every deletion in deletions { deletion <= deletions.sum() }
-  prove every insertion in insertions { insertion <= insertions.sum() }
   savings = List.filled_by(first.size(), i => List.filled_by(second.size(), j => {
     deletions[i] + insertions[j] - costs.of_change(first.labels[i], second.labels[j])
   }))

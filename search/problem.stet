@@ -106,7 +106,6 @@ pub proof fn most_is_at_stake(problem: Problem, i: Int, i_end: Int, j: Int, j_en
   if i == i_end or j == j_end { return }
 
   (after_i, after_j) = (problem.first.ends[i], problem.second.ends[j])
-  three_choices(problem, i, i_end, j, j_end)
   most_is_at_stake(problem, i + 1, i_end, j, j_end)
   most_is_at_stake(problem, i, i_end, j + 1, j_end)
   most_is_at_stake(problem, i + 1, after_i, j + 1, after_j)
@@ -127,7 +126,6 @@ pub proof fn subtrees_fit(problem: Problem) {
       cell(problem.savings, i, j) + problem.most_below(i, j) <= Int.max_value()
     }
   } by {
-    three_choices(problem, i, problem.first.ends[i], j, problem.second.ends[j])
     most_fits(problem, i, problem.first.ends[i], j, problem.second.ends[j])
   }
 }

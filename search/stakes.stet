@@ -32,6 +32,5 @@ pub proof fn picked_once(stakes: [Int], nodes: [Int]) {
   if nodes.last() is some(last) {
     earlier = nodes[..nodes.size - 1]
     picked_once(stakes.with_item_at(last, 0), earlier)
-    prove picked(stakes, nodes) == picked(stakes.with_item_at(last, 0), earlier) + [stakes[last]]
   }
 }

@@ -193,7 +193,6 @@ fn pair_first_node(
   // If the descendants end where this window does, its `best` is theirs too. Filling it again
   // would take cubic time on two chains.
   if inside.first.end == window.first.end and inside.second.end == window.second.end {
-    proof ties.none_missed_in_empty(problem, pairs, both, pending + [inside])
     return inside
   }
 

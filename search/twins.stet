@@ -38,7 +38,6 @@ pub proof fn own_partner(problem: Problem, window: Window) {
 
   if are_twins(problem) and window.first == window.second {
     (at, end) = (window.first.from, window.first.end)
-    all_is_saved(problem, at, end)
     all_is_saved(problem, at + 1, problem.first.ends[at])
     all_is_saved(problem, problem.first.ends[at], end)
   }
@@ -53,7 +52,6 @@ proof fn all_is_saved(problem: Problem, from: Int, end: Int) {
   most_is_at_stake(problem, from, end, from, end)
   if from == end { return }
 
-  three_choices(problem, from, end, from, end)
   all_is_saved(problem, from + 1, problem.first.ends[from])
   all_is_saved(problem, problem.first.ends[from], end)
 }

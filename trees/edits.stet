@@ -86,10 +86,7 @@ pub fn Forest.after<Label: Owned + Equal + Copy>(self, script: [Edit<Label>]) ->
   for step, change in script {
     invariant @model().replayed(script[..step]) == some(forest.model())
 
-    forest.apply(change) catch reason {
-      proof stays_refused(@model(), script, step + 1)
-      fail BadScript { step, reason }
-    }
+    forest.apply(change) catch reason { fail BadScript { step, reason } }
   }
 
   forest
@@ -132,13 +129,4 @@ pub spec fn Model.replayed<Label: Owned + Equal>(self, script: [Edit<Label>]) ->
   last = script.last() else return some(self)
   before = @replayed(script[..script.size - 1]) else return none
   if before.fits(last) { some(before.edited(last)) } else { none }
-}
-
-proof fn stays_refused<Label: Owned + Equal>(
-  start: Model<Label>,
-  script: [Edit<Label>],
-  steps: Int,
-) {
-  require 0 <= steps <= script.size, start.replayed(script[..steps]) is none
-  claim start.replayed(script) is none
 }

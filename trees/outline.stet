@@ -51,6 +51,8 @@ pub fn subtree_ends(depths: [Size]) -> List<Size> {
   var ends = List.filled(depths.size, Size(0))
   for at in reverse 0..depths.size {
     invariant every later in at..depths.size { is_subtree_end(depths, later, ends[later]) }
+
+    // This follows, but `stet add` needs the short form to see that the inner loop ends.
     invariant every later in at..depths.size { later < ends[later] }
 
     var end = at + 1
@@ -134,7 +136,6 @@ pub fn insert(edit depths: List<Size>, at: Size, depth: Size, descendants: Size)
   claim depths == inserted(old depths, at, depth, descendants)
   claim if can_insert(old depths, at, depth, descendants) { is_outline(depths) }
 
-  prove every node in 0..depths.size { depths[node] <= node }
   for edit inner in depths[at..at + descendants] { inner += 1 }
   depths.insert(at, depth)
 }

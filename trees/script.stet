@@ -94,6 +94,7 @@ fn relabellings<Label: Owned + Equal + Copy>(
         and is_renamed(renamed, first.model(), second.model(), pairs[..done])
     }
 
+    // A pair that keeps its label has no edit, and costs nothing.
     invariant if is_valid {
       _costs.of_script(script)
         == pairs[..done].sum(p => _costs.of_change(first.labels[p.first], second.labels[p.second]))

@@ -165,15 +165,6 @@ proof fn kept_below(depths: [Int], kept: [Int], at: Int, next: Int, end: Int, co
     is_cursor(kept, depths.size, end, next + count)
   require outline.is_subtree_end(depths, at, end), count >= 0
   claim count_below(depths, kept, at) == count
-
-  prove every t, node in kept {
-    outline.is_ancestor(depths, at, node) == (next <= t < next + count)
-  }
-
-  prove count_below(depths, kept[..next], at) == 0
-  prove count_below(depths, kept[next..next + count], at) == count
-  prove count_below(depths, kept[next + count..], at) == 0
-  prove kept == kept[..next] + kept[next..next + count] + kept[next + count..]
 }
 
 // One after another, the three parts are the script that README.md describes.
