@@ -12,6 +12,9 @@
    cost. If a deleted node and an inserted one could be added to the pairs, keeping ancestry and
    order, then pairing them costs strictly more than deleting the one and inserting the other.
 9. Equal trees give an empty script, even if edits are free.
+10. A comparison always ends, and never panics unless my own costs do.
+11. Adding the package never stops me from proving my own program, even if my labels hold floats or
+    Maps, or my costs can panic.
 
 ## Other rules
 - The same trees and costs always give the same answer.

@@ -68,7 +68,8 @@ edit in place, and `forest.after(script)` returns a new forest. Both fail if an 
 
 A script from `compare` relabels, then deletes from last to first, and then inserts from first to
 last. So the `at` of a relabelling or a deletion is also that node's number in the first tree, and
-the `at` of an insertion is its number in the second.
+the `at` of an insertion is its number in the second. An inserted node has its depth in the second
+tree, and its `descendants` are the paired nodes below it there.
 
 ## Time and memory
 
@@ -91,34 +92,53 @@ test/large.stet prints such times. It takes a factor to scale its trees by.
 
 ## What's proved
 
-Whenever `compare` returns:
+`compare` always ends, and never panics: no index is out of range, and no sum overflows. It fails
+exactly when the costs overflow as described above. Otherwise:
 
 - Applying its script to the first tree succeeds, and gives the second.
 - The script's costs add up to the distance.
 - The pairing is one-to-one, and preserves ancestry and left-to-right order. Relabelling its pairs,
   and deleting or inserting the other nodes, costs the distance too.
-- No pair can be added for the same cost. If two unpaired nodes could be added to the pairing,
-  keeping ancestry and order, then pairing them costs strictly more than deleting the one and
-  inserting the other.
+- The script relabels just the pairs whose labels differ, and deletes and inserts just the unpaired
+  nodes, once each. Its edits are in the order, and have the numbers, that Edits gives above.
+- No pair can be added for the same cost. If a deleted node and an inserted one could be added to the
+  pairing, keeping ancestry and order, then pairing them costs strictly more than those two edits.
+- Equal trees give an empty script, even if edits are free.
 - No script that edits each node at most once is cheaper. Inserting a node counts as its one edit.
 - No script at all is cheaper, if the costs obey the triangle inequality. That is, going through
   another label never makes a relabelling, a deletion or an insertion cheaper.
 
-Also, `compare` fails exactly when the costs overflow as described above. Every node of a forest is a
-root or has a parent, whatever edits are made, and an edit that's refused changes nothing.
+`compare` never asks `relabel` about equal labels. Of forests, it's proved that:
 
-The proofs are checked for all forests of Int labels under any table of costs (proved.stet), and the
-code is the same for other labels.
+- Every node is a root or has a parent, whatever edits are made. An edit is refused exactly when it
+  doesn't fit, and then it changes nothing.
+- `from_outline` and `leaf` give the labels and depths that you asked for, and `tree` gives the
+  depths. `from_outline` fails exactly when a node has no parent, and names the first such node.
+- `parent`, `children` and `subtree_end` return just those relatives.
+- Nothing panics, unless you ask for the relatives of a node that doesn't exist. That's checked on
+  every call.
+
+### Where the proofs stop
+
+- They're checked for all forests of Int labels under any table of costs (proved.stet), and for the
+  demo's labels and costs. The code is the same for other labels, but a label that doesn't equal
+  itself breaks the rules.
+- They don't cover your own code. If one of your costs panics or never returns, so does `compare`.
+- They don't cover running out of memory, or out of stack while comparing a recursive label.
+- They say that `compare` ends, and not how soon.
 
 ## What's only tested
 
-- That `compare` does return. Its indexes and sums are checked as it runs, and it's tested with costs
-  as large as they can be, and on trees that are 200,000 nodes deep or wide.
+- Memory. test/memory.stet fails if a comparison's peak is over 20 bytes for each pair of nodes, 400
+  for each node and 8 MB to spare. It tries every shape in the table above, with Int labels.
+- That chains, and combs that lean the same way, stay about as quick as stars (test/speed.stet). The
+  times in the table were measured by hand.
 - That the edits, which the proofs define on lists of depths, are just those that SPEC.md describes.
   They're compared with edits on nested trees.
-- That the script deletes and inserts just the unpaired nodes, the order of its edits, and that it's
-  empty for equal trees even when edits are free.
-- That building, reading and printing a forest give what you asked for.
+- Which reason is given for a refused edit, and which step for a refused script.
+- The order of the labels that `tree` gives, and all that's printed.
+- That a program which adds the package can still be proved, if its labels hold floats or Maps or
+  its costs can panic. test/user.sh builds one, and runs the example above too.
 
 The distance is also compared with the textbook recurrence, and with a search of every script on
-forests of up to four nodes. Time and memory were measured by hand.
+forests of up to four nodes.
