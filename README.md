@@ -120,9 +120,8 @@ exactly when the costs overflow as described above. Otherwise:
 
 ### Where the proofs stop
 
-- They're checked for all forests of Int labels under any table of costs (proved.stet), and for the
-  demo's labels and costs. The code is the same for other labels, but a label that doesn't equal
-  itself breaks the rules.
+- They're checked for all forests of Int labels under any table of costs (proved.stet). The code is
+  the same for other labels, but a label that doesn't equal itself breaks the rules.
 - They don't cover your own code. If one of your costs panics or never returns, so does `compare`.
 - They don't cover running out of memory, or out of stack while comparing a recursive label.
 - They say that `compare` ends, and not how soon.
