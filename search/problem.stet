@@ -28,6 +28,9 @@ pub data Window { first: Span, second: Span }
 
 pub fn Window.is_empty(self) -> Bool { @first.is_empty() or @second.is_empty() }
 
+// The opposite, for a `proved require`, which mustn't call ordinary code (see `largest_int`).
+pub spec fn Window.has_pairs(self) -> Bool { @first.size() > 0 and @second.size() > 0 }
+
 pub spec fn is_grid(table: [List<Int>], rows: Int, columns: Int) -> Bool {
   table.size == rows and every row in table { row.size == columns }
 }

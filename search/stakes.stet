@@ -1,6 +1,10 @@
 // Why none of the search's sums can overflow. None of this runs.
 import ./problem { cell }
 
+// A `proved require` names this and doesn't call `Int.max_value()`. A user's prover would have to
+// assume that the call returns, and under a `must` line it then couldn't prove the search's guards.
+pub const largest_int = Int.max_value()
+
 // What it costs to leave out each node of the two forests.
 pub spec data Stakes { first: List<Int>, second: List<Int> }
 
@@ -14,7 +18,7 @@ pub spec fn Stakes.cover(self, savings: [List<Int>], rows: Int, columns: Int) ->
     and @second.size == columns
     and (every stake in @first { stake >= 0 })
     and (every stake in @second { stake >= 0 })
-    and @total() <= Int.max_value()
+    and @total() <= largest_int
     and every i, a in @first {
       every j, b in @second { cell(savings, i, j) <= a + b }
     }

@@ -10,6 +10,7 @@ import ../trees/pairing { Pair }
 import ./pairings { is_free, is_partial, promised }
 import ./problem { Problem, Window, cell, is_grid, most_fits, subtrees_fit, three_choices }
 import ./shape { Shape, Span }
+import ./stakes { largest_int }
 import ./ties { misses_none }
 import ./twins { stays_level }
 
@@ -128,7 +129,7 @@ fn Tables.partner(self, problem: Problem, window: Window) -> Size? {
   proved require @has_room(problem),
     is_complete(@paired, problem),
     has_rows_from(@best, problem, window, window.first.from)
-  proved require problem.is_closed(window), not window.is_empty()
+  proved require problem.is_closed(window), window.has_pairs()
   claim if result is some(j) {
     window.second.from <= j < window.second.end
       and problem.most_with(window, j) == problem.most_in(window)
@@ -158,7 +159,7 @@ fn pair_first_node(
   edit pairs: List<Pair>,
   edit pending: List<Window>,
 ) -> Window {
-  proved require not window.is_empty(),
+  proved require window.has_pairs(),
     window.second.from <= j < window.second.end,
     problem.most_with(window, j) == problem.most_in(window)
   proved require is_partial(problem, pairs, pending), is_free(problem, pairs, pending, window)
@@ -268,7 +269,7 @@ fn add_descendants(edit paired: [Int], inside: [Int], second: Shape, columns: Sp
     0 < columns.from <= columns.end <= paired.size
   proved require every j in columns.from..columns.end {
     if second.ends[j - 1] == columns.end {
-      inside[j] >= 0 and paired[j - 1] + inside[j] <= Int.max_value()
+      inside[j] >= 0 and paired[j - 1] + inside[j] <= largest_int
     }
   }
 
