@@ -1,5 +1,10 @@
 # Notes
 
+## Open questions
+- Should trees whose labels hold a NaN be comparable? `compare` refuses them, since `==` is all that it
+  knows of a label. The alternative is for the caller to pass a function that says when two labels are
+  the same, both to `compare` and to `apply`.
+
 ## Rules that must always hold
 1. Applying the script to my first tree gives my second tree.
 2. The script's costs add up to the distance.
@@ -21,7 +26,10 @@
 - Where several cheapest pairings keep rule 8, any of them may be returned, and it needn't be the one
   with the most pairs.
 - `relabel` is never asked about equal labels.
-- A relabelling or a deletion is refused if the node doesn't have the label that the edit names.
+- `IncomparableLabel` names the earliest such node, in the first tree if that has one. It's reported
+  even if the costs would overflow too.
+- A relabelling or a deletion is refused if the node's label doesn't equal the one that the edit names.
+  So a forest can hold a NaN, but that node can't be relabelled or deleted.
 - A child that's given to `Forest.tree` may be a forest, and then each of its roots is a child.
 - `from_outline` fails with `Orphan` at the first node that's more than one level below the node
   before it, or if the first node isn't a root.

@@ -40,8 +40,9 @@ A tree is a `Forest<Label>` with one root. Deleting a root leaves several, or no
 compared and edited too. Nodes are numbered from 0 in preorder. Read them with `size()`,
 `labels[at]`, `depths[at]`, `parent(at)`, `children(at)` and `subtree_end(at)`.
 
-A label can be of any type that can be copied and compared with `==`. It has to equal itself, so it
-can't hold a NaN.
+A label can be of any type that can be copied and compared with `==`. `compare` fails with
+`IncomparableLabel` if a label doesn't equal itself, as when it holds a NaN. For a number that may be
+missing, use an `F64?`.
 
 ## Costs
 
@@ -93,7 +94,7 @@ test/large.stet prints such times. It takes a factor to scale its trees by.
 ## What's proved
 
 `compare` always ends, and never panics: no index is out of range, and no sum overflows. It fails
-exactly when the costs overflow as described above. Otherwise:
+exactly when a label doesn't equal itself or the costs overflow, as described above. Otherwise:
 
 - Applying its script to the first tree succeeds, and gives the second.
 - The script's costs add up to the distance.
@@ -121,7 +122,8 @@ exactly when the costs overflow as described above. Otherwise:
 ### Where the proofs stop
 
 - They're checked for all forests of Int labels under any table of costs (proved.stet). The code is
-  the same for other labels, but a label that doesn't equal itself breaks the rules.
+  the same for other labels. Floats, Maps and types with their own `equals` are only tested, and so is
+  refusing a label that doesn't equal itself, since every Int does.
 - They don't cover your own code. If one of your costs panics or never returns, so does `compare`.
 - They don't cover running out of memory, or out of stack while comparing a recursive label.
 - They say that `compare` ends, and not how soon.

@@ -1,7 +1,7 @@
 // This file is only here for the proofs, and the package's users can't import it. A generic
 // function is proved for the labels and cost functions that the package gives it, so this gives
 // `compare` numbered labels and costs from any tables at all.
-import ./tree_edit { BadScript, Cost, CostOverflow, Costs, Forest }
+import ./tree_edit { BadScript, Cost, CostOverflow, Costs, Forest, IncomparableLabel }
 
 pub data CostTables {
   insert: Map<Int, Cost>,
@@ -24,9 +24,10 @@ fn relabel_cost(from: Int, to: Int, tables: CostTables) -> Cost {
 
 // Compares two forests, and applies the script to the first, as a user would.
 pub fn compare_and_apply(first: Forest<Int>, second: Forest<Int>, tables: CostTables) -> Forest<Int>
-    fails CostOverflow | BadScript {
+    fails CostOverflow | IncomparableLabel | BadScript {
   claim never panics
   claim terminates
+  claim never fails IncomparableLabel
   claim never fails BadScript
   claim if succeeds { result == second }
 

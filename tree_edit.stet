@@ -47,15 +47,32 @@ CostOverflow is Shown {
   }
 }
 
+// The label at this position of one of the forests doesn't equal itself, as when it holds a NaN. No
+// edit could name that node, and no script could give a forest that equals the one it's in.
+pub type IncomparableLabel = in_first(at: Size) | in_second(at: Size)
+
+IncomparableLabel is Shown {
+  fn text(self) -> Text {
+    match self {
+      :in_first(at) => "the label of node {at} in the first forest doesn't equal itself"
+      :in_second(at) => "the label of node {at} in the second forest doesn't equal itself"
+    }
+  }
+}
+
 // Returns the distance between two forests, which of their nodes correspond, and a cheapest script
 // that turns the first into the second. It takes 16 bytes for each pair of their nodes.
 pub fn compare<Label: Owned + Equal + Copy>(
   first: Forest<Label>,
   second: Forest<Label>,
   costs: Costs<Label>,
-) -> Comparison<Label> fails CostOverflow {
+) -> Comparison<Label> fails CostOverflow | IncomparableLabel {
+  spec are_comparable = every label in first.labels + second.labels { equals_itself(label) }
   claim terminates
-  claim fails == (costs.of_replacing(first.labels, second.labels) > Int.max_value())
+  claim (fails IncomparableLabel) == not are_comparable
+  claim if are_comparable {
+    fails == (costs.of_replacing(first.labels, second.labels) > Int.max_value())
+  }
 
   // The script gives the second forest, and its costs add up to the distance.
   claim if succeeds {
@@ -125,6 +142,14 @@ pub fn compare<Label: Owned + Equal + Copy>(
     }
   }
 
+  if first.labels.find_where(label => not equals_itself(label)) is some(at) {
+    fail IncomparableLabel.in_first(at)
+  }
+
+  if second.labels.find_where(label => not equals_itself(label)) is some(at) {
+    fail IncomparableLabel.in_second(at)
+  }
+
   (pairs, distance) = cheapest_pairing(first, second, costs)
   prove every rival: List<Edit<Label>> {
     if first.model().replayed(rival) == some(second.model())
@@ -138,6 +163,8 @@ pub fn compare<Label: Owned + Equal + Copy>(
   edits = script.for_pairing(first, second, pairs, costs)
   Comparison { distance, pairs, script: edits }
 }
+
+fn equals_itself<Label: Owned + Equal>(label: Label) -> Bool { label == label }
 
 // Returns a cheapest pairing to which no pair can be added for nothing, and its cost.
 fn cheapest_pairing<Label: Owned + Equal>(

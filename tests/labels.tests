@@ -1,20 +1,25 @@
 // Labels for which `==` is awkward.
 import sim
-import tree_edit { Costs, Forest, compare }
+import tree_edit { Costs, Forest, IncomparableLabel, compare }
 import ../trees/samples { Sketch, drawn }
 
 const nan = 0.0 / 0.0
 
 test "a tree with a NaN isn't said to differ from itself" {
   tree = Forest<F64>.from_outline([(0, 1.0), (1, nan)])
-  found = compare(tree, tree, Costs.unit()) catch _ { return }
-  expect found.distance == 0
+  expect compare(tree, tree, Costs.unit()) fails IncomparableLabel.in_first(1)
 }
 
 test "a tree with a NaN isn't given a script that it refuses" {
   (first, second) = (Forest<F64>.from_outline([(0, 1.0), (1, nan)]), Forest<F64>.leaf(1.0))
-  found = compare(first, second, Costs.unit()) catch _ { return }
-  expect first.after(found.script) == second
+  expect compare(first, second, Costs.unit()) fails IncomparableLabel.in_first(1)
+}
+
+test "the refusal names the first label that doesn't equal itself" {
+  second = Forest<F64>.from_outline([(0, 1.0), (1, F64.infinity()), (1, nan), (1, nan)])
+  expect compare(Forest<F64>.leaf(1.0), second, Costs.unit()) fails IncomparableLabel.in_second(2)
+  expect "{IncomparableLabel.in_second(2)}"
+    == "the label of node 2 in the second forest doesn't equal itself"
 }
 
 // These are all the ways in which `==` can differ from being the same value. A NaN doesn't equal
