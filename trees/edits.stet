@@ -52,6 +52,8 @@ pub fn Forest.apply<Label: Owned + Equal + Copy>(edit self, change: Edit<Label>)
     identical(self, old self)
   }
 
+  claim if fails Misfit(reason) { (old self).model().is_reason(reason, change) }
+
   match change {
     :relabel(at, from, to) => {
       @check_label(at, from)
@@ -82,6 +84,14 @@ pub fn Forest.after<Label: Owned + Equal + Copy>(self, script: [Edit<Label>]) ->
   claim succeeds == (@model().replayed(script) is not none)
   claim if succeeds { @model().replayed(script) == some(result.model()) }
 
+  // The edit that's blamed is the first that doesn't fit.
+  claim if fails BadScript(bad) {
+    bad.step < script.size
+      and @model().replayed(script[..bad.step]) is some(before)
+      and not before.fits(script[bad.step])
+      and before.is_reason(bad.reason, script[bad.step])
+  }
+
   var forest = copy self
   for step, change in script {
     invariant @model().replayed(script[..step]) == some(forest.model())
@@ -103,6 +113,23 @@ pub spec fn Model.fits<Label: Owned + Equal>(self, change: Edit<Label>) -> Bool 
   @labels.size == @depths.size and match change {
     :relabel(at, label, _) | :delete(at, label) => at < @labels.size and @labels[at] == label
     :insert(at, _, depth, descendants) => outline.can_insert(@depths, at, depth, descendants)
+  }
+}
+
+// Whether this is what's wrong with an edit that doesn't fit. An insertion has a place if it would
+// fit without adopting any nodes.
+pub spec fn Model.is_reason(self, reason: Misfit, change: Edit<Label>) -> Bool {
+  match change {
+    :relabel(at, _, _) | :delete(at, _) => if at < @labels.size {
+      reason is :wrong_label
+    } else {
+      reason is :no_such_node
+    }
+    :insert(at, _, depth, _) => if outline.can_insert(@depths, at, depth, 0) {
+      reason is :not_siblings
+    } else {
+      reason is :no_such_place
+    }
   }
 }
 
