@@ -114,8 +114,8 @@ exactly when a label doesn't equal itself or the costs overflow, as described ab
 - Every node is a root or has a parent, whatever edits are made. An edit is refused exactly when it
   doesn't fit, and then it changes nothing. The reason that's given is the right one, and a refused
   script names its first edit that doesn't fit.
-- `from_outline` and `leaf` give the labels and depths that you asked for, and `tree` gives the
-  depths. `from_outline` fails exactly when a node has no parent, and names the first such node.
+- `from_outline`, `leaf` and `tree` give the labels and depths that you asked for. `from_outline`
+  fails exactly when a node has no parent, and names the first such node.
 - `parent`, `children` and `subtree_end` return just those relatives.
 - Nothing panics, unless you ask for the relatives of a node that doesn't exist. That's checked on
   every call.
@@ -137,7 +137,7 @@ exactly when a label doesn't equal itself or the costs overflow, as described ab
   times in the table were measured by hand.
 - That the edits, which the proofs define on lists of depths, are just those that SPEC.md describes.
   They're compared with edits on nested trees.
-- The order of the labels that `tree` gives, and all that's printed.
+- All that's printed.
 - That a program which adds the package can still be proved, if its labels hold floats or Maps or
   its costs can panic. test/user.sh builds one, and runs the example above too.
 

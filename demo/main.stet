@@ -1,12 +1,14 @@
 // Shows what changed between two drafts of an outline, and how far apart two RNA folds are.
 import tree_edit { Cost, Costs, Edit, Forest, compare }
 
-// Reads an outline that's indented by two spaces for each level.
-fn read_outline(text: Str) -> Forest<Text> {
-  Forest.from_outline(text.lines().map(line => {
+// Reads headings that are indented by two spaces for each level, and puts them under a title.
+fn read_outline(title: Str, text: Str) -> Forest<Text> {
+  headings = Forest.from_outline(text.lines().map(line => {
     heading = line.trim_start()
     (Size((line.size - heading.size) / 2), Text(heading))
   }))
+
+  Forest.tree(Text(title), [headings])
 }
 
 fn describe(change: Edit<Text>, second: Forest<Text>) -> Text {
@@ -21,24 +23,28 @@ fn describe(change: Edit<Text>, second: Forest<Text>) -> Text {
 }
 
 fn compare_outlines() {
-  first = read_outline("""
-    Bread
+  first = read_outline(
+    "Bread",
+    """
       Intro
       Flour
       Water
       Baking
         Ovens
         Timers
-    """)
-  second = read_outline("""
-    Bread
+      """,
+  )
+  second = read_outline(
+    "Bread",
+    """
       Preface
       Ingredients
         Flour
         Water
       Baking
         Ovens
-    """)
+      """,
+  )
 
   found = compare(first, second, Costs.unit())
   Console.print("The drafts are {found.distance} edits apart:")

@@ -43,5 +43,11 @@ fn comb(levels: Size, is_leaf_first: fn(Int) -> Bool) -> List<Int> {
 }
 
 pub fn tree(kind: Kind, size: Size, edit rng: random.Rng) -> Forest<Int> {
-  Forest.from_outline(depths(kind, size, edit rng).map(depth => (Size(depth), rng.below(10))))
+  shape = depths(kind, size, edit rng)
+  root = rng.below(10)
+  below = Forest.from_outline(shape[1..].map(depth => (Size(depth - 1), rng.below(10))))
+
+  // `stet prove` calls a loop's invariant "Not proved" unless every program here builds its code.
+  // So they all call `Forest.tree` and `Forest.after`.
+  Forest.tree(root, [below])
 }

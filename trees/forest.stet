@@ -54,11 +54,14 @@ pub fn Forest.leaf(take label: Label) -> Forest<Label> {
 // Makes a tree from its root's label and its subtrees. It moves all of their nodes, so use
 // `from_outline` to build a tree that's thousands of levels deep.
 pub fn Forest.tree(take label: Label, take children: List<Forest<Label>>) -> Forest<Label> {
+  claim identical(result.labels, [old label] + (old children).flat_map(child => child.labels))
   claim result.depths
     == [0] + (old children).flat_map(child => child.depths.map(depth => depth + 1))
 
   var labels: List<Label> = [label], depths: List<Size> = [0]
-  for child in take children {
+  for done, child in take children {
+    invariant identical(labels, [old label] + (old children)[..done].flat_map(each => each.labels))
+
     for depth in child.depths { depths.push(depth + 1) }
     labels.append(take child.labels)
   }
