@@ -4,6 +4,9 @@
 - Should trees whose labels hold a NaN be comparable? `compare` refuses them, since `==` is all that it
   knows of a label. The alternative is for the caller to pass a function that says when two labels are
   the same, both to `compare` and to `apply`.
+- May costs differ for labels that are equal, such as 0.0 and -0.0? README.md asks that they don't, and
+  nothing checks it. An edit may name either label, so rules 4 and 5 would fail. The same function
+  would let a caller keep such labels apart.
 
 ## Rules that must always hold
 1. Applying the script to my first tree gives my second tree.
@@ -19,7 +22,7 @@
 9. Equal trees give an empty script, even if edits are free.
 10. A comparison always ends, and never panics unless my own costs do.
 11. Adding the package never stops me from proving my own program, even if my labels hold floats or
-    Maps, or my costs can panic.
+    Maps, or my costs can panic, or my program says `must not panic`.
 
 ## Other rules
 - The same trees and costs always give the same answer.

@@ -47,7 +47,8 @@ missing, use an `F64?`.
 ## Costs
 
 `Costs` holds three named functions. To give one more data, write `relabel: lookup(_, _, matrix)`.
-`Costs.unit()` charges 1 for every edit, and `costs.of(edit)` is what one edit costs.
+`Costs.unit()` charges 1 for every edit, and `costs.of(edit)` is what one edit costs. Give equal
+labels the same costs, even if you can tell them apart, as you can 0.0 and -0.0.
 
 A `Cost` is an Int that isn't negative, so scale fractions up. Keeping a label is always free. A
 relabelling can cost as much as `Int.max_value()`, which rules it out. `compare` fails with
@@ -75,9 +76,12 @@ tree, and its `descendants` are the paired nodes below it there.
 ## Time and memory
 
 `compare` takes 16 bytes for each pair of nodes, which is 400 MB for two trees of 5,000, and a few
-hundred bytes for each node. It works from the left or from the right, whichever is less work, so
-trees that both lean one way are quick. Trees that zigzag take the fourth power of their size. There's
-no limit on size or depth, so set your own if the trees come from strangers.
+hundred bytes for each node. The allocator's rounding can add a quarter.
+
+It works from the left or from the right, whichever is less work, so trees that both lean one way are
+quick. Trees that lean opposite ways take the third power of their size, and trees that zigzag take
+the fourth. One zigzag takes the square of its size even against a tiny tree. There's no limit on size
+or depth, so if the trees come from strangers, limit each one's size and not just their product.
 
 | Two trees | Nodes | Time on one core |
 |-|-|-|
@@ -86,10 +90,12 @@ no limit on size or depth, so set your own if the trees come from strangers.
 | | 12,000 each | 7 s |
 | | 1,000,000 and 5 | 0.3 s |
 | Chains, stars, or combs that lean the same way | 5,000 each | 0.4 s |
+| Combs that lean opposite ways | 2,000 each | 9 s |
 | Zigzags | 500 each | 1.5 s |
 | | 1,200 each | 72 s |
+| A zigzag and a star | 160,000 and 5 | 44 s |
 
-test/large.stet prints such times. It takes a factor to scale its trees by.
+test/large.stet prints such times for trees of the same shape. It takes a factor to scale them by.
 
 ## What's proved
 
@@ -125,7 +131,8 @@ exactly when a label doesn't equal itself or the costs overflow, as described ab
 - They're checked for all forests of Int labels under any table of costs (proved.stet). The code is
   the same for other labels. Floats, Maps and types with their own `equals` are only tested, and so is
   refusing a label that doesn't equal itself, since every Int does.
-- They don't cover your own code. If one of your costs panics or never returns, so does `compare`.
+- They don't cover your own code. If one of your costs panics or never returns, so does `compare`. If
+  they differ for equal labels, a script can be made cheaper by naming a node by the cheaper of those.
 - They don't cover running out of memory, or out of stack while comparing a recursive label.
 - They say that `compare` ends, and not how soon.
 
@@ -137,9 +144,11 @@ exactly when a label doesn't equal itself or the costs overflow, as described ab
   times in the table were measured by hand.
 - That the edits, which the proofs define on lists of depths, are just those that SPEC.md describes.
   They're compared with edits on nested trees.
-- All that's printed.
+- That `Costs.unit()` charges 1, and all that's printed.
 - That a program which adds the package can still be proved, if its labels hold floats or Maps or
   its costs can panic. test/user.sh builds one, and runs the example above too.
+- That such a program can be proved under `must not panic`, `must only panic explicitly` or
+  `must terminate` (test/strict_user.sh, and slow/strict_floats.sh for floats and Maps).
 
 The distance is also compared with the textbook recurrence, and with a search of every script on
 forests of up to four nodes.
