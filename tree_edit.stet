@@ -19,6 +19,7 @@ import ./trees/script_rules { is_called_for, is_complete, is_in_order }
 pub type Forest<Label: Owned> = forest.Forest<Label>
 pub type Orphan = forest.Orphan
 pub type Edit<Label: Owned> = forest.Edit<Label>
+pub type Step<Label: Owned> = forest.Step<Label>
 pub type Misfit = forest.Misfit
 pub type BadScript = forest.BadScript
 pub type Cost = pricing.Cost

@@ -1,5 +1,5 @@
 // What edits cost.
-import ./forest { Edit }
+import ./forest { Edit, Step }
 import ./pairing { Pair }
 
 pub type Cost = Int where it >= 0
@@ -40,6 +40,16 @@ pub fn Costs.of<Label: Owned + Equal>(self, change: Edit<Label>) -> Cost {
     :relabel(_, from, to) => @of_change(from, to)
     :delete(_, label) => @delete(label)
     :insert(_, label, _, _) => @insert(label)
+  }
+}
+
+// Returns what a move or an edit costs. Every move has the same price, whatever its size.
+pub fn Costs.of_step<Label: Owned + Equal>(self, step: Step<Label>, move_price: Cost) -> Cost {
+  claim if step is :plain(change) { result == @of(change) } else { result == move_price }
+
+  match step {
+    :move(_, _, _, _) => move_price
+    :plain(change) => @of(change)
   }
 }
 

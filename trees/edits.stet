@@ -1,4 +1,4 @@
-// The three ways to change a forest.
+// The three ways to change one node of a forest.
 part of forest
 
 // One change. `at` is a position in the forest as it stands when the edit is made.

@@ -1,6 +1,6 @@
 // Ordered trees, stored the way an outline is written. Nothing here recurses, so a tree can be of
 // any depth.
-part edits
+part edits, steps
 
 import ./outline { depth_limit, is_ancestor, is_outline }
 

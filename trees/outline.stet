@@ -139,3 +139,58 @@ pub fn insert(edit depths: List<Size>, at: Size, depth: Size, descendants: Size)
   for edit inner in depths[at..at + descendants] { inner += 1 }
   depths.insert(at, depth)
 }
+
+// Whether a subtree would have a place in what remains without it, and would adopt nothing there.
+pub spec fn can_move(depths: [Int], at: Int, to: Int, depth: Int) -> Bool {
+  0 <= at < depths.size and can_insert(depths[..at] + depths[end_of(depths, at)..], to, depth, 0)
+}
+
+// The outline with a subtree taken out, and put back with its root at this position and depth.
+pub spec fn moved(depths: [Int], at: Int, to: Int, depth: Int) -> [Int] {
+  require can_move(depths, at, to, depth)
+
+  end = end_of(depths, at)
+  rest = depths[..at] + depths[end..]
+  rest[..to] + depths[at..end].map(inner => inner - depths[at] + depth) + rest[to..]
+}
+
+// The items with those in `at..end` taken out, and put back so that they start at `to`.
+pub spec fn relocated<T: Exact>(items: [T], at: Int, end: Int, to: Int) -> [T] {
+  require 0 <= at <= end <= items.size, 0 <= to <= items.size - (end - at)
+
+  rest = items[..at] + items[end..]
+  rest[..to] + items[at..end] + rest[to..]
+}
+
+// Takes out a subtree, and puts it back with its root at this position and depth.
+pub fn move(edit depths: List<Size>, at: Size, to: Size, depth: Size) {
+  proved require is_outline(depths), can_move(depths, at, to, depth)
+  claim depths == moved(old depths, at, to, depth) and is_outline(depths)
+
+  (end, old_depth) = (subtree_end(depths, at), depths[at])
+  for edit inner in depths[at..end] { inner = inner - old_depth + depth }
+  relocate(edit depths, at, end, to)
+}
+
+// Takes out the items in `at..end`, and puts them back so that they start at `to`.
+pub fn relocate<T: Owned>(edit items: List<T>, at: Size, end: Size, to: Size) {
+  require at <= end <= items.size, to <= items.size - (end - at)
+  claim identical(items, relocated(old items, at, end, to))
+
+  later = items.split_off(end)
+  taken = items.split_off(at)
+  items.append(later)
+  following = items.split_off(to)
+  items.append(taken)
+  items.append(following)
+}
+
+// Returns the items that aren't in `at..end`.
+pub fn outside(items: [Size], at: Size, end: Size) -> List<Size> {
+  require at <= end <= items.size
+  claim result == items[..at] + items[end..]
+
+  var rest = copy items
+  rest.remove_range(at, end)
+  rest
+}
