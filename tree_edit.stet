@@ -4,6 +4,9 @@ pub module
 
 must not panic
 
+part with_moves
+
+import ./moves/single
 import ./search/direction
 import ./search/pairings { saved }
 import ./search/problem { cell }
@@ -12,6 +15,7 @@ import ./search/twins { are_level }
 import ./trees/costs as pricing
 import ./trees/forest
 import ./trees/pairing
+import ./trees/rearrangement { Rearrangement }
 import ./trees/rivals { edits_each_once, obeys_triangle }
 import ./trees/script
 import ./trees/script_rules { is_called_for, is_complete, is_in_order }

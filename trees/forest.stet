@@ -69,6 +69,16 @@ pub fn Forest.tree(take label: Label, take children: List<Forest<Label>>) -> For
   Forest { labels, depths }
 }
 
+// Returns a forest of the same shape with other labels.
+internal fn Forest.with_labels<Label: Owned, Other: Owned>(
+  self,
+  take labels: List<Other>,
+) -> Forest<Other> {
+  require labels.size == @depths.size
+
+  Forest { labels, depths: @depths }
+}
+
 // Returns the number of nodes.
 pub fn Forest.size(self) -> Size { @depths.size }
 

@@ -1,0 +1,135 @@
+// The comparison with moves.
+import sim
+import tree_edit {
+  ComparisonWithMoves, Cost, CostOverflow, Costs, Forest, IncomparableLabel, Pair, Step, compare,
+  compare_with_moves,
+}
+import ../trees/samples { Price, Prices, Sketch, drawn }
+import ./nested_moves { forest_of, labelled, nested, one_move_away }
+
+// Reads a forest whose labels are words, such as "r(A(a1 a2) B)".
+fn outline(text: Str) -> Forest<Text> {
+  var lines = List<(Size, Text)>(), depth = 0
+  for word in text.replace("(", " ( ").replace(")", " ) ").words() {
+    match word {
+      "(" => depth += 1
+      ")" => depth -= 1
+      else => lines.push((depth, word))
+    }
+  }
+
+  Forest.from_outline(lines) catch _ { panic("not a forest") }
+}
+
+fn flat<Label: Owned>(_label: Label, cost: Cost) -> Cost { cost }
+fn flat_change<Label: Owned>(_from: Label, _to: Label, cost: Cost) -> Cost { cost }
+
+fn flat_costs<Label: Owned>(cost: Cost) -> Costs<Label> {
+  Costs {
+    insert: flat<Label>(_, cost),
+    delete: flat<Label>(_, cost),
+    relabel: flat_change<Label>(_, _, cost),
+  }
+}
+
+// Compares with moves, and checks all that README.md says of every answer.
+fn checked<Label: Owned + Equal + Copy>(
+  first: Forest<Label>,
+  second: Forest<Label>,
+  costs: Costs<Label>,
+  price: Cost,
+) -> ComparisonWithMoves<Label> {
+  found = compare_with_moves(first, second, costs, price)
+  expect first.after_steps(found.script) == second
+  expect found.script.sum(step => costs.of_step(step, price)) == found.total
+
+  plain = compare(first, second, costs)
+  expect found.total <= plain.distance
+  expect found.moved.is_empty() == (found.total == plain.distance)
+  expect Set.of(found.moved).size == found.moved.size
+
+  // A move is refused here unless `moved` has the right number for it.
+  var numbered = labelled(first.depths, at => at), carried = Set<Int>()
+  for step, node in found.moved {
+    :move(at, _, to, depth) = found.script[step] else panic("the moves don't come first")
+    carried.extend(numbered.labels[at..numbered.subtree_end(at)])
+    numbered.apply_step(:move(at, node, to, depth))
+  }
+
+  rest = compare(first.after_steps(found.script[..found.moved.size]), second, costs)
+  expect found.script[found.moved.size..] == rest.script.map(change => Step<Label>.plain(change))
+  pairs = rest.pairs.map(pair => Pair { first: numbered.labels[pair.first], second: pair.second })
+  expect found.pairs == pairs.sorted_by(pair => pair.first)
+
+  unmoved = found.pairs.filter(pair => not carried.has(pair.first))
+  for at, later in unmoved {
+    for earlier in unmoved[..at] {
+      expect earlier.second < later.second
+      expect (later.first < first.subtree_end(earlier.first))
+        == (later.second < second.subtree_end(earlier.second))
+    }
+  }
+
+  found
+}
+
+fn between(first: Str, second: Str, price: Cost = 1, cost: Cost = 1) -> ComparisonWithMoves<Text> {
+  checked(outline(first), outline(second), flat_costs<Text>(cost), price)
+}
+
+// Returns the total and the number of moves.
+fn summary(first: Str, second: Str, price: Cost = 1, cost: Cost = 1) -> (Int, Int) {
+  found = between(first, second, price, cost)
+  (found.total, found.moved.size)
+}
+
+test "two sections are swapped by one move, unless that's no cheaper" {
+  (first, second) = ("r(A(a1 a2 a3) B(b1 b2 b3))", "r(B(b1 b2 b3) A(a1 a2 a3))")
+  expect "{between(first, second).pairs}"
+    == "[0->0, 1->5, 2->6, 3->7, 4->8, 5->1, 6->2, 7->3, 8->4]"
+  expect summary(first, second) == (1, 1)
+  expect summary(first, second, 7) == (7, 1)
+  expect summary(first, second, 8) == (8, 0)
+  expect summary(first, second, Int.max_value()) == (8, 0)
+}
+
+test "a hairpin moves in an RNA fold" {
+  (first, second) = ("p(p(p(u u u)) u p(u p(u u u u) u))", "p(u p(u p(u u u u) p(p(u u u)) u))")
+  expect summary(first, second) == (1, 1)
+  expect summary(first, second, Int.max_value()) == (8, 0)
+}
+
+test "equal forests need no steps, even if they're free" (sketch: Sketch, prices: Prices) {
+  found = between("r(a a b)", "r(a a b)", 0, 0)
+  expect found.total == 0 and found.script.is_empty()
+  expect checked(drawn(sketch), drawn(sketch), prices.costs(), 0).script.is_empty()
+}
+
+test "it fails as the plain comparison does" {
+  nan = 0.0 / 0.0
+  first = Forest<F64>.from_outline([(0, 1.0), (1, 2.0), (2, nan), (1, 3.0), (2, 4.0)])
+  second = Forest<F64>.from_outline([(0, 1.0), (1, 3.0), (2, 4.0), (1, 2.0), (2, nan)])
+  (costs, price) = (flat_costs<F64>(each(1, Int.max_value())), each(0, 1, Int.max_value()))
+  expect compare_with_moves(first, second, costs, price) fails IncomparableLabel.in_first(2)
+  expect compare_with_moves(
+    Forest.leaf(1.0),
+    second,
+    costs,
+    price,
+  ) fails IncomparableLabel.in_second(4)
+  expect between("a b", "b a", price, Int.max_value() / 4 + 1) fails CostOverflow {}
+}
+
+test "every answer keeps the rules" (first: Sketch, second: Sketch, prices: Prices, price: Price) {
+  _ = checked(drawn(first), drawn(second), prices.costs(), price)
+}
+
+test "a single move is always found, however labels repeat" (sketch: Sketch) {
+  kinds = 1 + Sim.below(3)
+  first = labelled(drawn(sketch).depths, at => Int(sketch[at].1) % kinds)
+  for trees in one_move_away(nested(first)) {
+    second = forest_of(trees)
+    expect checked(first, second, flat_costs<Int>(10), 3).total
+      == if first == second { 0 } else { 3 }
+  }
+}
