@@ -6,6 +6,8 @@ must not panic
 
 part with_moves
 
+import ./moves/arrange
+import ./moves/namesakes
 import ./moves/single
 import ./search/direction
 import ./search/pairings { saved }

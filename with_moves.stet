@@ -38,12 +38,17 @@ pub fn compare_with_moves<Label: Owned + Equal + Copy>(
   }
 }
 
+// If one move is enough, then no other script with moves is cheaper.
 fn proposed_moves<Label: Owned + Equal>(
   first: Forest<Label>,
   second: Forest<Label>,
 ) -> Rearrangement {
   var plan = Rearrangement.of(first)
-  if single.find(first, second) is some(move) { plan.add(move) }
+  match single.find(first, second) {
+    some(move) => plan.add(move)
+    none => arrange.add_moves(edit plan, second.depths, namesakes.find(first, second))
+  }
+
   plan
 }
 

@@ -24,7 +24,7 @@ fn outline(text: Str) -> Forest<Text> {
 fn flat<Label: Owned>(_label: Label, cost: Cost) -> Cost { cost }
 fn flat_change<Label: Owned>(_from: Label, _to: Label, cost: Cost) -> Cost { cost }
 
-fn flat_costs<Label: Owned>(cost: Cost) -> Costs<Label> {
+pub fn flat_costs<Label: Owned>(cost: Cost) -> Costs<Label> {
   Costs {
     insert: flat<Label>(_, cost),
     delete: flat<Label>(_, cost),
@@ -33,7 +33,7 @@ fn flat_costs<Label: Owned>(cost: Cost) -> Costs<Label> {
 }
 
 // Compares with moves, and checks all that README.md says of every answer.
-fn checked<Label: Owned + Equal + Copy>(
+pub fn checked<Label: Owned + Equal + Copy>(
   first: Forest<Label>,
   second: Forest<Label>,
   costs: Costs<Label>,
@@ -91,6 +91,43 @@ test "two sections are swapped by one move, unless that's no cheaper" {
   expect summary(first, second, 7) == (7, 1)
   expect summary(first, second, 8) == (8, 0)
   expect summary(first, second, Int.max_value()) == (8, 0)
+}
+
+test "a section is moved, and then a heading in it is renamed" {
+  (first, second) = ("r(A(a1 a2 a3) B(b1 b2) C(c1 c2))", "r(B(b1 b2) C(c1 c2 A(a1 x a3)))")
+  found = between(first, second)
+  expect found.script == [:move(1, "A", 7, 2), :plain(:relabel(9, "a2", "x"))]
+  expect found.total == 2 and found.moved == [1]
+  expect "{found.pairs}" == "[0->0, 1->7, 2->8, 3->9, 4->10, 5->1, 6->2, 7->3, 8->4, 9->5, 10->6]"
+  expect summary(first, second, Int.max_value()) == (8, 0)
+}
+
+test "headings that every chapter has are paired within their own chapters" {
+  first = "r(A(Intro a Quiz) B(Intro b Quiz) C(Intro c Quiz))"
+  second = "r(C(Intro c Quiz) B(Intro b Quiz) A(Intro a Quiz))"
+  expect between(first, second).pairs.map(pair => pair.second)
+    == [0, 9, 10, 11, 12, 5, 6, 7, 8, 1, 2, 3, 4]
+  expect summary(first, second) == (2, 2)
+  expect summary(first, second, 2) == (4, 0)
+}
+
+test "a move is found among a deletion and an insertion" {
+  (first, second) = ("r(A(a1 a2) B(b1 b2 old) C(c1 c2))", "r(New(A(a1 a2) C(c1 c2)) B(b1 b2))")
+  expect between(first, second).script[1..]
+    == [:plain(:delete(10, "old")), :plain(:insert(1, "New", 1, 6))]
+  expect summary(first, second) == (3, 1)
+  expect summary(first, second, 6) == (8, 0)
+}
+
+test "a chain is turned upside down by moving each node once" {
+  expect summary("a(b(c(d)))", "d(c(b(a)))", 1, 10) == (4, 4)
+  expect summary("a(b(c(d)))", "d(c(b(a)))", 10, 10) == (40, 0)
+}
+
+test "the price of many moves doesn't overflow" {
+  cost = Int.max_value() / 8
+  expect summary("a(b(c(d)))", "d(c(b(a)))", 4 * cost - 1, cost) == (4 * cost, 0)
+  expect summary("a(b(c(d)))", "d(c(b(a)))", cost - 1, cost) == (4 * cost - 4, 4)
 }
 
 test "a hairpin moves in an RNA fold" {
