@@ -27,7 +27,9 @@ pub fn compare_with_moves<Label: Owned + Equal + Copy>(
   price = move_price.checked_mul(plan.moves.size) else return without_moves(plain)
   if plan.moves.is_empty() or price >= plain.distance { return without_moves(plain) }
 
-  rest = compare(plan.applied_to(first), second, costs)
+  // The second forest's shape can take far longer against itself than it did against the first's.
+  rearranged = plan.applied_to(first)
+  rest = if rearranged == second { unchanged(second) } else { compare(rearranged, second, costs) }
   if rest.distance >= plain.distance - price { return without_moves(plain) }
 
   ComparisonWithMoves {
@@ -50,6 +52,12 @@ fn proposed_moves<Label: Owned + Equal>(
   }
 
   plan
+}
+
+// Returns what `compare` gives for a forest and itself.
+fn unchanged<Label: Owned>(given: Forest<Label>) -> Comparison<Label> {
+  pairs = List.filled_by(given.size(), at => Pair { first: at, second: at })
+  Comparison { distance: 0, pairs, script: [] }
 }
 
 fn without_moves<Label: Owned>(take plain: Comparison<Label>) -> ComparisonWithMoves<Label> {

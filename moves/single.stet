@@ -11,10 +11,20 @@ import ../trees/rearrangement { Move }
 pub fn find<Label: Owned + Equal>(first: Forest<Label>, second: Forest<Label>) -> Move? {
   if first.size() != second.size() { return none }
 
+  // What the whole forests share at each end needn't be compared again for each subtree.
+  shared_until = match_forward(first, second, 0, 0)
+  shared_from = match_backward(first, second, first.size(), 0)
   second_ends = outline.subtree_ends(second.depths)
   for at, end in outline.subtree_ends(first.depths) {
     size = end - at
-    for to in earliest_place(first, second, at, size)..latest_place(first, second, at, size) + 1 {
+    earliest = if end < shared_from {
+      shared_from - size
+    } else {
+      match_backward(first, second, at, size)
+    }
+
+    latest = if at > shared_until { shared_until } else { match_forward(first, second, at, size) }
+    for to in earliest..latest + 1 {
       // Subtrees of one size don't overlap, so this loop compares each node at most once.
       if second_ends[to] == to + size and is_same_subtree(first, second, at, to, size) {
         return Move { at, to, depth: second.depths[to] }
@@ -25,41 +35,38 @@ pub fn find<Label: Owned + Equal>(first: Forest<Label>, second: Forest<Label>) -
   none
 }
 
-// Returns how many nodes the forests share at the start, if the first loses `size` nodes at `at`.
-fn latest_place<Label: Owned + Equal>(
+// Returns where a run of the second forest's nodes ends, in which each is the same as the first's
+// node `shift` places later.
+fn match_forward<Label: Owned + Equal>(
   first: Forest<Label>,
   second: Forest<Label>,
-  at: Size,
-  size: Size,
+  from: Size,
+  shift: Size,
 ) -> Size {
-  require at + size <= first.size() == second.size()
+  require from + shift <= first.size() == second.size()
 
-  for kept in 0..first.size() - size {
-    if not is_same_node(first, second, skipping(kept, at, size), kept) { return kept }
+  for at in from..first.size() - shift {
+    if not is_same_node(first, second, at + shift, at) { return at }
   }
 
-  first.size() - size
+  first.size() - shift
 }
 
-// Returns the position in that rest of the first forest from which it's the end of the second.
-fn earliest_place<Label: Owned + Equal>(
+// Returns where a run of the first forest's nodes starts, in which each is the same as the second's
+// node `shift` places later.
+fn match_backward<Label: Owned + Equal>(
   first: Forest<Label>,
   second: Forest<Label>,
-  at: Size,
-  size: Size,
+  end: Size,
+  shift: Size,
 ) -> Size {
-  require at + size <= first.size() == second.size()
+  require end + shift <= first.size() == second.size()
 
-  for kept in reverse 0..first.size() - size {
-    if not is_same_node(first, second, skipping(kept, at, size), kept + size) { return kept + 1 }
+  for at in reverse 0..end {
+    if not is_same_node(first, second, at, at + shift) { return at + 1 }
   }
 
   0
-}
-
-// Returns where a node of the rest was, before `size` nodes were taken out at `at`.
-fn skipping(kept: Size, at: Size, size: Size) -> Int {
-  if kept < at { kept } else { kept + size }
 }
 
 fn is_same_node<Label: Owned + Equal>(

@@ -3,9 +3,9 @@
 // The system only reports a process's peak so far, so the cases go from the smallest allowance to
 // the largest.
 import random
-import tree_edit { Costs, compare }
+import tree_edit { Costs, compare, compare_with_moves }
 import unix { Process }
-import ./shapes { Kind, tree }
+import ./shapes { Kind, shuffled, tree }
 
 // The two tables take 16 bytes for each pair, and the allocator rounds up their rows. A third table
 // would make it 24.
@@ -25,6 +25,10 @@ fn check(kind: Kind, first_size: Size, second_size: Size, at_start: Int) {
   first = tree(kind, first_size, edit rng)
   second = tree(kind, second_size, edit rng)
   _ = first.after(compare(first, second, Costs.unit()).script)
+
+  // These take a move for nearly every node, and then a second search.
+  (from, to) = (shuffled(first, 0, edit rng), shuffled(second, 1, edit rng))
+  _ = from.after_steps(compare_with_moves(from, to, Costs.unit(), 0).script)
   used = peak_memory() - at_start
   allowed = bytes_per_pair * first.size() * second.size()
     + bytes_per_node * (first.size() + second.size())

@@ -51,3 +51,31 @@ pub fn tree(kind: Kind, size: Size, edit rng: random.Rng) -> Forest<Int> {
   // So they all call `Forest.tree` and `Forest.after`.
   Forest.tree(root, [below])
 }
+
+// Moves this many random subtrees, each to just before another node. They have descendants, unless
+// only roots do.
+pub fn with_moves<Label: Owned + Equal + Copy>(
+  given: Forest<Label>,
+  count: Size,
+  edit rng: random.Rng,
+) -> Forest<Label> {
+  var forest = copy given
+  for _ in 0..count {
+    inner = List.filled_by(forest.size(), at => Size(at)).filter(at => forest.depths[at] > 0)
+    sections = inner.filter(at => forest.depths.get(at + 1) == forest.depths[at] + 1)
+    at = rng.choice(sections) else rng.choice(inner) else panic("there's nothing to move")
+    size = forest.subtree_end(at) - at
+    to = rng.below(forest.size() - size)
+    depth = forest.depths[if to < at { to } else { to + size }]
+    forest.apply_step(:move(at, forest.labels[at], to, depth))
+  }
+
+  forest
+}
+
+// Returns a forest of the same shape, labelled in any order by the numbers from `lowest` up.
+pub fn shuffled(forest: Forest<Int>, lowest: Int, edit rng: random.Rng) -> Forest<Int> {
+  var labels = List.filled_by(forest.size(), at => lowest + at)
+  rng.shuffle(edit labels)
+  Forest.from_outline(List.filled_by(forest.size(), at => (forest.depths[at], labels[at])))
+}
