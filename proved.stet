@@ -42,3 +42,26 @@ pub fn compare_and_apply(first: Forest<Int>, second: Forest<Int>, tables: CostTa
 
   first.after(tree_edit.compare(first, second, costs).script)
 }
+
+// Does the same with moves.
+pub fn move_and_apply(
+  first: Forest<Int>,
+  second: Forest<Int>,
+  tables: CostTables,
+  price: Cost,
+) -> Forest<Int> fails CostOverflow | IncomparableLabel | BadScript {
+  claim never panics
+  claim terminates
+  claim never fails IncomparableLabel
+  claim never fails BadScript
+  claim if succeeds { result == second }
+  claim before relabel_cost(from, to, _) { from != to }
+
+  costs = Costs<Int> {
+    insert: insert_cost(_, tables),
+    delete: delete_cost(_, tables),
+    relabel: relabel_cost(_, _, tables),
+  }
+
+  first.after_steps(tree_edit.compare_with_moves(first, second, costs, price).script)
+}

@@ -17,7 +17,7 @@ import ./search/twins { are_level }
 import ./trees/costs as pricing
 import ./trees/forest
 import ./trees/pairing
-import ./trees/rearrangement { Rearrangement }
+import ./trees/rearrangement { Move, Rearrangement }
 import ./trees/rivals { edits_each_once, obeys_triangle }
 import ./trees/script
 import ./trees/script_rules { is_called_for, is_complete, is_in_order }

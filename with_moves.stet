@@ -20,22 +20,101 @@ pub fn compare_with_moves<Label: Owned + Equal + Copy>(
   costs: Costs<Label>,
   move_price: Cost,
 ) -> ComparisonWithMoves<Label> fails CostOverflow | IncomparableLabel {
+  spec are_comparable = every label in first.labels + second.labels { equals_itself(label) }
+  claim terminates
+  claim (fails IncomparableLabel) == not are_comparable
+  claim if are_comparable {
+    fails == (costs.of_replacing(first.labels, second.labels) > Int.max_value())
+  }
+
+  // The script gives the second forest, and its costs add up to the total.
+  claim if succeeds {
+    first.model().replayed_steps(result.script) == some(second.model())
+  }
+
+  claim if succeeds { costs.of_steps(result.script, move_price) == result.total }
+
+  // Moves are shown only if they make the total cheaper. Otherwise the answer is the plain one.
+  claim if succeeds and compare(first, second, costs) returns usual {
+    if result.moved.is_empty() {
+      result.total == usual.distance
+        and result.pairs == usual.pairs
+        and result.script == plain_steps(usual.script)
+    } else {
+      result.total < usual.distance
+    }
+  }
+
+  // If a single move turns the first forest into the second, the total is at most its price.
+  claim if succeeds {
+    every step: Step<Label> {
+      if step is :move(_, _, _, _)
+          and first.model().fits_step(step)
+          and first.model().stepped(step) == second.model() {
+        result.total <= move_price
+      }
+    }
+  }
+
+  // The moves come first, each names its node's label, and `moved` has no node twice.
+  claim if succeeds {
+    result.moved.size <= result.script.size and every t, step in result.script {
+      match step {
+        :move(_, label, _, _) =>
+          t < result.moved.size and first.labels.get(result.moved[t]) == some(label)
+        :plain(_) => t >= result.moved.size
+      }
+    }
+  }
+
+  claim if succeeds { result.moved.all_distinct(node => node) }
+  claim if succeeds {
+    pairing.is_one_to_one(result.pairs)
+      and every pair in result.pairs { pair.first < first.size() and pair.second < second.size() }
+  }
+
+  claim if succeeds and first == second { result.script.is_empty() }
+
   plain = compare(first, second, costs)
+  proof then_edits(first.model(), [], first.model(), plain.script)
   if move_price >= plain.distance { return without_moves(plain) }
 
   plan = proposed_moves(first, second)
+  prove every step: Step<Label> {
+    if step is :move(at, _, to, depth)
+        and first.model().fits_step(step)
+        and first.model().stepped(step) == second.model() {
+      single.turns_into(first.model(), second.model(), Move { at, to, depth })
+    }
+  }
+
   price = move_price.checked_mul(plan.moves.size) else return without_moves(plain)
   if plan.moves.is_empty() or price >= plain.distance { return without_moves(plain) }
 
-  // The second forest's shape can take far longer against itself than it did against the first's.
   rearranged = plan.applied_to(first)
+  moves = plan.script(first)
+  proof rearrangement.script_follows(plan.start, plan.moves, plan.moved, first.model(), moves)
+  prove if moves.size == 1 and single.turns_into(first.model(), second.model(), plan.moves[0]) {
+    rearranged.model() == second.model()
+  } by {
+    unfold first.model().replayed_steps(moves) 2
+  }
+
+  // The second forest's shape can take far longer against itself than it did against the first's.
   rest = if rearranged == second { unchanged(second) } else { compare(rearranged, second, costs) }
   if rest.distance >= plain.distance - price { return without_moves(plain) }
+
+  proof then_edits(first.model(), moves, rearranged.model(), rest.script)
+  prove costs.of_steps(plain_steps(rest.script), move_price) == rest.distance
+  proof sum_join(moves, plain_steps(rest.script), step => costs.of_step(step, move_price))
+  prove costs.of_steps(moves, move_price) == price by {
+    sum_bounds(moves, step => costs.of_step(step, move_price), move_price, move_price)
+  }
 
   ComparisonWithMoves {
     total: price + rest.distance,
     pairs: plan.original_pairs(rest.pairs),
-    script: plan.script(first) + as_steps(rest.script),
+    script: moves + as_steps(rest.script),
     moved: plan.moved,
   }
 }
@@ -45,6 +124,14 @@ fn proposed_moves<Label: Owned + Equal>(
   first: Forest<Label>,
   second: Forest<Label>,
 ) -> Rearrangement {
+  claim result.start.depths == first.depths and result.numbered.size() == first.size()
+  claim result.moved.all_distinct(node => node)
+  claim every move: Move {
+    if single.turns_into(first.model(), second.model(), move) {
+      result.moves.size == 1 and single.turns_into(first.model(), second.model(), result.moves[0])
+    }
+  }
+
   var plan = Rearrangement.of(first)
   match single.find(first, second) {
     some(move) => plan.add(move)
@@ -56,6 +143,10 @@ fn proposed_moves<Label: Owned + Equal>(
 
 // Returns what `compare` gives for a forest and itself.
 fn unchanged<Label: Owned>(given: Forest<Label>) -> Comparison<Label> {
+  claim result.distance == 0 and result.script.is_empty()
+  claim result.pairs.size == given.size()
+    and every at, pair in result.pairs { pair.first == at and pair.second == at }
+
   pairs = List.filled_by(given.size(), at => Pair { first: at, second: at })
   Comparison { distance: 0, pairs, script: [] }
 }
@@ -66,7 +157,32 @@ fn without_moves<Label: Owned>(take plain: Comparison<Label>) -> ComparisonWithM
 }
 
 fn as_steps<Label: Owned>(take edits: List<Edit<Label>>) -> List<Step<Label>> {
+  claim identical(result, plain_steps(old edits))
+
   var steps = List<Step<Label>>()
   for change in take edits { steps.push(:plain(change)) }
   steps
+}
+
+spec fn plain_steps<Label: Owned>(edits: [Edit<Label>]) -> [Step<Label>] {
+  edits.map(change => Step<Label>.plain(change))
+}
+
+// Edits do the same after moves as they do in a script of their own.
+proof fn then_edits<Label: Owned + Equal>(
+  first: Model<Label>,
+  moves: [Step<Label>],
+  rearranged: Model<Label>,
+  edits: [Edit<Label>],
+) {
+  decreases edits.size
+  claim if first.replayed_steps(moves) == some(rearranged) {
+    first.replayed_steps(moves + plain_steps(edits)) == rearranged.replayed(edits)
+  }
+
+  if edits.size > 0 {
+    earlier = edits[..edits.size - 1]
+    then_edits(first, moves, rearranged, earlier)
+    prove (moves + plain_steps(edits))[..moves.size + earlier.size] == moves + plain_steps(earlier)
+  }
 }

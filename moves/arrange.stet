@@ -14,20 +14,36 @@ data Member { node: Size, old_parent: Size?, new_parent: Size? }
 
 // Adds those moves to a plan that has none. The namesakes are in the first forest's preorder.
 pub fn add_moves(edit plan: Rearrangement, second: [Size], namesakes: [Pair]) {
+  require namesakes.all(pair => pair.first < plan.numbered.size() and pair.second < second.size)
+  claim plan.start == old plan.start
+  claim if (old plan.moved).is_empty() and namesakes.all_distinct(pair => pair.first) {
+    plan.moved.all_distinct(node => node)
+  }
+
   members = members_of(plan.numbered.depths, second, namesakes)
   staying = staying_nodes(members)
 
   // In the second forest's preorder, a node's new parent and its sibling to the left are in place
   // before it moves, so neither can be inside it.
   for done, member in members {
+    invariant plan.start == old plan.start
+    invariant if (old plan.moved).is_empty() and members.all_distinct(other => other.node) {
+      plan.moved.all_distinct(node => node)
+        and every later in done..members.size { not plan.moved.has(members[later].node) }
+    }
+
     if staying.has(member.node) { continue }
     sibling = members[..done].last_where(other => other.new_parent == member.new_parent)?.node
-    plan.add(move_of(plan.numbered, member.node, sibling, member.new_parent))
+    plan.add(move_of(plan.numbered, plan.position_of(member.node), sibling, member.new_parent))
   }
 }
 
 // Returns the nodes that have namesakes, in the second forest's preorder.
 fn members_of(first: [Size], second: [Size], namesakes: [Pair]) -> List<Member> {
+  proved require every pair in namesakes { pair.first < first.size and pair.second < second.size }
+  claim every member in result { member.node < first.size }
+  claim if namesakes.all_distinct(pair => pair.first) { result.all_distinct(member => member.node) }
+
   (first_ends, second_ends) = (outline.subtree_ends(first), outline.subtree_ends(second))
   by_second = namesakes.sorted_by(pair => pair.second)
   by_second.map(pair => Member {
@@ -68,10 +84,13 @@ fn longest_rising(nodes: [Size]) -> List<Size> {
   rising
 }
 
-// Returns the move that puts a node just after a sibling. If there's none, it becomes its parent's
-// first child, and if there's no parent either, the first root.
-fn move_of(numbered: Forest<Size>, node: Size, sibling: Size?, parent: Size?) -> Move {
-  at = numbered.labels.find(node) else never
+// Returns the move that puts the node at `at` just after a sibling. If there's none, it becomes its
+// parent's first child, and if there's no parent either, the first root.
+fn move_of(numbered: Forest<Size>, at: Size, sibling: Size?, parent: Size?) -> Move {
+  require at < numbered.size()
+  claim outline.can_move(numbered.depths, result.at, result.to, result.depth)
+  claim result.at == at
+
   end = numbered.subtree_end(at)
   (nodes, depths) =
     (outline.outside(numbered.labels, at, end), outline.outside(numbered.depths, at, end))

@@ -1,5 +1,7 @@
 // Finds one move that turns a forest into another, however their labels repeat.
-import ../trees/forest { Forest }
+part single_proofs
+
+import ../trees/forest { Forest, Model }
 import ../trees/outline
 import ../trees/rearrangement { Move }
 
@@ -9,6 +11,15 @@ import ../trees/rearrangement { Move }
 // forest. The first's rest is then the second's first `to` nodes, followed by its last ones. So how
 // far that rest matches the second from each end gives the range in which `to` has to be.
 pub fn find<Label: Owned + Equal>(first: Forest<Label>, second: Forest<Label>) -> Move? {
+  claim if result is some(move) { outline.can_move(first.depths, move.at, move.to, move.depth) }
+
+  claim if result is some(move) { turns_into(first.model(), second.model(), move) }
+  claim if result is none {
+    every move: Move { not turns_into(first.model(), second.model(), move) }
+  } by {
+    only_lined_up_moves(first.model(), second.model())
+  }
+
   if first.size() != second.size() { return none }
 
   // What the whole forests share at each end needn't be compared again for each subtree.
@@ -16,6 +27,8 @@ pub fn find<Label: Owned + Equal>(first: Forest<Label>, second: Forest<Label>) -
   shared_from = match_backward(first, second, first.size(), 0)
   second_ends = outline.subtree_ends(second.depths)
   for at, end in outline.subtree_ends(first.depths) {
+    invariant none_line_up(first.model(), second.model(), at)
+
     size = end - at
     earliest = if end < shared_from {
       shared_from - size
@@ -24,9 +37,24 @@ pub fn find<Label: Owned + Equal>(first: Forest<Label>, second: Forest<Label>) -
     }
 
     latest = if at > shared_until { shared_until } else { match_forward(first, second, at, size) }
+    prove every to in 0..first.size() - size + 1 {
+      starts_alike(first.model(), second.model(), at, size, to) == (to <= latest)
+        and ends_alike(first.model(), second.model(), at, size, to) == (earliest <= to)
+    }
+
     for to in earliest..latest + 1 {
+      invariant every tried in earliest..to {
+        not lines_up(first.model(), second.model(), at, tried)
+      }
+
       // Subtrees of one size don't overlap, so this loop compares each node at most once.
       if second_ends[to] == to + size and is_same_subtree(first, second, at, to, size) {
+        proof lined_up_move(first.model(), second.model(), Move {
+          at,
+          to,
+          depth: second.depths[to],
+        })
+
         return Move { at, to, depth: second.depths[to] }
       }
     }
@@ -44,6 +72,9 @@ fn match_forward<Label: Owned + Equal>(
   shift: Size,
 ) -> Size {
   require from + shift <= first.size() == second.size()
+  claim from <= result <= first.size() - shift
+  claim every at in from..result { same_node(first.model(), second.model(), at + shift, at) }
+  claim not same_node(first.model(), second.model(), result + shift, result)
 
   for at in from..first.size() - shift {
     if not is_same_node(first, second, at + shift, at) { return at }
@@ -61,6 +92,9 @@ fn match_backward<Label: Owned + Equal>(
   shift: Size,
 ) -> Size {
   require end + shift <= first.size() == second.size()
+  claim result <= end
+  claim every at in result..end { same_node(first.model(), second.model(), at, at + shift) }
+  claim not same_node(first.model(), second.model(), result - 1, result - 1 + shift)
 
   for at in reverse 0..end {
     if not is_same_node(first, second, at, at + shift) { return at + 1 }
@@ -88,6 +122,7 @@ fn is_same_subtree<Label: Owned + Equal>(
   size: Size,
 ) -> Bool {
   require at + size <= first.size(), to + size <= second.size()
+  claim result == same_subtree(first.model(), second.model(), at, to, size)
 
   for inner in 0..size {
     is_level =

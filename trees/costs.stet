@@ -58,6 +58,14 @@ pub spec fn Costs.of_script<Label: Owned + Equal>(self, script: [Edit<Label>]) -
   script.sum(change => @of(change))
 }
 
+pub spec fn Costs.of_steps<Label: Owned + Equal>(
+  self,
+  script: [Step<Label>],
+  move_price: Cost,
+) -> Int {
+  script.sum(step => @of_step(step, move_price))
+}
+
 // What it costs to delete all of one forest and insert all of the other.
 pub spec fn Costs.of_replacing(self, first: [Label], second: [Label]) -> Int {
   first.sum(label => @delete(label)) + second.sum(label => @insert(label))

@@ -162,6 +162,11 @@ pub spec fn relocated<T: Exact>(items: [T], at: Int, end: Int, to: Int) -> [T] {
   rest[..to] + items[at..end] + rest[to..]
 }
 
+pub proof fn relocating_permutes<T: Exact>(items: [T], at: Int, end: Int, to: Int) {
+  require 0 <= at <= end <= items.size, 0 <= to <= items.size - (end - at)
+  claim is_permutation(relocated(items, at, end, to), items)
+}
+
 // Takes out a subtree, and puts it back with its root at this position and depth.
 pub fn move(edit depths: List<Size>, at: Size, to: Size, depth: Size) {
   proved require is_outline(depths), can_move(depths, at, to, depth)

@@ -32,3 +32,12 @@ pub spec fn can_add(first: [Int], second: [Int], pairs: [Pair], i: Int, j: Int) 
       and is_ancestor(first, i, pair.first) == is_ancestor(second, j, pair.second)
   }
 }
+
+// Whether no node is paired twice, and the pairs are in the first forest's preorder.
+pub spec fn is_one_to_one(pairs: [Pair]) -> Bool {
+  every t in 0..pairs.size {
+    every s in 0..t {
+      pairs[s].first < pairs[t].first and pairs[s].second != pairs[t].second
+    }
+  }
+}

@@ -30,6 +30,13 @@ pub fn Forest.apply_step<Label: Owned + Equal + Copy>(edit self, step: Step<Labe
 
   claim if fails Misfit(reason) { (old self).model().is_step_reason(reason, step) }
 
+  // A move never loses, copies or changes a node, and keeps the shape of the subtree and the rest.
+  claim if succeeds and step is :move(at, _, to, depth) {
+    @depths.get(to) == some(depth)
+      and identical(@model().subtree(to), (old self).model().subtree(at))
+      and identical(@model().without_subtree(to), (old self).model().without_subtree(at))
+  }
+
   match step {
     :move(at, label, to, depth) => {
       @check_label(at, label)
@@ -71,6 +78,21 @@ pub fn Forest.after_steps<Label: Owned + Equal + Copy>(self, script: [Step<Label
   }
 
   forest
+}
+
+// A node and its descendants, as a tree of their own.
+pub spec fn Model.subtree(self, at: Int) -> Model<Label> {
+  require 0 <= at < @depths.size == @labels.size
+
+  end = outline.end_of(@depths, at)
+  Model { labels: @labels[at..end], depths: @depths[at..end].map(depth => depth - @depths[at]) }
+}
+
+pub spec fn Model.without_subtree(self, at: Int) -> Model<Label> {
+  require 0 <= at < @depths.size == @labels.size
+
+  end = outline.end_of(@depths, at)
+  Model { labels: @labels[..at] + @labels[end..], depths: @depths[..at] + @depths[end..] }
 }
 
 pub spec fn Model.fits_step<Label: Owned + Equal>(self, step: Step<Label>) -> Bool {
