@@ -2,7 +2,8 @@
 # Adds the package to programs that ask for proofs of their own, and proves them. A user's prover
 # takes less on trust than the package's does, so the package's own proofs can't show this.
 #
-# A label holds a Text, unless the arguments give other fields and their values.
+# A label holds a Text, unless the arguments give other fields and their values. BODIES picks
+# the programs.
 set -eu
 
 fields=${1:-'name: Text'}
@@ -27,7 +28,7 @@ fn main() {
 }
 END
 
-# This calls all of the package's functions, on labels and shapes that the prover can't know.
+# These two call all of the package's functions, on labels and shapes that the prover can't know.
 cat > whole.txt <<END
 import me/tree_edit { Cost, Costs, Forest, compare }
 
@@ -56,7 +57,31 @@ fn main() {
 }
 END
 
-for body in small.txt whole.txt; do
+cat > moves.txt <<END
+import me/tree_edit { Cost, Costs, Forest, compare_with_moves }
+
+pub data Label { $fields }
+
+pub fn report(lines: List<(Size, Label)>, root: Label, to: Size, price: Cost) -> Text {
+  first = Forest.from_outline(lines)
+  var second = Forest.tree(root, [Forest.leaf(root), first])
+  second.apply_step(:move(1, root, to, 1))
+  costs = Costs<Label>.unit()
+  found = compare_with_moves(first, second, costs, price)
+  prices = found.script.map(step => costs.of_step(step, price))
+  "{found.pairs} {found.moved} {prices} {first.after_steps(found.script).size()}"
+}
+
+fn main() {
+  for arg in Env.args() {
+    word = arg.text()
+    label = Label { $values }
+    Console.print(report([(word.size, label)], label, word.size, word.size))
+  }
+}
+END
+
+for body in ${BODIES:-small.txt whole.txt}; do
   for line in 'must not panic' 'must only panic explicitly' 'must terminate' ''; do
     echo "Proving $body with '$line'"
     { echo "$line"; cat "$body"; } > src/main.stet

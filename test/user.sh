@@ -16,7 +16,7 @@ stet add "$package" me/tree_edit > added.txt 2>&1 || { cat added.txt; exit 1; }
 if grep -E 'could panic|may not terminate' added.txt; then exit 1; fi
 
 cat > src/main.stet <<'END'
-import me/tree_edit { Cost, Costs, Forest, compare }
+import me/tree_edit { Cost, Costs, Forest, compare, compare_with_moves }
 
 data Element { width: F64, attributes: Map<Text, Text> }
 
@@ -50,6 +50,8 @@ fn report<Label: Owned + Equal + Copy>(
 ) {
   found = compare(first, second, costs)
   Console.print("{found.distance} {found.pairs} {first.after(found.script) == second}")
+  moving = compare_with_moves(first, second, costs, 1)
+  Console.print("{moving.total} {moving.moved} {first.after_steps(moving.script) == second}")
 }
 
 fn main() {
@@ -78,6 +80,12 @@ fn main() {
     Forest<Char>.from_outline([(0, 'u'), (1, 'a')]),
     Costs { insert: listed(_, table), delete: listed(_, table), relabel: dearer(_, _, table) },
   )
+
+  report(
+    Forest<F64>.from_outline([(0, 0.0), (0, 1.5)]),
+    Forest<F64>.from_outline([(0, 1.5), (0, -0.0)]),
+    Costs.unit(),
+  )
 }
 END
 
@@ -85,9 +93,15 @@ stet prove --thorough
 stet run > printed.txt
 diff - printed.txt <<'END'
 1 [0->0, 1->2] true
+1 [] true
 1 [0->0, 1->1] true
+1 [] true
 2 [0->0] true
+2 [] true
 3 [0->1] true
+3 [] true
+2 [0->0, 1->1] true
+1 [0] true
 END
 
 # The example in README.md prints what README.md says.
