@@ -1,5 +1,5 @@
 // Shows what changed between two drafts of an outline, and how far apart two RNA folds are.
-import tree_edit { Cost, Costs, Edit, Forest, compare }
+import tree_edit { Cost, Costs, Edit, Forest, compare, compare_with_moves }
 
 // Reads headings that are indented by two spaces for each level, and puts them under a title.
 fn read_outline(title: Str, text: Str) -> Forest<Text> {
@@ -86,7 +86,17 @@ fn compare_folds(first: Str, second: Str) {
   )
 }
 
+// A hairpin that has moved is one step, however many bases it has.
+fn show_moves(from: Str, to: Str) {
+  (first, second) = (read_fold(from), read_fold(to))
+  found = compare_with_moves(first, second, Costs.unit(), 1)
+  Console.print("With moves, {from} and {to} are {found.total} apart:")
+  for step in found.script { Console.print("  {step}") }
+  Console.print("The script gives the second fold: {first.after_steps(found.script) == second}")
+}
+
 fn main() {
   compare_outlines()
   compare_folds("((..((...))..))", "((.(((...)))))")
+  show_moves("(((...)).(.(....).))", "(.(.(....)((...)).))")
 }

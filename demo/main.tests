@@ -11,5 +11,8 @@ test "the demo describes both comparisons" {
     "  add Ingredients under Bread",
     "Making them gives Bread(Preface Ingredients(Flour Water) Baking(Ovens))",
     "((..((...))..)) and ((.(((...))))) are 5 apart, with 8 nodes kept",
+    "With moves, (((...)).(.(....).)) and (.(.(....)((...)).)) are 1 apart:",
+    "  move paired at 1 to 9, depth 2",
+    "The script gives the second fold: true",
   ]
 }

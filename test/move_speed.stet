@@ -20,6 +20,7 @@ fn check(name: Str, first: Forest<Text>, second: Forest<Text>, most: Int) {
     found = compare_with_moves(first, second, Costs.unit(), 1)
     (plain_time, time) = (compared - start, Clock.monotonic() - compared)
     Console.print("{name}: {plain.distance} in {plain_time}, with moves {found.total} in {time}")
+    if first.after(plain.script) != second { panic("the plain script gives another tree") }
     if first.after_steps(found.script) != second { panic("the script gives another tree") }
     if found.total > most { panic("the total is more than the changes that were made") }
     if time <= plain_time * 4 { return }

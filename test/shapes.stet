@@ -48,7 +48,7 @@ pub fn tree(kind: Kind, size: Size, edit rng: random.Rng) -> Forest<Int> {
   below = Forest.from_outline(shape[1..].map(depth => (Size(depth - 1), rng.below(10))))
 
   // `stet prove` calls a loop's invariant "Not proved" unless every program here builds its code.
-  // So they all call `Forest.tree` and `Forest.after`.
+  // So they all call `Forest.tree`, and make both comparisons and apply their scripts.
   Forest.tree(root, [below])
 }
 

@@ -3,7 +3,7 @@
 // again, but they'd take the third or fourth power of their size.
 import random
 import tasks
-import tree_edit { Costs, compare }
+import tree_edit { Costs, compare, compare_with_moves }
 import ./shapes { Kind, tree }
 
 const size = 3000
@@ -13,6 +13,7 @@ fn compare_two(kind: Kind) {
   first = tree(kind, size, edit rng)
   second = tree(kind, size, edit rng)
   _ = first.after(compare(first, second, Costs.unit()).script)
+  _ = first.after_steps(compare_with_moves(first, second, Costs.unit(), 1).script)
 }
 
 fn main() {

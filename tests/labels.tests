@@ -2,6 +2,7 @@
 import sim
 import tree_edit { Costs, Forest, IncomparableLabel, compare }
 import ../trees/samples { Sketch, drawn }
+import ./with_moves { checked }
 
 const nan = 0.0 / 0.0
 
@@ -71,6 +72,10 @@ test "any answer keeps the rules, however its labels compare" (a: Sketch, b: Ske
   // The proofs cover Int labels, so this carries the rest of them over.
   proved = compare(numbered(first, labels), numbered(second, labels), Costs.unit())
   expect found.distance == proved.distance and found.pairs == proved.pairs
+
+  moving = checked(first, second, costs, 0)
+  by_number = checked(numbered(first, labels), numbered(second, labels), Costs.unit(), 0)
+  expect moving.total == by_number.total and moving.pairs == by_number.pairs
 }
 
 // Gives equal labels the same number.
