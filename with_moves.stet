@@ -183,6 +183,5 @@ proof fn then_edits<Label: Owned + Equal>(
   if edits.size > 0 {
     earlier = edits[..edits.size - 1]
     then_edits(first, moves, rearranged, earlier)
-    prove (moves + plain_steps(edits))[..moves.size + earlier.size] == moves + plain_steps(earlier)
   }
 }

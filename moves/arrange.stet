@@ -26,7 +26,6 @@ pub fn add_moves(edit plan: Rearrangement, second: [Size], namesakes: [Pair]) {
   // In the second forest's preorder, a node's new parent and its sibling to the left are in place
   // before it moves, so neither can be inside it.
   for done, member in members {
-    invariant plan.start == old plan.start
     invariant if (old plan.moved).is_empty() and members.all_distinct(other => other.node) {
       plan.moved.all_distinct(node => node)
         and every later in done..members.size { not plan.moved.has(members[later].node) }

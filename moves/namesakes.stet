@@ -27,8 +27,6 @@ pub fn find<Label: Owned + Equal>(first: Forest<Label>, second: Forest<Label>) -
 
   var pairs = List<Pair>()
   for i in 0..first.size() {
-    invariant partners.size == first.size() and are_below(partners, second.size())
-
     j = partners[i] else continue
     pairs.push(Pair { first: i, second: j })
     pair_sole_labels(

@@ -37,6 +37,8 @@ pub fn find<Label: Owned + Equal>(first: Forest<Label>, second: Forest<Label>) -
     }
 
     latest = if at > shared_until { shared_until } else { match_forward(first, second, at, size) }
+
+    // The rest of each forest is the same just where `to` is between those two.
     prove every to in 0..first.size() - size + 1 {
       starts_alike(first.model(), second.model(), at, size, to) == (to <= latest)
         and ends_alike(first.model(), second.model(), at, size, to) == (earliest <= to)

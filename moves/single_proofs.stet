@@ -102,10 +102,6 @@ proof fn lined_up_move<Label: Owned + Equal>(
     second.depths[move.to] == move.depth
   claim outline.can_move(first.depths, move.at, move.to, move.depth)
   claim turns_into(first, second, move)
-
-  end = outline.end_of(first.depths, move.at)
-  prove first.depths[..move.at] + first.depths[end..]
-    == second.depths[..move.to] + second.depths[move.to + end - move.at..]
 }
 
 proof fn only_lined_up_moves<Label: Owned + Equal>(first: Model<Label>, second: Model<Label>) {
