@@ -2,12 +2,12 @@
 
 A Stet package that compares two ordered trees by the Zhang-Shasha algorithm, under your own labels
 and costs. It returns their distance, which of their nodes correspond, and a cheapest script of edits
-that turns the first into the second.
+that turns the first into the second. A second comparison can show a moved section as one move.
 
 Add it with `stet add path/to/this/folder me/tree_edit`, and then:
 
 ```stet
-import me/tree_edit { Cost, Costs, Forest, compare }
+import me/tree_edit { Cost, Costs, Forest, compare, compare_with_moves }
 
 // Adding or removing a heading costs its length, and renaming one costs 2.
 fn length(heading: Text) -> Cost { heading.size }
@@ -22,6 +22,12 @@ fn main() {
   Console.print("distance {found.distance}, pairs {found.pairs}")
   for change in found.script { Console.print("{change}") }
   Console.print("{first} becomes {first.after(found.script)}")
+
+  // Here any move costs 1.
+  third = Forest<Text>.from_outline([(0, "Bread"), (1, "Dough"), (2, "Flour"), (1, "Preface")])
+  moving = compare_with_moves(second, third, Costs.unit(), 1)
+  for step in moving.script { Console.print("{step}") }
+  Console.print("total {moving.total}, giving {second.after_steps(moving.script)}")
 }
 ```
 
@@ -30,9 +36,11 @@ distance 7, pairs [0->0, 1->1, 2->3]
 relabel Intro at 1 to Preface
 insert Dough at 2, depth 1, above 1 node
 Bread(Intro Flour) becomes Bread(Preface Dough(Flour))
+move Preface at 1 to 3, depth 1
+total 1, giving Bread(Dough(Flour) Preface)
 ```
 
-demo/main.stet compares two outlines and two RNA folds.
+demo/main.stet compares two outlines and some RNA folds.
 
 ## Trees
 
@@ -73,6 +81,41 @@ last. So the `at` of a relabelling or a deletion is also that node's number in t
 the `at` of an insertion is its number in the second. An inserted node has its depth in the second
 tree, and its `descendants` are the paired nodes below it there.
 
+## Moves
+
+A script that may have moves is a list of `Step`.
+
+| Step | What it does |
+|-|-|
+| `:move(at, label, to, depth)` | Takes out a node with all its descendants, and puts them anywhere in what remains, even where they were. `to` and `depth` are the node's position and depth afterwards. It adopts nothing. |
+| `:plain(edit)` | Makes one of the edits above. |
+
+`forest.apply_step(step)`, `forest.after_steps(script)` and `costs.of_step(step, move_price)` are like
+`apply`, `after` and `of`.
+
+`compare_with_moves(first, second, costs, move_price)` charges one price for any move, whatever its
+size, and `Int.max_value()` rules moves out. It fails just as `compare` does. It returns:
+
+- `total`, which is what the script costs.
+- `script`. Its moves come first, and the rest is what `compare` gives for the rearranged forest and
+  the second. No node is moved twice, though an ancestor's move may carry it.
+- `moved`, which has each moved node's number in the first forest, in the order of the moves.
+- `pairs`. They're that comparison's, but numbered by the original forests and ordered by the first.
+  They're one-to-one, and those that no move carried preserve ancestry and order.
+
+**The cheapest script with moves may be missed,** since it's too hard to find. But the total is never
+more than any of these:
+
+1. The plain distance. Unless the total is strictly less, you get the plain answer, with no moves.
+2. One move's price, if a single move turns the first forest into the second, however labels repeat.
+3. The cost of deleting every node that has no namesake, making the fewest moves that arrange the rest
+   as their namesakes are arranged among themselves, and inserting the second forest's other nodes.
+
+Two nodes, one from each forest, are *namesakes* if their labels are equal and either that label occurs
+just once in each forest, or neither has a sibling with that label and their parents are namesakes.
+Roots count as siblings whose parents are namesakes. Unless a single move does it all, only namesakes
+are moved. So a section whose own heading was also renamed isn't shown as one move.
+
 ## Time and memory
 
 `compare` takes 16 bytes for each pair of nodes, which is 400 MB for two trees of 5,000, and a few
@@ -97,6 +140,13 @@ or depth, so if the trees come from strangers, limit each one's size and not jus
 
 test/large.stet prints such times for trees of the same shape. It takes a factor to scale them by.
 
+`compare_with_moves` takes the same memory. It runs `compare`, looks for moves in time that grows with
+the product of the sizes, and runs `compare` again unless the moves gave the second forest. Outlines of
+5,000 headings with twenty sections moved take one to three times as long as their plain comparison.
+But that second run is on the rearranged forest, and can take as long as comparing the second forest
+with itself. So it's slower if there are other changes too, and the moves make a much slower shape, as
+when twenty flat chapters each go into the middle of the one before.
+
 ## What's proved
 
 `compare` always ends, and never panics: no index is out of range, and no sum overflows. It fails
@@ -111,15 +161,28 @@ exactly when a label doesn't equal itself or the costs overflow, as described ab
 - No pair can be added for the same cost. If a deleted node and an inserted one could be added to the
   pairing, keeping ancestry and order, then pairing them costs strictly more than those two edits.
 - Equal trees give an empty script, even if edits are free.
-- No script that edits each node at most once is cheaper. Inserting a node counts as its one edit.
-- No script at all is cheaper, if the costs obey the triangle inequality. That is, going through
+- No script without moves that edits each node at most once is cheaper. Inserting a node counts as its
+  one edit.
+- No script without moves is cheaper, if the costs obey the triangle inequality. That is, going through
   another label never makes a relabelling, a deletion or an insertion cheaper.
 
-`compare` never asks `relabel` about equal labels. Of forests, it's proved that:
+`compare_with_moves` also always ends, never panics, and fails on the same inputs with the same type of
+failure. Otherwise:
 
-- Every node is a root or has a parent, whatever edits are made. An edit is refused exactly when it
-  doesn't fit, and then it changes nothing. The reason that's given is the right one, and a refused
-  script names its first edit that doesn't fit.
+- Applying its script to the first tree gives the second, and its costs add up to the total.
+- Either it has moves and its total is less than the plain distance, or it's the plain answer.
+- If a single move turns the first tree into the second, the total is at most that move's price.
+- The moves come first. `moved` has a node with the right label for each, and no node twice.
+- The pairs are one-to-one, and ordered by the first tree.
+- Equal trees give an empty script, even if moves are free.
+
+Neither comparison asks `relabel` about equal labels. Of forests, it's proved that:
+
+- Every node is a root or has a parent, whatever edits and moves are made. Each is refused exactly when
+  it doesn't fit, and then it changes nothing. The reason that's given is the right one, and a refused
+  script names its first step that doesn't fit.
+- A move puts its subtree at the position and depth that it names. The subtree has the same labels and
+  shape as before, and so does the rest of the forest.
 - `from_outline`, `leaf` and `tree` give the labels and depths that you asked for. `from_outline`
   fails exactly when a node has no parent, and names the first such node.
 - `parent`, `children` and `subtree_end` return just those relatives.
@@ -131,24 +194,34 @@ exactly when a label doesn't equal itself or the costs overflow, as described ab
 - They're checked for all forests of Int labels under any table of costs (proved.stet). The code is
   the same for other labels. Floats, Maps and types with their own `equals` are only tested, and so is
   refusing a label that doesn't equal itself, since every Int does.
-- They don't cover your own code. If one of your costs panics or never returns, so does `compare`. If
-  they differ for equal labels, a script can be made cheaper by naming a node by the cheaper of those.
+- They don't cover your own code. If one of your costs panics or never returns, so does the comparison.
+  If they differ for equal labels, a script can be made cheaper by naming a node by the cheaper of those.
 - They don't cover running out of memory, or out of stack while comparing a recursive label.
-- They say that `compare` ends, and not how soon.
+- They say that a comparison ends, and not how soon.
 
 ## What's only tested
 
+- That the total with moves is never more than the third amount, that of the namesakes. On small
+  forests it's compared with their definition and a search of every sequence of moves, and on larger
+  ones with the number of moves that were made.
+- That `moved` and the pairs have the right nodes' numbers, that the pairs which no move carried
+  preserve ancestry and order, and that the edits after the moves are just those of `compare`.
+- That both comparisons name the same node when a label doesn't equal itself.
+- That twenty moves in 5,000 headings take at most four times as long as the plain comparison
+  (test/move_speed.stet).
 - Memory. test/memory.stet fails if a comparison's peak is over 20 bytes for each pair of nodes, 400
-  for each node and 8 MB to spare. It tries every shape in the table above, with Int labels.
+  for each node and 8 MB to spare. It tries both comparisons on every shape in the table above, with
+  Int labels.
 - That chains, and combs that lean the same way, stay about as quick as stars (test/speed.stet). The
   times in the table were measured by hand.
-- That the edits, which the proofs define on lists of depths, are just those that SPEC.md describes.
-  They're compared with edits on nested trees.
+- That the edits and moves, which the proofs define on lists of depths, are just those that are
+  described above. They're compared with edits and moves on nested trees.
 - That `Costs.unit()` charges 1, and all that's printed.
 - That a program which adds the package can still be proved, if its labels hold floats or Maps or
   its costs can panic. test/user.sh builds one, and runs the example above too.
 - That such a program can be proved under `must not panic`, `must only panic explicitly` or
-  `must terminate` (test/strict_user.sh, and slow/strict_floats.sh for floats and Maps).
+  `must terminate` (test/strict_user.sh, test/strict_moves.sh, and slow/strict_floats.sh for floats
+  and Maps).
 
 The distance is also compared with the textbook recurrence, and with a search of every script on
 forests of up to four nodes.
