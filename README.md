@@ -142,7 +142,7 @@ test/large.stet prints such times for trees of the same shape. It takes a factor
 
 `compare_with_moves` takes the same memory. It runs `compare`, looks for moves in time that grows with
 the product of the sizes, and runs `compare` again unless the moves gave the second forest. Outlines of
-5,000 headings with twenty sections moved take one to three times as long as their plain comparison.
+5,000 headings with twenty sections moved take at most about four times as long as `compare`.
 But that second run is on the rearranged forest, and can take as long as comparing the second forest
 with itself. So it's slower if there are other changes too, and the moves make a much slower shape, as
 when twenty flat chapters each go into the middle of the one before.
