@@ -25,11 +25,16 @@ None.
 13. I'm shown moves only when they make the total strictly cheaper. Otherwise I get the plain answer.
 14. A move never loses, copies or changes a node, and keeps the shape of both the moved subtree and
     the rest.
+15. No pairing that costs the distance leaves more of my nodes unchanged than the one that the plain
+    comparison gives me. A node is unchanged if it's paired with a node whose label is equal.
+16. Leaving a node unchanged never costs me extra.
 
 ## Other rules
 - The same trees and costs always give the same answer.
-- Where several cheapest pairings keep rule 8, any of them may be returned, and it needn't be the one
-  with the most pairs.
+- Where several cheapest pairings keep rules 8 and 15, any of them may be returned, and it needn't be
+  the one with the most pairs.
+- With moves, unchanged nodes are counted between the rearranged forest and the second. The count has no
+  say in which moves are made, or whether any are.
 - `relabel` is never asked about equal labels.
 - `IncomparableLabel` names the earliest such node, in the first tree if that has one. It's reported
   even if the costs would overflow too.
