@@ -31,7 +31,7 @@ pub fn Window.is_empty(self) -> Bool { @first.is_empty() or @second.is_empty() }
 // The opposite, for a `proved require`, which mustn't call ordinary code (see `largest_int`).
 pub spec fn Window.has_pairs(self) -> Bool { @first.size() > 0 and @second.size() > 0 }
 
-pub spec fn is_grid(table: [List<Int>], rows: Int, columns: Int) -> Bool {
+pub spec fn is_grid<T: Exact>(table: [List<T>], rows: Int, columns: Int) -> Bool {
   table.size == rows and every row in table { row.size == columns }
 }
 

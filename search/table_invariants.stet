@@ -4,6 +4,7 @@ part of tables
 spec fn Tables.has_room(self, problem: Problem) -> Bool {
   is_grid(@paired, problem.first.ends.size, problem.second.ends.size)
     and is_grid(@best, problem.first.ends.size + 1, problem.second.ends.size + 1)
+    and is_grid(@choices, problem.first.ends.size, problem.second.ends.size)
 }
 
 // Whether this is row i of `best` for the window.
@@ -17,6 +18,36 @@ spec fn has_rows_from(best: [List<Int>], problem: Problem, window: Window, from:
   0 <= from
     and window.first.end < best.size
     and every i in from..window.first.end + 1 { is_row(best[i], problem, window, i) }
+}
+
+spec fn choice_at(problem: Problem, window: Window, i: Int, j: Int) -> Choice {
+  if not (0 <= i < problem.first.ends.size and 0 <= j < problem.second.ends.size) {
+    return :skip_first
+  }
+
+  (i_end, j_end) = (window.first.end, window.second.end)
+  most = problem.most(i, i_end, j, j_end)
+  after = problem.most(problem.first.ends[i], i_end, problem.second.ends[j], j_end)
+  if cell(problem.savings, i, j) + problem.most_below(i, j) + after == most { return :pair }
+  if problem.most(i, i_end, j + 1, j_end) == most { :skip_second } else { :skip_first }
+}
+
+// Whether this is row i of `choices` for the window.
+spec fn are_choices(row: [Choice], problem: Problem, window: Window, i: Int) -> Bool {
+  window.second.end <= row.size and every j in window.second.from..window.second.end {
+    row[j] == choice_at(problem, window, i, j)
+  }
+}
+
+spec fn has_choices_from(
+  choices: [List<Choice>],
+  problem: Problem,
+  window: Window,
+  from: Int,
+) -> Bool {
+  0 <= from
+    and window.first.end <= choices.size
+    and every i in from..window.first.end { are_choices(choices[i], problem, window, i) }
 }
 
 // Whether row i of `paired` includes the descendants in column j.

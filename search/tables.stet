@@ -20,7 +20,13 @@ type Tables {
   paired: List<List<Int>>,
   // The most that can be saved in the current window, from nodes i and j to its ends.
   best: List<List<Int>>,
+  // How that's saved, if the window is being traced.
+  choices: List<List<Choice>>,
 }
+
+// Nodes i and j are paired, or node j is left out, or node i is. A tie goes to the earliest of
+// these.
+type Choice = pair | skip_second | skip_first
 
 // The pairs are in no particular order.
 pub data Found { pairs: List<Pair>, saving: Int }
@@ -86,9 +92,7 @@ fn Tables.trace(
   edit pending: List<Window>,
 ) {
   spec goal = promised(problem, old pairs, old pending) + problem.most_in(window)
-  proved require @has_room(problem),
-    is_complete(@paired, problem),
-    has_rows_from(@best, problem, window, window.first.from)
+  proved require @has_room(problem), has_choices_from(@choices, problem, window, window.first.from)
   proved require is_partial(problem, pairs, pending), is_free(problem, pairs, pending, window)
   proved require misses_none(problem, pairs, pending + [window])
   proved require stays_level(problem, pairs, pending + [window])
@@ -123,29 +127,36 @@ fn Tables.trace(
 }
 
 // A window's first node is its first in the first forest. Returns the earliest node that any best
-// pairing of the window pairs it with, or none if they all leave it out. This has to try the whole
-// row, since leaving the node out can tie with pairing it further on.
-fn Tables.partner(self, problem: Problem, window: Window) -> Size? {
-  proved require @has_room(problem),
-    is_complete(@paired, problem),
-    has_rows_from(@best, problem, window, window.first.from)
-  proved require problem.is_closed(window), window.has_pairs()
+// pairing of the window pairs it with, or none if they all leave it out.
+fn Tables.partner(self, _problem: Problem, window: Window) -> Size? {
+  proved require @has_room(_problem),
+    has_choices_from(@choices, _problem, window, window.first.from)
+  proved require _problem.is_closed(window), window.has_pairs()
   claim if result is some(j) {
     window.second.from <= j < window.second.end
-      and problem.most_with(window, j) == problem.most_in(window)
+      and _problem.most_with(window, j) == _problem.most_in(window)
   } else {
-    ties.has_no_partner(problem, window)
+    ties.has_no_partner(_problem, window)
   }
 
-  claim if problem.most_with(window, window.second.from) == problem.most_in(window) {
+  claim if _problem.most_with(window, window.second.from) == _problem.most_in(window) {
     result == window.second.from
   }
 
   i = window.first.from
-  most = @best[i][window.second.from]
-  after_subtree = @best[problem.first.ends[i]]
   for j in window.second.from..window.second.end {
-    if @paired[i][j] + after_subtree[problem.second.ends[j]] == most { return j }
+    invariant _problem.most(i, window.first.end, j, window.second.end) == _problem.most_in(window)
+    invariant every k in window.second.from..j {
+      _problem.most_with(window, k) != _problem.most_in(window)
+    }
+
+    proof ties.row_is_at_most(_problem, window, j + 1)
+    proof three_choices(_problem, i, window.first.end, j, window.second.end)
+    match @choices[i][j] {
+      :pair => return j
+      :skip_second => {}
+      :skip_first => return none
+    }
   }
 
   none
@@ -210,7 +221,9 @@ fn Tables.solved(problem: Problem, take savings: List<List<Int>>) -> Tables {
 
   best =
     List.filled_by(problem.first.ends.size + 1, _ => List.filled(problem.second.ends.size + 1, 0))
-  var tables = Tables { paired: savings, best }
+  choices =
+    List.filled_by(problem.first.ends.size, _ => List.filled(problem.second.ends.size, Choice.pair))
+  var tables = Tables { paired: savings, best, choices }
 
   // A window needs the pairs of the subtrees inside it, which end no later than it does.
   first_spans = problem.first.key_spans()
@@ -284,15 +297,53 @@ fn add_descendants(edit paired: [Int], inside: [Int], second: Shape, columns: Sp
   }
 }
 
-// Works out `best` for a window.
+// Works out `best` and `choices` for a window.
 fn Tables.fill(edit self, problem: Problem, window: Window) {
   proved require @has_room(problem), problem.is_closed(window), is_complete(@paired, problem)
   claim @has_room(problem)
     and @paired == old @paired
     and has_rows_from(@best, problem, window, window.first.from)
+    and has_choices_from(@choices, problem, window, window.first.from)
 
   @clear_last_row(problem, window)
-  for i in reverse window.first.from..window.first.end { @fill_row(problem, window, i) }
+  for i in reverse window.first.from..window.first.end {
+    invariant @has_room(problem)
+      and @paired == old @paired
+      and has_rows_from(@best, problem, window, i)
+    invariant has_choices_from(@choices, problem, window, i)
+
+    @fill_row(problem, window, i)
+    choose(edit @choices[i], @best[i], @best[problem.first.ends[i]], @paired[i], problem, window, i)
+  }
+}
+
+// Works out row i of `choices` from that row of `best`, and the one that follows node i's subtree.
+fn choose(
+  edit choices: [Choice],
+  row: [Int],
+  after_subtree: [Int],
+  paired: [Int],
+  problem: Problem,
+  window: Window,
+  _i: Size,
+) {
+  proved require problem.is_closed(window), window.first.from <= _i < window.first.end
+  proved require choices.size == problem.second.ends.size, is_row(row, problem, window, _i)
+  proved require is_row(after_subtree, problem, window, problem.first.ends[_i])
+  proved require every j in window.second.from..window.second.end {
+    is_solved(paired, problem, _i, j)
+  }
+
+  claim are_choices(choices, problem, window, _i)
+
+  ends = problem.second.ends[..]
+  for j in window.second.from..window.second.end {
+    invariant every k in window.second.from..j { choices[k] == choice_at(problem, window, _i, k) }
+
+    proof three_choices(problem, _i, window.first.end, j, window.second.end)
+    skip: Choice = if row[j + 1] == row[j] { :skip_second } else { :skip_first }
+    choices[j] = if paired[j] + after_subtree[ends[j]] == row[j] { :pair } else { skip }
+  }
 }
 
 fn Tables.clear_last_row(edit self, _problem: Problem, window: Window) {

@@ -226,7 +226,7 @@ pub proof fn none_missed_by_skipping(
 }
 
 // From column j on, the most comes from leaving the first node out or from one of its pairs.
-proof fn row_is_at_most(problem: Problem, window: Window, j: Int) {
+pub proof fn row_is_at_most(problem: Problem, window: Window, j: Int) {
   require problem.is_closed(window),
     not window.is_empty(),
     window.second.from <= j <= window.second.end
