@@ -119,17 +119,24 @@ fn best_in_mirror(
   Found { pairs, saving: found.saving }
 }
 
-// This takes the table so that it's freed before the search makes its second one.
+// This takes the table and frees each row as it goes, so that there are never two whole tables.
 fn mirrored(take savings: List<List<Int>>, first: Mirror, second: Mirror) -> List<List<Int>> {
   proved require is_grid(savings, first.originals.size, second.originals.size)
   proved require every i in first.originals { i < first.originals.size }
+  proved require first.originals.all_distinct(i => i)
   proved require every j in second.originals { j < second.originals.size }
   claim is_grid(result, first.originals.size, second.originals.size)
   claim every i, a in first.originals {
     every j, b in second.originals { result[i][j] == cell(old savings, a, b) }
   }
 
-  first.originals.map(i => second.originals.map(j => savings[i][j]))
+  var table = List<List<Int>>()
+  for i in first.originals {
+    row = replace(edit savings[i], [])
+    table.push(second.originals.map(j => row[j]))
+  }
+
+  table
 }
 
 // The mirror image of a pairing is a pairing, and saves the same.

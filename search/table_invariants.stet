@@ -3,7 +3,10 @@ part of tables
 
 spec fn Tables.has_room(self, problem: Problem) -> Bool {
   is_grid(@paired, problem.first.ends.size, problem.second.ends.size)
-    and is_grid(@best, problem.first.ends.size + 1, problem.second.ends.size + 1)
+    and is_grid(@best, @best.size, problem.second.ends.size + 1)
+    and are_slots(@slots, problem.first)
+    and (every slot in @slots { slot < @best.size })
+    and @row.size == problem.second.ends.size + 1
     and is_grid(@choices, problem.first.ends.size, problem.second.ends.size)
 }
 
@@ -14,10 +17,15 @@ spec fn is_row(row: [Int], problem: Problem, window: Window, i: Int) -> Bool {
   }
 }
 
-spec fn has_rows_from(best: [List<Int>], problem: Problem, window: Window, from: Int) -> Bool {
-  0 <= from
-    and window.first.end < best.size
-    and every i in from..window.first.end + 1 { is_row(best[i], problem, window, i) }
+spec fn Tables.has_row(self, problem: Problem, window: Window, i: Int) -> Bool {
+  0 <= i < @slots.size and @slots[i] < @best.size and is_row(@best[@slots[i]], problem, window, i)
+}
+
+// Whether `best` has row `from`, and each later one that the window's earlier nodes will need.
+spec fn Tables.has_rows_from(self, problem: Problem, window: Window, from: Int) -> Bool {
+  @has_row(problem, window, from) and every i, end in problem.first.ends {
+    if window.first.from <= i < from <= end { @has_row(problem, window, end) }
+  }
 }
 
 spec fn choice_at(problem: Problem, window: Window, i: Int, j: Int) -> Choice {

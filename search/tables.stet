@@ -10,6 +10,7 @@ import ../trees/pairing { Pair }
 import ./pairings { is_free, is_partial, promised }
 import ./problem { Problem, Window, cell, is_grid, most_fits, subtrees_fit, three_choices }
 import ./shape { Shape, Span }
+import ./slots { are_slots, row_slots }
 import ./stakes { largest_int }
 import ./ties { misses_none }
 import ./twins { stays_level }
@@ -18,9 +19,13 @@ type Tables {
   // What's saved by pairing nodes i and j, along with the best pairing of their descendants once
   // that's known.
   paired: List<List<Int>>,
-  // The most that can be saved in the current window, from nodes i and j to its ends.
+  // The most that can be saved in the current window, from nodes i and j to its ends. Row i is at
+  // `slots[i]`, for as long as it's needed.
   best: List<List<Int>>,
-  // How that's saved, if the window is being traced.
+  slots: List<Size>,
+  // The row of `best` that's being made.
+  row: List<Int>,
+  // How the most is saved from nodes i and j on, if the window is being traced.
   choices: List<List<Choice>>,
 }
 
@@ -51,12 +56,12 @@ pub fn best_pairing(problem: Problem, take savings: List<List<Int>>) -> Found {
   whole = Window { first: problem.first.whole(), second: problem.second.whole() }
   var tables = Tables.solved(problem, savings)
   tables.fill(problem, whole)
-  saving = tables.best[0][0]
+  saving = tables.best[tables.slots[0]][0]
   prove saving == problem.most_in(whole)
   proof pairings.most_is_unbeaten(problem)
   proof most_fits(problem, 0, whole.first.end, 0, whole.second.end)
 
-  // Keeping every window's `best` would take too much memory, so each is worked out again if the
+  // Keeping every window's `choices` would take too much memory, so each is worked out again if the
   // pairing leads into it.
   var pairs = List<Pair>(), pending = List<Window>()
   proof ties.none_missed_at_first(problem, whole)
@@ -202,7 +207,7 @@ fn pair_first_node(
   spec both = pending + [inside, after]
   pairs.push(pair)
 
-  // If the descendants end where this window does, its `best` is theirs too. Filling it again
+  // If the descendants end where this window does, its `choices` are theirs too. Filling it again
   // would take cubic time on two chains.
   if inside.first.end == window.first.end and inside.second.end == window.second.end {
     return inside
@@ -219,11 +224,12 @@ fn Tables.solved(problem: Problem, take savings: List<List<Int>>) -> Tables {
     is_grid(savings, problem.first.ends.size, problem.second.ends.size)
   claim result.has_room(problem) and is_complete(result.paired, problem)
 
-  best =
-    List.filled_by(problem.first.ends.size + 1, _ => List.filled(problem.second.ends.size + 1, 0))
+  slots = row_slots(problem.first)
+  row = List.filled(problem.second.ends.size + 1, 0)
+  best = List.filled((slots.max() else 0) + 1, row)
   choices =
     List.filled_by(problem.first.ends.size, _ => List.filled(problem.second.ends.size, Choice.pair))
-  var tables = Tables { paired: savings, best, choices }
+  var tables = Tables { paired: savings, best, slots, row, choices }
 
   // A window needs the pairs of the subtrees inside it, which end no later than it does.
   first_spans = problem.first.key_spans()
@@ -267,9 +273,10 @@ fn Tables.solve(edit self, problem: Problem, window: Window) {
     invariant is_solved_before(@paired, problem, i_end, j_end, i - 1)
 
     @fill_row(problem, window, i)
+    @keep_row(problem, window, i)
     if problem.first.ends[i - 1] == window.first.end {
       proof subtrees_fit(problem)
-      add_descendants(edit @paired[i - 1], @best[i], problem.second, window.second)
+      add_descendants(edit @paired[i - 1], @best[@slots[i]], problem.second, window.second)
     }
   }
 }
@@ -302,18 +309,18 @@ fn Tables.fill(edit self, problem: Problem, window: Window) {
   proved require @has_room(problem), problem.is_closed(window), is_complete(@paired, problem)
   claim @has_room(problem)
     and @paired == old @paired
-    and has_rows_from(@best, problem, window, window.first.from)
+    and @has_rows_from(problem, window, window.first.from)
     and has_choices_from(@choices, problem, window, window.first.from)
 
   @clear_last_row(problem, window)
   for i in reverse window.first.from..window.first.end {
-    invariant @has_room(problem)
-      and @paired == old @paired
-      and has_rows_from(@best, problem, window, i)
+    invariant @has_room(problem) and @paired == old @paired and @has_rows_from(problem, window, i)
     invariant has_choices_from(@choices, problem, window, i)
 
     @fill_row(problem, window, i)
-    choose(edit @choices[i], @best[i], @best[problem.first.ends[i]], @paired[i], problem, window, i)
+    after_subtree = @best[@slots[problem.first.ends[i]]]
+    choose(edit @choices[i], @row, after_subtree, @paired[i], problem, window, i)
+    @keep_row(problem, window, i)
   }
 }
 
@@ -350,51 +357,58 @@ fn Tables.clear_last_row(edit self, _problem: Problem, window: Window) {
   proved require @has_room(_problem), _problem.is_closed(window)
   claim @has_room(_problem)
     and @paired == old @paired
-    and has_rows_from(@best, _problem, window, window.first.end)
+    and @has_rows_from(_problem, window, window.first.end)
 
-  @best[window.first.end][window.second.from..window.second.end + 1].fill(0)
+  @best[@slots[window.first.end]][window.second.from..window.second.end + 1].fill(0)
 }
 
 inline fn Tables.fill_row(edit self, problem: Problem, window: Window, i: Size) {
   proved require @has_room(problem),
     problem.is_closed(window),
     window.first.from <= i < window.first.end
-  proved require has_rows_from(@best, problem, window, i + 1)
+  proved require @has_rows_from(problem, window, i + 1)
   proved require every j in window.second.from..window.second.end {
     is_solved(@paired[i], problem, i, j)
   }
 
-  claim @has_room(problem) and @paired == old @paired and has_rows_from(@best, problem, window, i)
+  claim @has_room(problem) and is_row(@row, problem, window, i)
 
-  fill_cells(edit @best[i], @best[i + 1..], @paired[i], problem, window, i)
+  next = @best[@slots[i + 1]]
+  after_subtree = @best[@slots[problem.first.ends[i]]]
+  fill_cells(edit @row, next, after_subtree, @paired[i], problem, window, i)
 }
 
-// The hot loop. `later` is the rows of `best` below row i.
+inline fn Tables.keep_row(edit self, _problem: Problem, _window: Window, i: Size) {
+  proved require @has_room(_problem),
+    _problem.is_closed(_window),
+    _window.first.from <= i < _window.first.end
+  proved require @has_rows_from(_problem, _window, i + 1), is_row(@row, _problem, _window, i)
+  claim @has_room(_problem) and @has_rows_from(_problem, _window, i)
+
+  swap(edit @row, edit @best[@slots[i]])
+}
+
+// The hot loop. `next` and `after_subtree` are the rows of `best` that follow node i and its
+// subtree.
 inline fn fill_cells(
   edit row: [Int],
-  later: [List<Int>],
+  next: [Int],
+  after_subtree: [Int],
   paired: [Int],
   problem: Problem,
   window: Window,
   i: Size,
 ) {
   proved require problem.is_closed(window), window.first.from <= i < window.first.end
-  proved require row.size == problem.second.ends.size + 1, later.size == problem.first.ends.size - i
-  proved require is_row(later[0], problem, window, i + 1)
-  proved require is_row(
-    later[problem.first.ends[i] - i - 1],
-    problem,
-    window,
-    problem.first.ends[i],
-  )
+  proved require row.size == problem.second.ends.size + 1
+  proved require is_row(next, problem, window, i + 1)
+  proved require is_row(after_subtree, problem, window, problem.first.ends[i])
   proved require every j in window.second.from..window.second.end {
     is_solved(paired, problem, i, j)
   }
 
   claim is_row(row, problem, window, i)
 
-  next = later[0][..]
-  after_subtree = later[problem.first.ends[i] - i - 1][..]
   ends = problem.second.ends[..]
   var best = 0
   row[window.second.end] = 0
