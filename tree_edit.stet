@@ -12,7 +12,9 @@ import ./moves/single
 import ./search/direction
 import ./search/pairings { saved }
 import ./search/problem { cell }
-import ./search/stakes { Stakes }
+import ./search/ranking
+import ./search/score { Score, values }
+import ./search/tables { Found }
 import ./search/twins { are_level }
 import ./trees/costs as pricing
 import ./trees/forest
@@ -68,7 +70,9 @@ IncomparableLabel is Shown {
 }
 
 // Returns the distance between two forests, which of their nodes correspond, and a cheapest script
-// that turns the first into the second. It takes 16 bytes for each pair of their nodes.
+// that turns the first into the second. Of the cheapest answers, it's one that leaves the most
+// nodes unchanged. It takes about 9 bytes for each pair of their nodes, or 17 if the costs are
+// huge.
 pub fn compare<Label: Owned + Equal + Copy>(
   first: Forest<Label>,
   second: Forest<Label>,
@@ -190,31 +194,42 @@ fn cheapest_pairing<Label: Owned + Equal>(
 
   deletions = first.labels.map(label => costs.delete(label))
   insertions = second.labels.map(label => costs.insert(label))
-
-  // No saving is more than this, so once it fits, all of the search's sums do.
   replacement = total(deletions).checked_add(total(insertions)) else fail CostOverflow {}
 
-  savings = List.filled_by(first.size(), i => List.filled_by(second.size(), j => {
-    deletions[i] + insertions[j] - costs.of_change(first.labels[i], second.labels[j])
-  }))
-
-  spec table = savings
-  spec stakes = Stakes { first: deletions, second: insertions }
-  found = direction.best_pairing(first.depths, second.depths, savings, proof_only(stakes))
-
-  // This has to come after the search. Users prove its `proved require`s for their own costs, along
-  // with every step above it, and this one is false of a cost that can panic.
-  prove every pairs: List<Pair> {
-    saved(table, pairs) == pairs.sum(pair => costs.saving(first.labels, second.labels, pair))
-  } by {
-    sum_same(
-      pairs,
-      pair => cell(table, pair.first, pair.second),
-      pair => costs.saving(first.labels, second.labels, pair),
-    )
+  // No pairing scores more than this, so wherever it fits, all of the search's sums do.
+  weight = first.size() + 1
+  highest = i128(replacement) * weight + first.size()
+  found = if highest <= Int.max_value() {
+    best_ranked<Label, Int>(first, second, costs, deletions, insertions, weight)
+  } else {
+    best_ranked<Label, i128>(first, second, costs, deletions, insertions, weight)
   }
 
-  (found.pairs, replacement - found.saving)
+  (found.pairs, replacement - Int(found.saving / weight))
+}
+
+// Runs the search on the pairs' scores, in integers of type N.
+fn best_ranked<Label: Owned + Equal, N: Score>(
+  first: Forest<Label>,
+  second: Forest<Label>,
+  costs: Costs<Label>,
+  deletions: [Cost],
+  insertions: [Cost],
+  weight: Int,
+) -> Found {
+  spec stakes = ranking.at_stake(deletions, insertions, weight)
+  proved require deletions.size == first.depths.size, insertions.size == second.depths.size
+  proved require weight > 0,
+    (deletions.sum() + insertions.sum()) * weight + deletions.size <= N.largest
+
+  scores = List.filled_by(first.size(), i => List.filled_by(second.size(), j => {
+    (from, to) = (first.labels[i], second.labels[j])
+    is_unchanged = from == to
+    change = if is_unchanged { 0 } else { costs.relabel(from, to) }
+    ranking.pair_score<N>(deletions[i] + insertions[j] - change, is_unchanged, weight)
+  }))
+
+  direction.best_pairing(first.depths, second.depths, scores, proof_only(stakes))
 }
 
 fn total(amounts: [Cost]) -> Int fails CostOverflow {

@@ -8,6 +8,7 @@ import ../trees/pairing { Pair, is_pairing }
 import ./mirror { Mirror }
 import ./pairings { is_valid, saved }
 import ./problem { Problem, cell, is_grid }
+import ./score { Score, values }
 import ./shape { Shape }
 import ./stakes { Stakes, picked, picked_once }
 import ./tables { Found }
@@ -16,25 +17,27 @@ import ./twins { are_level, are_twins, keeping_is_free }
 
 // Returns a pairing of two outlines that saves the most, if pairing nodes i and j saves
 // `savings[i][j]`. No pair can be added to it for nothing. The pairs are in preorder.
-pub fn best_pairing(
+pub fn best_pairing<N: Score>(
   first: [Size],
   second: [Size],
-  take savings: List<List<Int>>,
+  take savings: List<List<N>>,
   stakes: ProofOnly<Stakes>,
 ) -> Found {
   proved require is_outline(first), is_outline(second), is_grid(savings, first.size, second.size)
-  proved require stakes.cover(savings, first.size, second.size)
+  proved require stakes.cover(values(savings), first.size, second.size), stakes.total() <= N.largest
   claim 0 <= result.saving <= stakes.total()
   claim is_pairing(first, second, result.pairs)
-    and saved(old savings, result.pairs) == result.saving
+    and saved(values(old savings), result.pairs) == result.saving
   claim every rival: List<Pair> {
-    if is_pairing(first, second, rival) { saved(old savings, rival) <= result.saving }
+    if is_pairing(first, second, rival) { saved(values(old savings), rival) <= result.saving }
   }
 
-  claim ties.is_full_in_depths(first, second, old savings, result.pairs)
-  claim if first == second and keeping_is_free(old savings, stakes) { are_level(result.pairs) }
+  claim ties.is_full_in_depths(first, second, values(old savings), result.pairs)
+  claim if first == second and keeping_is_free(values(old savings), stakes) {
+    are_level(result.pairs)
+  }
 
-  problem = Problem(Shape.of(first), Shape.of(second), proof_only(savings), stakes)
+  problem = Problem(Shape.of(first), Shape.of(second), proof_only(values(savings)), stakes)
   (first_mirror, second_mirror) =
     (Mirror.of(first, problem.first), Mirror.of(second, problem.second))
   prove if first == second {
@@ -70,13 +73,14 @@ fn work(first: Shape, second: Shape) -> F64 { rows(first) * rows(second) }
 
 fn rows(shape: Shape) -> F64 { shape.key_spans().sum(span => F64(span.end - span.from)) }
 
-fn best_in_mirror(
+fn best_in_mirror<N: Score>(
   _problem: Problem,
   first: Mirror,
   second: Mirror,
-  take savings: List<List<Int>>,
+  take savings: List<List<N>>,
 ) -> Found {
-  proved require savings == _problem.savings,
+  proved require values(savings) == _problem.savings,
+    _problem.stakes.total() <= N.largest,
     is_grid(savings, _problem.first.ends.size, _problem.second.ends.size)
   proved require first.reflects(_problem.first), second.reflects(_problem.second)
   claim result.is_best(_problem)
@@ -90,7 +94,7 @@ fn best_in_mirror(
 
   proof picked_once(_problem.stakes.first, first.originals)
   proof picked_once(_problem.stakes.second, second.originals)
-  image = Problem(first.shape, second.shape, proof_only(table), proof_only(stakes))
+  image = Problem(first.shape, second.shape, proof_only(values(table)), proof_only(stakes))
   found = tables.best_pairing(image, table)
   pairs = found.pairs.map(pair => Pair {
     first: first.originals[pair.first],
@@ -120,17 +124,17 @@ fn best_in_mirror(
 }
 
 // This takes the table and frees each row as it goes, so that there are never two whole tables.
-fn mirrored(take savings: List<List<Int>>, first: Mirror, second: Mirror) -> List<List<Int>> {
+fn mirrored<N: Score>(take savings: List<List<N>>, first: Mirror, second: Mirror) -> List<List<N>> {
   proved require is_grid(savings, first.originals.size, second.originals.size)
   proved require every i in first.originals { i < first.originals.size }
   proved require first.originals.all_distinct(i => i)
   proved require every j in second.originals { j < second.originals.size }
   claim is_grid(result, first.originals.size, second.originals.size)
   claim every i, a in first.originals {
-    every j, b in second.originals { result[i][j] == cell(old savings, a, b) }
+    every j, b in second.originals { result[i][j].value() == cell(values(old savings), a, b) }
   }
 
-  var table = List<List<Int>>()
+  var table = List<List<N>>()
   for i in first.originals {
     row = replace(edit savings[i], [])
     table.push(second.originals.map(j => row[j]))

@@ -21,7 +21,7 @@ test "both directions find the same saving" (first: Sketch, second: Sketch, seed
   problem = Problem(
     Shape.of(a),
     Shape.of(b),
-    proof_only(savings),
+    proof_only(values(savings)),
     proof_only(Stakes { first: a.map(_ => 7), second: b.map(_ => 0) }),
   )
   direct = tables.best_pairing(problem, savings)

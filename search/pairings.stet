@@ -35,7 +35,7 @@ pub proof fn same_in_depths(problem: Problem, first: [Int], second: [Int], pairs
   claim is_ordered(problem, pairs) == is_pairing(first, second, pairs)
 }
 
-pub spec fn saved(savings: [List<Int>], pairs: [Pair]) -> Int {
+pub spec fn saved(savings: [List<i128>], pairs: [Pair]) -> Int {
   pairs.sum(pair => cell(savings, pair.first, pair.second))
 }
 

@@ -7,7 +7,7 @@ import ./stakes { Stakes }
 pub type Problem {
   pub readonly first: Shape,
   pub readonly second: Shape,
-  pub readonly savings: ProofOnly<List<List<Int>>>,
+  pub readonly savings: ProofOnly<List<List<i128>>>,
   pub readonly stakes: ProofOnly<Stakes>,
 }
   claim @stakes.cover(@savings, @first.ends.size, @second.ends.size)
@@ -15,7 +15,7 @@ pub type Problem {
 pub fn Problem.new(
   take first: Shape,
   take second: Shape,
-  savings: ProofOnly<List<List<Int>>>,
+  savings: ProofOnly<List<List<i128>>>,
   stakes: ProofOnly<Stakes>,
 ) -> Problem {
   proved require stakes.cover(savings, first.ends.size, second.ends.size)
@@ -28,14 +28,14 @@ pub data Window { first: Span, second: Span }
 
 pub fn Window.is_empty(self) -> Bool { @first.is_empty() or @second.is_empty() }
 
-// The opposite, for a `proved require`, which mustn't call ordinary code (see `largest_int`).
+// The opposite, for a `proved require`, which mustn't call ordinary code (see score.stet).
 pub spec fn Window.has_pairs(self) -> Bool { @first.size() > 0 and @second.size() > 0 }
 
 pub spec fn is_grid<T: Exact>(table: [List<T>], rows: Int, columns: Int) -> Bool {
   table.size == rows and every row in table { row.size == columns }
 }
 
-pub spec fn cell(table: [List<Int>], i: Int, j: Int) -> Int {
+pub spec fn cell(table: [List<i128>], i: Int, j: Int) -> Int {
   if 0 <= i < table.size and 0 <= j < table[i].size { table[i][j] } else { 0 }
 }
 
@@ -117,16 +117,16 @@ pub proof fn most_is_at_stake(problem: Problem, i: Int, i_end: Int, j: Int, j_en
 
 pub proof fn most_fits(problem: Problem, i: Int, i_end: Int, j: Int, j_end: Int) {
   require problem.first.is_closed(i, i_end), problem.second.is_closed(j, j_end)
-  claim problem.most(i, i_end, j, j_end) <= problem.stakes.total() <= Int.max_value()
+  claim problem.most(i, i_end, j, j_end) <= problem.stakes.total()
 
   most_is_at_stake(problem, i, i_end, j, j_end)
 }
 
-// What a pair saves along with its descendants fits in an Int too.
+// What a pair saves along with its descendants is within the stakes too.
 pub proof fn subtrees_fit(problem: Problem) {
   claim every i in 0..problem.first.ends.size {
     every j in 0..problem.second.ends.size {
-      cell(problem.savings, i, j) + problem.most_below(i, j) <= Int.max_value()
+      cell(problem.savings, i, j) + problem.most_below(i, j) <= problem.stakes.total()
     }
   } by {
     most_fits(problem, i, problem.first.ends[i], j, problem.second.ends[j])

@@ -1,24 +1,19 @@
 // Why none of the search's sums can overflow. None of this runs.
 import ./problem { cell }
 
-// A `proved require` names this and doesn't call `Int.max_value()`. A user's prover would have to
-// assume that the call returns, and under a `must` line it then couldn't prove the search's guards.
-pub const largest_int = Int.max_value()
-
-// What it costs to leave out each node of the two forests.
+// The most that's lost by leaving out each node of the two forests.
 pub spec data Stakes { first: List<Int>, second: List<Int> }
 
 pub spec fn Stakes.total(self) -> Int { @first.sum() + @second.sum() }
 
-// Whether no pair saves more than what's at stake for its nodes, and the total fits in an Int.
-pub spec fn Stakes.cover(self, savings: [List<Int>], rows: Int, columns: Int) -> Bool {
+// Whether no pair saves more than what's at stake for its nodes.
+pub spec fn Stakes.cover(self, savings: [List<i128>], rows: Int, columns: Int) -> Bool {
   opaque
 
   @first.size == rows
     and @second.size == columns
     and (every stake in @first { stake >= 0 })
     and (every stake in @second { stake >= 0 })
-    and @total() <= largest_int
     and every i, a in @first {
       every j, b in @second { cell(savings, i, j) <= a + b }
     }

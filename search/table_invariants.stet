@@ -4,6 +4,7 @@ part of tables
 spec fn Tables.has_room(self, problem: Problem) -> Bool {
   is_grid(@paired, problem.first.ends.size, problem.second.ends.size)
     and is_grid(@best, @best.size, problem.second.ends.size + 1)
+    and problem.stakes.total() <= N.largest
     and are_slots(@slots, problem.first)
     and (every slot in @slots { slot < @best.size })
     and @row.size == problem.second.ends.size + 1
@@ -11,9 +12,9 @@ spec fn Tables.has_room(self, problem: Problem) -> Bool {
 }
 
 // Whether this is row i of `best` for the window.
-spec fn is_row(row: [Int], problem: Problem, window: Window, i: Int) -> Bool {
+spec fn is_row<N: Score>(row: [N], problem: Problem, window: Window, i: Int) -> Bool {
   window.second.end < row.size and every j in window.second.from..window.second.end + 1 {
-    row[j] == problem.most(i, window.first.end, j, window.second.end)
+    row[j].value() == problem.most(i, window.first.end, j, window.second.end)
   }
 }
 
@@ -59,14 +60,14 @@ spec fn has_choices_from(
 }
 
 // Whether row i of `paired` includes the descendants in column j.
-spec fn is_solved(row: [Int], problem: Problem, i: Int, j: Int) -> Bool {
+spec fn is_solved<N: Score>(row: [N], problem: Problem, i: Int, j: Int) -> Bool {
   0 <= i < problem.first.ends.size
     and 0 <= j < problem.second.ends.size
     and j < row.size
-    and row[j] == cell(problem.savings, i, j) + problem.most_below(i, j)
+    and row[j].value() == cell(problem.savings, i, j) + problem.most_below(i, j)
 }
 
-spec fn is_complete(paired: [List<Int>], problem: Problem) -> Bool {
+spec fn is_complete<N: Score>(paired: [List<N>], problem: Problem) -> Bool {
   every i, row in paired {
     every j in 0..row.size { is_solved(row, problem, i, j) }
   }
@@ -74,8 +75,8 @@ spec fn is_complete(paired: [List<Int>], problem: Problem) -> Bool {
 
 // Whether `paired` is solved for the pairs whose subtrees' ends come before `(i_end, j_end)`, and
 // from row `from` on for those that have just those ends. The rest are as they were given.
-spec fn is_solved_before(
-  paired: [List<Int>],
+spec fn is_solved_before<N: Score>(
+  paired: [List<N>],
   problem: Problem,
   i_end: Int,
   j_end: Int,
@@ -85,7 +86,7 @@ spec fn is_solved_before(
     and every i, a in problem.first.ends {
       every j, b in problem.second.ends {
         is_done = a < i_end or (a == i_end and (b < j_end or (b == j_end and i >= from)))
-        paired[i][j]
+        paired[i][j].value()
           == cell(problem.savings, i, j) + if is_done { problem.most_below(i, j) } else { 0 }
       }
     }

@@ -9,22 +9,22 @@ part table_invariants
 import ../trees/pairing { Pair }
 import ./pairings { is_free, is_partial, promised }
 import ./problem { Problem, Window, cell, is_grid, most_fits, subtrees_fit, three_choices }
+import ./score { Score, values }
 import ./shape { Shape, Span }
 import ./slots { are_slots, row_slots }
-import ./stakes { largest_int }
 import ./ties { misses_none }
 import ./twins { stays_level }
 
-type Tables {
+type Tables<N: Score> {
   // What's saved by pairing nodes i and j, along with the best pairing of their descendants once
   // that's known.
-  paired: List<List<Int>>,
+  paired: List<List<N>>,
   // The most that can be saved in the current window, from nodes i and j to its ends. Row i is at
   // `slots[i]`, for as long as it's needed.
-  best: List<List<Int>>,
+  best: List<List<N>>,
   slots: List<Size>,
   // The row of `best` that's being made.
-  row: List<Int>,
+  row: List<N>,
   // How the most is saved from nodes i and j on, if the window is being traced.
   choices: List<List<Choice>>,
 }
@@ -34,7 +34,7 @@ type Tables {
 type Choice = pair | skip_second | skip_first
 
 // The pairs are in no particular order.
-pub data Found { pairs: List<Pair>, saving: Int }
+pub data Found { pairs: List<Pair>, saving: i128 }
 
 // Whether this is a pairing, that's what it saves, no other saves more, and no pair can be added
 // for nothing.
@@ -47,16 +47,17 @@ pub spec fn Found.is_best(self, problem: Problem) -> Bool {
 }
 
 // Returns a pairing that saves the most. `savings` is the problem's table.
-pub fn best_pairing(problem: Problem, take savings: List<List<Int>>) -> Found {
-  proved require savings == problem.savings,
+pub fn best_pairing<N: Score>(problem: Problem, take savings: List<List<N>>) -> Found {
+  proved require values(savings) == problem.savings,
+    problem.stakes.total() <= N.largest,
     is_grid(savings, problem.first.ends.size, problem.second.ends.size)
   claim result.is_best(problem)
   claim if twins.are_twins(problem) { twins.are_level(result.pairs) }
 
   whole = Window { first: problem.first.whole(), second: problem.second.whole() }
-  var tables = Tables.solved(problem, savings)
+  var tables = Tables<N>.solved(problem, savings)
   tables.fill(problem, whole)
-  saving = tables.best[tables.slots[0]][0]
+  saving = tables.best[tables.slots[0]][0].widened()
   prove saving == problem.most_in(whole)
   proof pairings.most_is_unbeaten(problem)
   proof most_fits(problem, 0, whole.first.end, 0, whole.second.end)
@@ -219,13 +220,14 @@ fn pair_first_node(
 }
 
 // Makes tables in which `paired` is complete.
-fn Tables.solved(problem: Problem, take savings: List<List<Int>>) -> Tables {
-  proved require savings == problem.savings,
+fn Tables.solved(problem: Problem, take savings: List<List<N>>) -> Tables<N> {
+  proved require values(savings) == problem.savings,
+    problem.stakes.total() <= N.largest,
     is_grid(savings, problem.first.ends.size, problem.second.ends.size)
   claim result.has_room(problem) and is_complete(result.paired, problem)
 
   slots = row_slots(problem.first)
-  row = List.filled(problem.second.ends.size + 1, 0)
+  row = List.filled(problem.second.ends.size + 1, N.narrowed(0))
   best = List.filled((slots.max() else 0) + 1, row)
   choices =
     List.filled_by(problem.first.ends.size, _ => List.filled(problem.second.ends.size, Choice.pair))
@@ -283,20 +285,20 @@ fn Tables.solve(edit self, problem: Problem, window: Window) {
 
 // Completes a node's row of `paired` where the other node ends with `columns`. `inside` is the row
 // of `best` for its first child.
-fn add_descendants(edit paired: [Int], inside: [Int], second: Shape, columns: Span) {
+fn add_descendants<N: Score>(edit paired: [N], inside: [N], second: Shape, columns: Span) {
   proved require paired.size == second.ends.size,
     inside.size == paired.size + 1,
     0 < columns.from <= columns.end <= paired.size
   proved require every j in columns.from..columns.end {
     if second.ends[j - 1] == columns.end {
-      inside[j] >= 0 and paired[j - 1] + inside[j] <= largest_int
+      inside[j].value() >= 0 and paired[j - 1].value() + inside[j].value() <= N.largest
     }
   }
 
   claim every j, end in second.ends {
-    paired[j]
-      == (old paired)[j]
-        + if end == columns.end and columns.from <= j + 1 < end { inside[j + 1] } else { 0 }
+    paired[j].value()
+      == (old paired)[j].value()
+        + if end == columns.end and columns.from <= j + 1 < end { inside[j + 1].value() } else { 0 }
   }
 
   for j in columns.from..columns.end {
@@ -325,17 +327,18 @@ fn Tables.fill(edit self, problem: Problem, window: Window) {
 }
 
 // Works out row i of `choices` from that row of `best`, and the one that follows node i's subtree.
-fn choose(
+fn choose<N: Score>(
   edit choices: [Choice],
-  row: [Int],
-  after_subtree: [Int],
-  paired: [Int],
+  row: [N],
+  after_subtree: [N],
+  paired: [N],
   problem: Problem,
   window: Window,
   _i: Size,
 ) {
   proved require problem.is_closed(window), window.first.from <= _i < window.first.end
   proved require choices.size == problem.second.ends.size, is_row(row, problem, window, _i)
+  proved require problem.stakes.total() <= N.largest
   proved require is_row(after_subtree, problem, window, problem.first.ends[_i])
   proved require every j in window.second.from..window.second.end {
     is_solved(paired, problem, _i, j)
@@ -390,11 +393,11 @@ inline fn Tables.keep_row(edit self, _problem: Problem, _window: Window, i: Size
 
 // The hot loop. `next` and `after_subtree` are the rows of `best` that follow node i and its
 // subtree.
-inline fn fill_cells(
-  edit row: [Int],
-  next: [Int],
-  after_subtree: [Int],
-  paired: [Int],
+inline fn fill_cells<N: Score>(
+  edit row: [N],
+  next: [N],
+  after_subtree: [N],
+  paired: [N],
   problem: Problem,
   window: Window,
   i: Size,
@@ -402,6 +405,7 @@ inline fn fill_cells(
   proved require problem.is_closed(window), window.first.from <= i < window.first.end
   proved require row.size == problem.second.ends.size + 1
   proved require is_row(next, problem, window, i + 1)
+  proved require problem.stakes.total() <= N.largest
   proved require is_row(after_subtree, problem, window, problem.first.ends[i])
   proved require every j in window.second.from..window.second.end {
     is_solved(paired, problem, i, j)
@@ -410,12 +414,12 @@ inline fn fill_cells(
   claim is_row(row, problem, window, i)
 
   ends = problem.second.ends[..]
-  var best = 0
+  var best: N = 0
   row[window.second.end] = 0
   for j in reverse window.second.from..window.second.end {
-    invariant best == problem.most(i, window.first.end, j, window.second.end)
+    invariant best.value() == problem.most(i, window.first.end, j, window.second.end)
     invariant every k in j..window.second.end + 1 {
-      row[k] == problem.most(i, window.first.end, k, window.second.end)
+      row[k].value() == problem.most(i, window.first.end, k, window.second.end)
     }
 
     // Leave out node j, or leave out node i, or pair the two.

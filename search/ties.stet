@@ -27,7 +27,7 @@ pub spec fn is_full(problem: Problem, pairs: [Pair]) -> Bool {
 pub spec fn is_full_in_depths(
   first: [Int],
   second: [Int],
-  savings: [List<Int>],
+  savings: [List<i128>],
   pairs: [Pair],
 ) -> Bool {
   every i in 0..first.size {

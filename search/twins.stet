@@ -8,7 +8,7 @@ import ./problem { Problem, Window, cell, most_is_at_stake, three_choices }
 import ./stakes { Stakes }
 
 // Whether pairing any node with itself saves all that's at stake for it.
-pub spec fn keeping_is_free(savings: [List<Int>], stakes: Stakes) -> Bool {
+pub spec fn keeping_is_free(savings: [List<i128>], stakes: Stakes) -> Bool {
   stakes.first.size == stakes.second.size
     and every at, stake in stakes.first { cell(savings, at, at) == stake + stakes.second[at] }
 }

@@ -28,7 +28,7 @@ test "the distance is the textbook's" (first: Sketch, second: Sketch, prices: Pr
 fn flat(_label: Char, cost: Cost) -> Cost { cost }
 fn flat_change(_from: Char, _to: Char, cost: Cost) -> Cost { cost }
 
-fn flat_costs(insert: Cost, delete: Cost, relabel: Cost) -> Costs<Char> {
+pub fn flat_costs(insert: Cost, delete: Cost, relabel: Cost) -> Costs<Char> {
   Costs { insert: flat(_, insert), delete: flat(_, delete), relabel: flat_change(_, _, relabel) }
 }
 
@@ -195,13 +195,13 @@ fn scaled_change(from: Color, to: Color, prices: [[Price; 3]; 3], factor: Cost) 
 }
 
 // The most that the prices can be multiplied by, if these forests are to be compared.
-fn largest_factor(first: Forest<Color>, second: Forest<Color>, prices: Prices) -> Cost {
+pub fn largest_factor(first: Forest<Color>, second: Forest<Color>, prices: Prices) -> Cost {
   replacement = first.labels.sum(color => Int(prices.delete[Int(color)]))
     + second.labels.sum(color => Int(prices.insert[Int(color)]))
   Int.max_value() / max(replacement, 9)  // Each price has to fit too.
 }
 
-fn scaled_costs(prices: Prices, factor: Cost) -> Costs<Color> {
+pub fn scaled_costs(prices: Prices, factor: Cost) -> Costs<Color> {
   Costs {
     insert: scaled(_, prices.insert, factor),
     delete: scaled(_, prices.delete, factor),
@@ -221,7 +221,7 @@ test "no sum overflows when the costs are as large as they can be" (
 }
 
 // Prices under which many edits are free, and many relabellings tie with deleting and inserting.
-fn with_more_ties(prices: Prices) -> Prices {
+pub fn with_more_ties(prices: Prices) -> Prices {
   var low = copy prices
   for a in 0..3 {
     low.insert[a] %= 2

@@ -20,39 +20,50 @@ fn read_trees(forest: Forest<Color>, edit at: Int, depth: Int) -> List<Tree> {
   trees
 }
 
-type Known = Map<(List<Tree>, List<Tree>), Int>
+// The least cost, and the most nodes that can be left unchanged for it.
+pub data Best { cost: Int, unchanged: Int }
+
+type Known = Map<(List<Tree>, List<Tree>), Best>
 
 pub fn distance(first: Forest<Color>, second: Forest<Color>, prices: Prices) -> Int {
+  best(first, second, prices).cost
+}
+
+pub fn best(first: Forest<Color>, second: Forest<Color>, prices: Prices) -> Best {
   var known = Known()
   between(nested(first), nested(second), prices, edit known)
 }
 
 // The last root of the first forest is deleted, or that of the second is inserted, or one becomes
 // the other.
-fn between(first: List<Tree>, second: List<Tree>, prices: Prices, edit known: Known) -> Int {
-  if known.get((first, second)) is some(cost) { return cost }
+fn between(first: List<Tree>, second: List<Tree>, prices: Prices, edit known: Known) -> Best {
+  if known.get((first, second)) is some(found) { return found }
 
-  var options = List<Int>()
+  var options = List<Best>()
   if first.last() is some(a) {
     rest = between(others(first) + a.children, second, prices, edit known)
-    options.push(prices.delete[Int(a.color)] + rest)
+    options.push(Best { ..rest, cost: prices.delete[Int(a.color)] + rest.cost })
   }
 
   if second.last() is some(b) {
     rest = between(first, others(second) + b.children, prices, edit known)
-    options.push(prices.insert[Int(b.color)] + rest)
+    options.push(Best { ..rest, cost: prices.insert[Int(b.color)] + rest.cost })
   }
 
   if first.last() is some(a) and second.last() is some(b) {
     change = if a.color == b.color { 0 } else { prices.relabel[Int(a.color)][Int(b.color)] }
     below = between(a.children, b.children, prices, edit known)
     beside = between(others(first), others(second), prices, edit known)
-    options.push(change + below + beside)
+    options.push(Best {
+      cost: change + below.cost + beside.cost,
+      unchanged: Int(a.color == b.color) + below.unchanged + beside.unchanged,
+    })
   }
 
-  cost = options.min() else 0
-  known[(first, second)] = cost
-  cost
+  found = options.min_by(option => (option.cost, -option.unchanged))
+    else Best { cost: 0, unchanged: 0 }
+  known[(first, second)] = found
+  found
 }
 
 fn others(trees: [Tree]) -> List<Tree> { copy trees[..trees.size - 1] }

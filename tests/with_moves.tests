@@ -119,6 +119,13 @@ test "a move is found among a deletion and an insertion" {
   expect summary(first, second, 6) == (8, 0)
 }
 
+test "an untouched heading is left unchanged after a move" {
+  found = between("r(A(a1 a2 a3) B(b c) C(c1 c2))", "r(B(c d) C(c1 c2) A(a1 a2 a3))")
+  expect found.script
+    == [:move(1, "A", 7, 1), :plain(:delete(2, "b")), :plain(:insert(3, "d", 2, 0))]
+  expect found.total == 3 and found.pairs.has(Pair { first: 7, second: 2 })
+}
+
 test "a chain is turned upside down by moving each node once" {
   expect summary("a(b(c(d)))", "d(c(b(a)))", 1, 10) == (4, 4)
   expect summary("a(b(c(d)))", "d(c(b(a)))", 10, 10) == (40, 0)
