@@ -15,6 +15,8 @@ import ./slots { are_slots, row_slots }
 import ./ties { misses_none }
 import ./twins { stays_level }
 
+const rows_ahead = 4
+
 type Tables<N: Score> {
   // What's saved by pairing nodes i and j, along with the best pairing of their descendants once
   // that's known.
@@ -55,8 +57,8 @@ pub fn best_pairing<N: Score>(problem: Problem, take savings: List<List<N>>) -> 
   claim if twins.are_twins(problem) { twins.are_level(result.pairs) }
 
   whole = Window { first: problem.first.whole(), second: problem.second.whole() }
-  var tables = Tables<N>.solved(problem, savings)
-  tables.fill(problem, whole)
+  var tables = Tables<N>.nearly_solved(problem, savings)
+  tables.solve(problem, whole, is_traced: true)
   saving = tables.best[tables.slots[0]][0].widened()
   prove saving == problem.most_in(whole)
   proof pairings.most_is_unbeaten(problem)
@@ -219,12 +221,15 @@ fn pair_first_node(
   after
 }
 
-// Makes tables in which `paired` is complete.
-fn Tables.solved(problem: Problem, take savings: List<List<N>>) -> Tables<N> {
+// Makes tables in which `paired` is complete, but for the subtrees that end with both forests.
+// Those are left for the window of the whole forests, which has to be filled anyway to be traced.
+fn Tables.nearly_solved(problem: Problem, take savings: List<List<N>>) -> Tables<N> {
+  spec n = problem.first.ends.size
+  spec m = problem.second.ends.size
   proved require values(savings) == problem.savings,
     problem.stakes.total() <= N.largest,
     is_grid(savings, problem.first.ends.size, problem.second.ends.size)
-  claim result.has_room(problem) and is_complete(result.paired, problem)
+  claim result.has_room(problem) and is_solved_before(result.paired, problem, n, m, n)
 
   slots = row_slots(problem.first)
   row = List.filled(problem.second.ends.size + 1, N.narrowed(0))
@@ -246,7 +251,8 @@ fn Tables.solved(problem: Problem, take savings: List<List<N>>) -> Tables<N> {
         and is_solved_before(tables.paired, problem, i_end, j_end, i_end)
 
       if second.is_empty() { continue }
-      tables.solve(problem, Window { first, second })
+      if i_end == problem.first.ends.size and j_end == problem.second.ends.size { return tables }
+      tables.solve(problem, Window { first, second }, is_traced: false)
     }
   }
 
@@ -254,11 +260,10 @@ fn Tables.solved(problem: Problem, take savings: List<List<N>>) -> Tables<N> {
 }
 
 // Completes `paired` for all the pairs of nodes whose subtrees end where the window does.
-fn Tables.solve(edit self, problem: Problem, window: Window) {
+inline fn Tables.solve(edit self, problem: Problem, window: Window, is_traced: Bool) {
   spec i_end = window.first.end
   spec j_end = window.second.end
   proved require @has_room(problem), problem.is_closed(window)
-  proved require window.first.from > 0, window.second.from > 0
   proved require every i, end in problem.first.ends {
     if end == i_end { window.first.from <= i + 1 }
   }
@@ -269,14 +274,19 @@ fn Tables.solve(edit self, problem: Problem, window: Window) {
 
   proved require is_solved_before(@paired, problem, i_end, j_end, i_end)
   claim @has_room(problem) and is_solved_before(@paired, problem, i_end, j_end + 1, i_end)
+  claim @has_row(problem, window, window.first.from)
+  claim if is_traced {
+    has_choices_from(@choices, problem, window, window.first.from)
+  }
 
   @clear_last_row(problem, window)
   for i in reverse window.first.from..window.first.end {
     invariant is_solved_before(@paired, problem, i_end, j_end, i - 1)
+    invariant @has_room(problem) and @has_rows_from(problem, window, i)
+    invariant if is_traced { has_choices_from(@choices, problem, window, i) }
 
-    @fill_row(problem, window, i)
-    @keep_row(problem, window, i)
-    if problem.first.ends[i - 1] == window.first.end {
+    @fill_row(problem, window, i, is_traced)
+    if i > 0 and problem.first.ends[i - 1] == window.first.end {
       proof subtrees_fit(problem)
       add_descendants(edit @paired[i - 1], @best[@slots[i]], problem.second, window.second)
     }
@@ -288,8 +298,8 @@ fn Tables.solve(edit self, problem: Problem, window: Window) {
 fn add_descendants<N: Score>(edit paired: [N], inside: [N], second: Shape, columns: Span) {
   proved require paired.size == second.ends.size,
     inside.size == paired.size + 1,
-    0 < columns.from <= columns.end <= paired.size
-  proved require every j in columns.from..columns.end {
+    columns.end <= paired.size
+  proved require every j in max(columns.from, 1)..columns.end {
     if second.ends[j - 1] == columns.end {
       inside[j].value() >= 0 and paired[j - 1].value() + inside[j].value() <= N.largest
     }
@@ -301,7 +311,7 @@ fn add_descendants<N: Score>(edit paired: [N], inside: [N], second: Shape, colum
         + if end == columns.end and columns.from <= j + 1 < end { inside[j + 1].value() } else { 0 }
   }
 
-  for j in columns.from..columns.end {
+  for j in max(columns.from, 1)..columns.end {
     if second.ends[j - 1] == columns.end { paired[j - 1] += inside[j] }
   }
 }
@@ -319,10 +329,7 @@ fn Tables.fill(edit self, problem: Problem, window: Window) {
     invariant @has_room(problem) and @paired == old @paired and @has_rows_from(problem, window, i)
     invariant has_choices_from(@choices, problem, window, i)
 
-    @fill_row(problem, window, i)
-    after_subtree = @best[@slots[problem.first.ends[i]]]
-    choose(edit @choices[i], @row, after_subtree, @paired[i], problem, window, i)
-    @keep_row(problem, window, i)
+    @fill_row(problem, window, i, is_traced: true)
   }
 }
 
@@ -365,7 +372,8 @@ fn Tables.clear_last_row(edit self, _problem: Problem, window: Window) {
   @best[@slots[window.first.end]][window.second.from..window.second.end + 1].fill(0)
 }
 
-inline fn Tables.fill_row(edit self, problem: Problem, window: Window, i: Size) {
+// Works out row i of `best`, and of `choices` too if the window will be traced.
+inline fn Tables.fill_row(edit self, problem: Problem, window: Window, i: Size, is_traced: Bool) {
   proved require @has_room(problem),
     problem.is_closed(window),
     window.first.from <= i < window.first.end
@@ -374,19 +382,19 @@ inline fn Tables.fill_row(edit self, problem: Problem, window: Window, i: Size) 
     is_solved(@paired[i], problem, i, j)
   }
 
-  claim @has_room(problem) and is_row(@row, problem, window, i)
+  proved require if is_traced { has_choices_from(@choices, problem, window, i + 1) }
+  claim @has_room(problem) and @paired == old @paired and @has_rows_from(problem, window, i)
+  claim if is_traced { has_choices_from(@choices, problem, window, i) }
+
+  // A narrow window reads only a little of each row, so the processor can't guess what comes next.
+  if i >= rows_ahead { @paired[i - rows_ahead].prefetch(window.second.end - 1) }
 
   next = @best[@slots[i + 1]]
   after_subtree = @best[@slots[problem.first.ends[i]]]
   fill_cells(edit @row, next, after_subtree, @paired[i], problem, window, i)
-}
-
-inline fn Tables.keep_row(edit self, _problem: Problem, _window: Window, i: Size) {
-  proved require @has_room(_problem),
-    _problem.is_closed(_window),
-    _window.first.from <= i < _window.first.end
-  proved require @has_rows_from(_problem, _window, i + 1), is_row(@row, _problem, _window, i)
-  claim @has_room(_problem) and @has_rows_from(_problem, _window, i)
+  if is_traced {
+    choose(edit @choices[i], @row, after_subtree, @paired[i], problem, window, i)
+  }
 
   swap(edit @row, edit @best[@slots[i]])
 }
