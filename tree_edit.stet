@@ -101,6 +101,22 @@ pub fn compare<Label: Owned + Equal + Copy>(
     costs.of_pairing(first.labels, second.labels, result.pairs) == result.distance
   }
 
+  // No pairing that costs the distance leaves more nodes unchanged.
+  claim if succeeds {
+    every rival: List<Pair> {
+      if pairing.is_pairing(first.depths, second.depths, rival)
+          and costs.of_pairing(first.labels, second.labels, rival) == result.distance {
+        pairing.count_unchanged(first.labels, second.labels, rival)
+          <= pairing.count_unchanged(first.labels, second.labels, result.pairs)
+      }
+    }
+  }
+
+  // Leaving a node unchanged never costs extra.
+  claim if succeeds {
+    rivals.no_pairing_is_cheaper(costs, first.model(), second.model(), result.distance)
+  }
+
   // The script relabels just the pairs whose labels differ, and deletes and inserts just the
   // unpaired nodes, in the order and with the numbers that `Comparison` gives.
   claim if succeeds {
@@ -177,7 +193,8 @@ pub fn compare<Label: Owned + Equal + Copy>(
 
 fn equals_itself<Label: Owned + Equal>(label: Label) -> Bool { label == label }
 
-// Returns a cheapest pairing to which no pair can be added for nothing, and its cost.
+// Returns a cheapest pairing and its cost. No other that's as cheap leaves more nodes unchanged,
+// and no pair can be added to it for nothing.
 fn cheapest_pairing<Label: Owned + Equal>(
   first: Forest<Label>,
   second: Forest<Label>,
@@ -188,6 +205,10 @@ fn cheapest_pairing<Label: Owned + Equal>(
     pairing.is_pairing(first.depths, second.depths, result.0)
       and costs.of_pairing(first.labels, second.labels, result.0) == result.1
       and rivals.no_pairing_is_cheaper(costs, first.model(), second.model(), result.1)
+  }
+
+  claim if succeeds {
+    ranking.is_preferred(costs, first.model(), second.model(), result.0)
   }
 
   claim if succeeds and first == second { are_level(result.0) }
@@ -205,6 +226,13 @@ fn cheapest_pairing<Label: Owned + Equal>(
     best_ranked<Label, i128>(first, second, costs, deletions, insertions, weight)
   }
 
+  proof ranking.highest_is_preferred(
+    costs,
+    first.model(),
+    second.model(),
+    found.pairs,
+    found.saving,
+  )
   (found.pairs, replacement - Int(found.saving / weight))
 }
 
@@ -219,17 +247,68 @@ fn best_ranked<Label: Owned + Equal, N: Score>(
 ) -> Found {
   spec stakes = ranking.at_stake(deletions, insertions, weight)
   proved require deletions.size == first.depths.size, insertions.size == second.depths.size
-  proved require weight > 0,
+  proved require deletions.sum() + insertions.sum() <= Int.largest
+  proved require weight == deletions.size + 1,
     (deletions.sum() + insertions.sum()) * weight + deletions.size <= N.largest
+  claim 0 <= result.saving <= (deletions.sum() + insertions.sum()) * weight + deletions.size
 
+  // These have a condition in place of a `proved require`, which is false of a cost that can panic.
+  spec are_priced = (every i, label in first.labels { deletions[i] == costs.delete(label) })
+    and every j, label in second.labels { insertions[j] == costs.insert(label) }
+  claim if are_priced {
+    ranking.is_highest(costs, first.model(), second.model(), result.pairs, result.saving)
+  }
+
+  claim if are_priced {
+    every i, from in first.labels {
+      every j, to in second.labels {
+        if pairing.can_add(first.depths, second.depths, result.pairs, i, j) {
+          costs.of_change(from, to) > costs.delete(from) + costs.insert(to)
+        }
+      }
+    }
+  }
+
+  claim if first == second { are_level(result.pairs) }
+
+  proof ranking.total_at_stake(deletions, insertions, weight)
+  proof ranking.pairs_fit(deletions, insertions, weight)
   scores = List.filled_by(first.size(), i => List.filled_by(second.size(), j => {
     (from, to) = (first.labels[i], second.labels[j])
     is_unchanged = from == to
     change = if is_unchanged { 0 } else { costs.relabel(from, to) }
-    ranking.pair_score<N>(deletions[i] + insertions[j] - change, is_unchanged, weight)
+    ranking.pair_score<N>(deletions[i] + insertions[j], change, is_unchanged, weight)
   }))
 
-  direction.best_pairing(first.depths, second.depths, scores, proof_only(stakes))
+  spec table = values(scores)
+  proof ranking.stakes_cover(table, deletions, insertions, weight)
+  found = direction.best_pairing(first.depths, second.depths, scores, proof_only(stakes))
+
+  // These have to come after the search. Users prove its `proved require`s for their own costs,
+  // along with every step above it, and these are false of a cost that can panic.
+  prove every i, from in first.labels {
+    every j, to in second.labels {
+      saving = deletions[i] + insertions[j] - costs.of_change(from, to)
+      cell(table, i, j) == ranking.exact_score(saving, from == to, weight)
+    }
+  }
+
+  proof ranking.keeping_scores_all(table, deletions, insertions, weight)
+  prove every pairs: List<Pair> {
+    if are_priced {
+      saved(table, pairs) == ranking.of_pairing(costs, first.labels, second.labels, pairs)
+    }
+  } by {
+    if are_priced {
+      sum_same(
+        pairs,
+        pair => cell(table, pair.first, pair.second),
+        pair => ranking.of_pair(costs, first.labels, second.labels, pair),
+      )
+    }
+  }
+
+  found
 }
 
 fn total(amounts: [Cost]) -> Int fails CostOverflow {

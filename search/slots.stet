@@ -20,6 +20,11 @@ pub fn row_slots(shape: Shape) -> List<Size> {
   spans = shape.key_spans()
   var slots = List.filled(shape.ends.size + 1, Size(0))
   for at, end in reverse shape.ends {
+    invariant every row, slot in slots { slot <= shape.ends.size - row }
+    invariant every root, after in shape.ends {
+      every inner in max(root + 1, at)..after { slots[inner] > slots[after] }
+    }
+
     // A row takes the place of the one that follows its subtree, unless its parent needs that too.
     is_last_child = spans[end].from <= at
     slots[at] = slots[end] + Int(is_last_child)

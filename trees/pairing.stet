@@ -41,3 +41,20 @@ pub spec fn is_one_to_one(pairs: [Pair]) -> Bool {
     }
   }
 }
+
+pub spec fn is_unchanged<Label: Owned + Equal>(
+  first: [Label],
+  second: [Label],
+  pair: Pair,
+) -> Bool {
+  pair.first < first.size and pair.second < second.size and first[pair.first] == second[pair.second]
+}
+
+// How many nodes of the first forest are paired with a node whose label is equal.
+pub spec fn count_unchanged<Label: Owned + Equal>(
+  first: [Label],
+  second: [Label],
+  pairs: [Pair],
+) -> Int {
+  pairs.count(pair => is_unchanged(first, second, pair))
+}
