@@ -252,6 +252,9 @@ fn best_ranked<Label: Owned + Equal, N: Score>(
     (deletions.sum() + insertions.sum()) * weight + deletions.size <= N.largest
   claim 0 <= result.saving <= (deletions.sum() + insertions.sum()) * weight + deletions.size
 
+  // A user's `must not panic` needs this to hold whatever the costs do, to index by the pairs.
+  claim pairing.is_pairing(first.depths, second.depths, result.pairs)
+
   // These have a condition in place of a `proved require`, which is false of a cost that can panic.
   spec are_priced = (every i, label in first.labels { deletions[i] == costs.delete(label) })
     and every j, label in second.labels { insertions[j] == costs.insert(label) }

@@ -96,10 +96,7 @@ fn best_in_mirror<N: Score>(
   proof picked_once(_problem.stakes.second, second.originals)
   image = Problem(first.shape, second.shape, proof_only(values(table)), proof_only(stakes))
   found = tables.best_pairing(image, table)
-  pairs = found.pairs.map(pair => Pair {
-    first: first.originals[pair.first],
-    second: second.originals[pair.second],
-  })
+  pairs = renumbered(found.pairs, first.originals, second.originals)
 
   proof carries_over(image, _problem, first.originals, second.originals, found.pairs, pairs)
   prove every rival: List<Pair> {
@@ -121,6 +118,17 @@ fn best_in_mirror<N: Score>(
   }
 
   Found { pairs, saving: found.saving }
+}
+
+// This mustn't be generic. `stet add` can't prove an index in a generic function's `map`, and would
+// refuse the package.
+fn renumbered(pairs: [Pair], first: [Size], second: [Size]) -> List<Pair> {
+  proved require every pair in pairs { pair.first < first.size and pair.second < second.size }
+  claim result.size == pairs.size and every at, pair in pairs {
+    result[at].first == first[pair.first] and result[at].second == second[pair.second]
+  }
+
+  pairs.map(pair => Pair { first: first[pair.first], second: second[pair.second] })
 }
 
 // This takes the table and frees each row as it goes, so that there are never two whole tables.
@@ -145,11 +153,20 @@ fn mirrored<N: Score>(take savings: List<List<N>>, first: Mirror, second: Mirror
       }
     }
 
-    row = replace(edit savings[i], [])
-    table.push(second.originals.map(j => row[j]))
+    table.push(reordered(replace(edit savings[i], []), second.originals))
   }
 
   table
+}
+
+fn reordered<N: Score>(row: [N], order: [Size]) -> List<N> {
+  proved require every j in order { j < row.size }
+  claim result.size == order.size and every at, j in order { result[at] == row[j] }
+
+  // This is a loop for the same reason that `renumbered` isn't generic.
+  var scores = List.filled(order.size, N.narrowed(0))
+  for at, j in order { scores[at] = row[j] }
+  scores
 }
 
 // The mirror image of a pairing is a pairing, and saves the same.
