@@ -100,7 +100,7 @@ diff - printed.txt <<'END'
 2 [] true
 3 [0->1] true
 3 [] true
-2 [0->0, 1->1] true
+2 [0->1] true
 1 [0] true
 END
 
