@@ -3,13 +3,17 @@
 // The system only reports a process's peak so far, so the cases go from the smallest allowance to
 // the largest.
 import random
-import tree_edit { Costs, compare, compare_with_moves }
+import tree_edit { Cost, Costs, compare, compare_with_moves }
 import unix { Process }
 import ./shapes { Kind, shuffled, tree }
 
-// The two tables take 16 bytes for each pair, and the allocator rounds up their rows. A third table
-// would make it 24.
-const bytes_per_pair = 20
+// A pair's score takes 8 bytes, or 16 under huge costs, and its choice takes 1. The allocator
+// rounds up their rows.
+table Scale | bytes_per_pair: Int {
+  unit      | 12
+  huge      | 20
+}
+
 const bytes_per_node = 400
 
 // The system may hand out memory in pages of 2 MB.
@@ -20,32 +24,43 @@ fn peak_memory() -> Int {
   peak
 }
 
-fn check(kind: Kind, first_size: Size, second_size: Size, at_start: Int) {
+fn flat(_label: Int, cost: Cost) -> Cost { cost }
+fn flat_change(_from: Int, _to: Int, cost: Cost) -> Cost { cost }
+
+fn check(kind: Kind, first_size: Size, second_size: Size, scale: Scale, at_start: Int) {
+  // Huge costs add up to nearly all that an Int holds. A comb has a node more than was asked for.
+  cost = Cost(if scale is :huge { Int.max_value() / (first_size + second_size + 2) } else { 1 })
+  costs = Costs { insert: flat(_, cost), delete: flat(_, cost), relabel: flat_change(_, _, cost) }
   var rng = random.new(1)
   first = tree(kind, first_size, edit rng)
   second = tree(kind, second_size, edit rng)
-  _ = first.after(compare(first, second, Costs.unit()).script)
+  _ = first.after(compare(first, second, costs).script)
 
   // These take a move for nearly every node, and then a second search.
   (from, to) = (shuffled(first, 0, edit rng), shuffled(second, 1, edit rng))
-  _ = from.after_steps(compare_with_moves(from, to, Costs.unit(), 0).script)
+  _ = from.after_steps(compare_with_moves(from, to, costs, 0).script)
   used = peak_memory() - at_start
-  allowed = bytes_per_pair * first.size() * second.size()
+  allowed = scale.bytes_per_pair * first.size() * second.size()
     + bytes_per_node * (first.size() + second.size())
     + spare_bytes
-  Console.print("{kind} {first.size()} x {second.size()}: {used} bytes of {allowed}")
+  Console.print("{kind} {first.size()} x {second.size()}, {scale} costs: {used} bytes of {allowed}")
   if used > allowed { panic("that's more memory than README.md promises") }
 }
 
 fn main() {
   at_start = peak_memory()
-  check(:zigzag, 400, 400, at_start)
-  check(:zigzag, 10_000, 5, at_start)
-  check(:zigzag, 5, 10_000, at_start)
-  for (first_size, second_size) in [(100_000, 5), (5, 100_000), (3000, 3000)] {
-    for kind in Kind.all {
-      // Zigzags of these sizes would take too long.
-      if kind is not :zigzag { check(kind, first_size, second_size, at_start) }
+  for (first_size, second_size) in [(400, 400), (10_000, 5), (5, 10_000)] {
+    for scale in Scale.all { check(:zigzag, first_size, second_size, scale, at_start) }
+  }
+
+  for sizes in [[(100_000, 5), (5, 100_000)], [(3000, 3000)]] {
+    for scale in Scale.all {
+      for (first_size, second_size) in sizes {
+        for kind in Kind.all {
+          // Zigzags of these sizes would take too long.
+          if kind is not :zigzag { check(kind, first_size, second_size, scale, at_start) }
+        }
+      }
     }
   }
 }
