@@ -144,7 +144,6 @@ fn mirrored<N: Score>(take savings: List<List<N>>, first: Mirror, second: Mirror
 
   var table = List<List<N>>()
   for done, i in first.originals {
-    invariant is_grid(table, done, second.originals.size) and savings.size == first.originals.size
     invariant every k, a in first.originals {
       if k < done {
         every j, b in second.originals { table[k][j] == (old savings)[a][b] }

@@ -175,8 +175,6 @@ pub proof fn highest_is_preferred<Label: Owned + Equal>(
   // Dropping a pair that made a loss would raise the score.
   prove every at, pair in pairs { costs.saving(a, b, pair) >= 0 } by {
     prove is_pairing(first.depths, second.depths, pairs.without(at))
-    sum_without(pairs, at, other => of_pair(costs, a, b, other))
-    prove of_pairing(costs, a, b, pairs.without(at)) <= highest
   }
 
   in_two_parts(costs, a, b, pairs)

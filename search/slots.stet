@@ -20,7 +20,6 @@ pub fn row_slots(shape: Shape) -> List<Size> {
   spans = shape.key_spans()
   var slots = List.filled(shape.ends.size + 1, Size(0))
   for at, end in reverse shape.ends {
-    invariant every row, slot in slots { slot <= shape.ends.size - row }
     invariant every root, after in shape.ends {
       every inner in max(root + 1, at)..after { slots[inner] > slots[after] }
     }

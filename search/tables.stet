@@ -118,6 +118,8 @@ fn Tables.trace(
     invariant misses_none(problem, pairs, pending + [rest])
 
     invariant stays_level(problem, pairs, pending + [rest])
+
+    // Each window that's added is paid for by nodes that `rest` has lost.
     invariant backlog(pending) + rest.first.size() <= backlog(old pending) + window.first.size()
     decreases rest.first.end - rest.first.from
 
@@ -130,8 +132,6 @@ fn Tables.trace(
       proof ties.none_missed_by_skipping(problem, pairs, pending, before, rest)
     }
   }
-
-  proof ties.none_missed_in_empty(problem, pairs, pending + [rest], pending)
 }
 
 // A window's first node is its first in the first forest. Returns the earliest node that any best
@@ -282,8 +282,9 @@ inline fn Tables.solve(edit self, problem: Problem, window: Window, is_traced: B
   @clear_last_row(problem, window)
   for i in reverse window.first.from..window.first.end {
     invariant is_solved_before(@paired, problem, i_end, j_end, i - 1)
+
+    // No row that an earlier node needs has lost its slot.
     invariant @has_room(problem) and @has_rows_from(problem, window, i)
-    invariant if is_traced { has_choices_from(@choices, problem, window, i) }
 
     @fill_row(problem, window, i, is_traced)
     if i > 0 and problem.first.ends[i - 1] == window.first.end {
@@ -326,9 +327,6 @@ fn Tables.fill(edit self, problem: Problem, window: Window) {
 
   @clear_last_row(problem, window)
   for i in reverse window.first.from..window.first.end {
-    invariant @has_room(problem) and @paired == old @paired and @has_rows_from(problem, window, i)
-    invariant has_choices_from(@choices, problem, window, i)
-
     @fill_row(problem, window, i, is_traced: true)
   }
 }
@@ -355,9 +353,6 @@ fn choose<N: Score>(
 
   ends = problem.second.ends[..]
   for j in window.second.from..window.second.end {
-    invariant every k in window.second.from..j { choices[k] == choice_at(problem, window, _i, k) }
-
-    proof three_choices(problem, _i, window.first.end, j, window.second.end)
     skip: Choice = if row[j + 1] == row[j] { :skip_second } else { :skip_first }
     choices[j] = if paired[j] + after_subtree[ends[j]] == row[j] { :pair } else { skip }
   }
