@@ -104,6 +104,10 @@ pub fn compare_with_moves<Label: Owned + Equal + Copy>(
   rest = if rearranged == second { unchanged(second) } else { compare(rearranged, second, costs) }
   if rest.distance >= plain.distance - price { return without_moves(plain) }
 
+  // This has to come before the steps below. A user's prover has to show that the pairs are in
+  // range, and those steps lead it astray if the labels hold floats.
+  pairs = plan.original_pairs(rest.pairs)
+
   proof then_edits(first.model(), moves, rearranged.model(), rest.script)
   prove costs.of_steps(plain_steps(rest.script), move_price) == rest.distance
   proof sum_join(moves, plain_steps(rest.script), step => costs.of_step(step, move_price))
@@ -113,7 +117,7 @@ pub fn compare_with_moves<Label: Owned + Equal + Copy>(
 
   ComparisonWithMoves {
     total: price + rest.distance,
-    pairs: plan.original_pairs(rest.pairs),
+    pairs,
     script: moves + as_steps(rest.script),
     moved: plan.moved,
   }
