@@ -27,13 +27,17 @@ fn peak_memory() -> Int {
 fn flat(_label: Int, cost: Cost) -> Cost { cost }
 fn flat_change(_from: Int, _to: Int, cost: Cost) -> Cost { cost }
 
+// Costs whose total for this many nodes is nearly all that an Int holds.
+fn huge_costs(nodes: Size) -> Costs<Int> {
+  cost = Cost(Int.max_value() / nodes)
+  Costs { insert: flat(_, cost), delete: flat(_, cost), relabel: flat_change(_, _, cost) }
+}
+
 fn check(kind: Kind, first_size: Size, second_size: Size, scale: Scale, at_start: Int) {
-  // Huge costs add up to nearly all that an Int holds. A comb has a node more than was asked for.
-  cost = Cost(if scale is :huge { Int.max_value() / (first_size + second_size + 2) } else { 1 })
-  costs = Costs { insert: flat(_, cost), delete: flat(_, cost), relabel: flat_change(_, _, cost) }
   var rng = random.new(1)
   first = tree(kind, first_size, edit rng)
   second = tree(kind, second_size, edit rng)
+  costs = if scale is :huge { huge_costs(first.size() + second.size()) } else { Costs<Int>.unit() }
   _ = first.after(compare(first, second, costs).script)
 
   // These take a move for nearly every node, and then a second search.
