@@ -62,8 +62,16 @@ A `Cost` is an Int that isn't negative, so scale fractions up. Keeping a label i
 relabelling can cost as much as `Int.max_value()`, which rules it out. `compare` fails with
 `CostOverflow` if deleting every node and inserting every node would cost more than an Int holds.
 
+## Ties
+
+A node is *unchanged* if it's paired with a node whose label is equal. Of all the pairings that cost
+the distance, `compare` returns one with the most unchanged nodes. Each counts the same, whatever its
+label or depth. So under unit costs, `r(b c)` becomes `r(c d)` by deleting b and inserting d, and not
+by two relabellings. Cost comes first, so `r(a b c)` becomes `r(c d e)` by three relabellings, since
+keeping c would cost 4.
+
 A relabelling is preferred to a deletion and an insertion that cost the same, wherever the two nodes
-could be added to the pairs.
+could be added to the pairs. The same trees and costs always give the same answer.
 
 ## Edits
 
@@ -118,8 +126,14 @@ are moved. So a section whose own heading was also renamed isn't shown as one mo
 
 ## Time and memory
 
-`compare` takes 16 bytes for each pair of nodes, which is 400 MB for two trees of 5,000, and a few
-hundred bytes for each node. The allocator's rounding can add a quarter.
+`compare` takes 9 bytes for each pair of nodes, which is 225 MB for two trees of 5,000, and a few
+hundred bytes for each node. Deep trees that zigzag or lean opposite ways can take up to 13 for each
+pair. The allocator's rounding can add a quarter.
+
+Costs are *huge* if deleting every node and inserting every node, times the first tree's size, is about
+as much as an Int holds or more. For two trees of 5,000, that's from about 180 billion for each edit.
+Those 9 and 13 bytes are then 17 and 25. Outlines take about half as long again as the table below says,
+and the slow shapes up to two and a half times as long.
 
 It works from the left or from the right, whichever is less work, so trees that both lean one way are
 quick. Trees that lean opposite ways take the third power of their size, and trees that zigzag take
@@ -156,6 +170,8 @@ exactly when a label doesn't equal itself or the costs overflow, as described ab
 - The script's costs add up to the distance.
 - The pairing is one-to-one, and preserves ancestry and left-to-right order. Relabelling its pairs,
   and deleting or inserting the other nodes, costs the distance too.
+- No pairing costs less than the distance, so leaving a node unchanged never costs extra.
+- No pairing that costs the distance leaves more nodes unchanged.
 - The script relabels just the pairs whose labels differ, and deletes and inserts just the unpaired
   nodes, once each. Its edits are in the order, and have the numbers, that Edits gives above.
 - No pair can be added for the same cost. If a deleted node and an inserted one could be added to the
@@ -205,15 +221,16 @@ Neither comparison asks `relabel` about equal labels. Of forests, it's proved th
   forests it's compared with their definition and a search of every sequence of moves, and on larger
   ones with the number of moves that were made.
 - That `moved` and the pairs have the right nodes' numbers, that the pairs which no move carried
-  preserve ancestry and order, and that the edits after the moves are just those of `compare`.
+  preserve ancestry and order, and that the edits after the moves are just those of `compare`, which
+  leave the most nodes unchanged.
 - That both comparisons name the same node when a label doesn't equal itself.
 - That twenty moves in 5,000 headings take at most four times as long as the plain comparison
   (test/move_speed.stet).
-- Memory. test/memory.stet fails if a comparison's peak is over 20 bytes for each pair of nodes, 400
-  for each node and 8 MB to spare. It tries both comparisons on every shape in the table above, with
-  Int labels.
+- Memory. test/memory.stet fails if a comparison's peak is over 12 bytes for each pair of nodes, or 20
+  under huge costs, with 400 for each node and 8 MB to spare. It tries both comparisons on two trees of
+  each shape in the table above, with Int labels. Combs that lean opposite ways were measured by hand.
 - That chains, and combs that lean the same way, stay about as quick as stars (test/speed.stet). The
-  times in the table were measured by hand.
+  times in the table, and those under huge costs, were measured by hand.
 - That the edits and moves, which the proofs define on lists of depths, are just those that are
   described above. They're compared with edits and moves on nested trees.
 - That `Costs.unit()` charges 1, and all that's printed.
@@ -223,5 +240,5 @@ Neither comparison asks `relabel` about equal labels. Of forests, it's proved th
   `must terminate` (test/strict_user.sh, test/strict_moves.sh, and slow/strict_floats.sh for floats
   and Maps).
 
-The distance is also compared with the textbook recurrence, and with a search of every script on
-forests of up to four nodes.
+The distance and the number of unchanged nodes are also compared with the textbook recurrence, and the
+distance with a search of every script on forests of up to four nodes.
