@@ -207,11 +207,11 @@ Neither comparison asks `relabel` about equal labels. Of forests, it's proved th
 
 ### Where the proofs stop
 
-- They're checked for all forests of Int labels under any table of costs (proved.stet). The code is
-  the same for other labels. Floats, Maps and types with their own `equals` are only tested, and so is
-  refusing a label that doesn't equal itself, since every Int does.
+- They cover all forests of Int labels, under any table of costs (proved.stet). Other labels run the
+  same code, but floats, Maps and types with their own `equals` are only tested. So is refusing a label
+  that doesn't equal itself, since every Int does.
 - They don't cover your own code. If one of your costs panics or never returns, so does the comparison.
-  If they differ for equal labels, a script can be made cheaper by naming a node by the cheaper of those.
+  If you give equal labels different costs, such as 0.0 and -0.0, there may be a cheaper script.
 - They don't cover running out of memory, or out of stack while comparing a recursive label.
 - They say that a comparison ends, and not how soon.
 
@@ -220,12 +220,13 @@ Neither comparison asks `relabel` about equal labels. Of forests, it's proved th
 - That the total with moves is never more than the third amount, that of the namesakes. On small
   forests it's compared with their definition and a search of every sequence of moves, and on larger
   ones with the number of moves that were made.
-- That `moved` and the pairs have the right nodes' numbers, that the pairs which no move carried
-  preserve ancestry and order, and that the edits after the moves are just those of `compare`, which
-  leave the most nodes unchanged.
+- That after moves, `moved` names the nodes that were moved, and the pairs are just the nodes that the
+  script keeps. Also that the pairs which no move carried preserve ancestry and order.
+- That the edits after the moves are those of `compare`, and so leave the most nodes unchanged.
 - That both comparisons name the same node when a label doesn't equal itself.
-- That twenty moves in 5,000 headings take at most four times as long as the plain comparison
-  (test/move_speed.stet).
+- That twenty moves in 5,000 headings take at most four times as long as the plain comparison, on five
+  outlines (test/move_speed.stet). It isn't always so. Twenty chapters that are nested in each other,
+  with one heading renamed, take about ten times as long.
 - Memory. test/memory.stet fails if a comparison's peak is over 12 bytes for each pair of nodes, or 20
   under huge costs, with 400 for each node and 8 MB to spare. It tries both comparisons on two trees of
   each shape in the table above, with Int labels. Combs that lean opposite ways were measured by hand.
@@ -234,11 +235,14 @@ Neither comparison asks `relabel` about equal labels. Of forests, it's proved th
 - That the edits and moves, which the proofs define on lists of depths, are just those that are
   described above. They're compared with edits and moves on nested trees.
 - That `Costs.unit()` charges 1, and all that's printed.
-- That a program which adds the package can still be proved, if its labels hold floats or Maps or
-  its costs can panic. test/user.sh builds one, and runs the example above too.
-- That such a program can be proved under `must not panic`, `must only panic explicitly` or
-  `must terminate` (test/strict_user.sh, test/strict_moves.sh, and slow/strict_floats.sh for floats
-  and Maps).
+- That your own program can still be proved once it adds the package. Stet repeats some of the
+  package's proofs for your labels and costs, and **that's known to fail for some costs on float
+  labels**, such as the gap between two floats. The program then runs, but can't be released
+  (REVIEWS.md). These sample programs pass:
+  - One with labels that hold floats or Maps, and costs that can panic (test/user.sh, which runs the
+    example above too).
+  - Some with flat costs, under `must not panic`, `must only panic explicitly` or `must terminate`
+    (test/strict_user.sh, test/strict_moves.sh, and slow/strict_floats.sh for floats and Maps).
 
 The distance and the number of unchanged nodes are also compared with the textbook recurrence, and the
 distance with a search of every script on forests of up to four nodes.
