@@ -61,5 +61,5 @@ None of these breaks a rule. Every edit costs 1, and so does a move unless a pri
   quicker and take 0.57 of the memory. Huge ones took at most 1.25 of the time and 1.07 of the memory.
 - A million nodes against five and against none, a reversed list and chain of 5,000, and steps with huge
   positions.
-- Twenty other users' programs, which were all proved. Their labels were text, numbers, Bools, variants,
+- 19 other users' programs, which were all proved. Their labels were text, numbers, Bools, variants,
   lists, Maps or had their own `equals`, and some had costs that loop or panic. Most had a `must` line.
