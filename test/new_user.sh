@@ -1,0 +1,20 @@
+# The scripts beside this file source it, to start in a new program that has added the package.
+set -eu
+
+package=$PWD
+program=$(mktemp -d)
+trap 'rm -rf "$program"' EXIT
+cd "$program"
+
+stet new . tool empty
+stet add "$package" me/tree_edit
+
+# Proves and releases the program that's on standard input, and checks what it prints.
+ships() {
+  cat > src/main.stet
+  stet prove --thorough
+  stet release
+  echo "$1" > expected.txt
+  stet run | diff expected.txt -
+  out/main | diff expected.txt -
+}
