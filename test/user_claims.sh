@@ -1,0 +1,42 @@
+#!/bin/sh
+# Proves and releases some programs whose own claims rest on the package's.
+. test/new_user.sh
+
+# Equal trees are at distance 0.
+ships 1 <<'END'
+import me/tree_edit { Costs, Forest, compare }
+
+pub fn distance(first: Forest<Text>, second: Forest<Text>) -> Int {
+  claim if succeeds and first == second { result == 0 }
+
+  compare(first, second, Costs.unit()).distance
+}
+
+fn main() { Console.print("{distance(Forest.leaf("a"), Forest.leaf("b"))}") }
+END
+
+# Equal trees give no edits.
+ships 1 <<'END'
+import me/tree_edit { Costs, Forest, compare }
+
+pub fn edits(first: Forest<Int>, second: Forest<Int>) -> Int {
+  claim if succeeds and first == second { result == 0 }
+
+  compare(first, second, Costs.unit()).script.size
+}
+
+fn main() { Console.print("{edits(Forest.leaf(1), Forest.leaf(2))}") }
+END
+
+# The script with moves gives the second tree.
+ships b <<'END'
+import me/tree_edit { Costs, Forest, compare_with_moves }
+
+pub fn rebuilt(first: Forest<Text>, second: Forest<Text>) -> Forest<Text> {
+  claim if succeeds { result == second }
+
+  first.after_steps(compare_with_moves(first, second, Costs.unit(), 1).script)
+}
+
+fn main() { Console.print("{rebuilt(Forest.leaf("a"), Forest.leaf("b"))}") }
+END
