@@ -9,13 +9,7 @@ part with_moves
 import ./moves/arrange
 import ./moves/namesakes
 import ./moves/single
-import ./search/direction
-import ./search/pairings { saved }
-import ./search/problem { cell }
-import ./search/ranking
-import ./search/score { Score, values }
-import ./search/tables { Found }
-import ./search/twins { are_level }
+import ./search/cheapest
 import ./trees/costs as pricing
 import ./trees/forest
 import ./trees/pairing
@@ -83,6 +77,11 @@ pub fn compare<Label: Owned + Equal + Copy>(
   claim (fails IncomparableLabel) == not are_comparable
   claim if are_comparable {
     fails == (costs.of_replacing(first.labels, second.labels) > Int.max_value())
+  }
+
+  // This follows from the claims below, but it's short enough to settle a caller's guards.
+  claim if succeeds {
+    result.pairs.all(pair => pair.first < first.size() and pair.second < second.size())
   }
 
   // The script gives the second forest, and its costs add up to the distance.
@@ -167,6 +166,8 @@ pub fn compare<Label: Owned + Equal + Copy>(
         result.distance <= costs.of_script(rival)
       }
     }
+  } by {
+    rivals.no_script_is_cheaper(costs, first.model(), second.model(), result.distance, rival)
   }
 
   if first.labels.find_where(label => not equals_itself(label)) is some(at) {
@@ -177,147 +178,9 @@ pub fn compare<Label: Owned + Equal + Copy>(
     fail IncomparableLabel.in_second(at)
   }
 
-  (pairs, distance) = cheapest_pairing(first, second, costs)
-  prove every rival: List<Edit<Label>> {
-    if first.model().replayed(rival) == some(second.model())
-        and (edits_each_once(first.labels, rival) or obeys_triangle(costs)) {
-      distance <= costs.of_script(rival)
-    }
-  } by {
-    rivals.no_script_is_cheaper(costs, first.model(), second.model(), distance, rival)
-  }
-
+  (pairs, distance) = cheapest.find(first, second, costs) else fail CostOverflow {}
   edits = script.for_pairing(first, second, pairs, costs)
   Comparison { distance, pairs, script: edits }
 }
 
 fn equals_itself<Label: Owned + Equal>(label: Label) -> Bool { label == label }
-
-// Returns a cheapest pairing and its cost. No other that's as cheap leaves more nodes unchanged,
-// and no pair can be added to it for nothing.
-fn cheapest_pairing<Label: Owned + Equal>(
-  first: Forest<Label>,
-  second: Forest<Label>,
-  costs: Costs<Label>,
-) -> (List<Pair>, Cost) fails CostOverflow {
-  claim fails == (costs.of_replacing(first.labels, second.labels) > Int.max_value())
-  claim if succeeds {
-    pairing.is_pairing(first.depths, second.depths, result.0)
-      and costs.of_pairing(first.labels, second.labels, result.0) == result.1
-      and rivals.no_pairing_is_cheaper(costs, first.model(), second.model(), result.1)
-  }
-
-  claim if succeeds {
-    ranking.is_preferred(costs, first.model(), second.model(), result.0)
-  }
-
-  claim if succeeds and first == second { are_level(result.0) }
-
-  deletions = first.labels.map(label => costs.delete(label))
-  insertions = second.labels.map(label => costs.insert(label))
-  replacement = total(deletions).checked_add(total(insertions)) else fail CostOverflow {}
-
-  // No pairing scores more than this, so wherever it fits, all of the search's sums do.
-  weight = first.size() + 1
-  highest = i128(replacement) * weight + first.size()
-  found = if highest <= Int.max_value() {
-    best_ranked<Label, Int>(first, second, costs, deletions, insertions, weight)
-  } else {
-    best_ranked<Label, i128>(first, second, costs, deletions, insertions, weight)
-  }
-
-  proof ranking.highest_is_preferred(
-    costs,
-    first.model(),
-    second.model(),
-    found.pairs,
-    found.saving,
-  )
-  (found.pairs, replacement - Int(found.saving / weight))
-}
-
-// Runs the search on the pairs' scores, in integers of type N.
-fn best_ranked<Label: Owned + Equal, N: Score>(
-  first: Forest<Label>,
-  second: Forest<Label>,
-  costs: Costs<Label>,
-  deletions: [Cost],
-  insertions: [Cost],
-  weight: Int,
-) -> Found {
-  spec stakes = ranking.at_stake(deletions, insertions, weight)
-  proved require deletions.size == first.depths.size, insertions.size == second.depths.size
-  proved require deletions.sum() + insertions.sum() <= Int.largest
-  proved require weight == deletions.size + 1,
-    (deletions.sum() + insertions.sum()) * weight + deletions.size <= N.largest
-  claim 0 <= result.saving <= (deletions.sum() + insertions.sum()) * weight + deletions.size
-
-  // A user's `must not panic` needs this to hold whatever the costs do, to index by the pairs.
-  claim pairing.is_pairing(first.depths, second.depths, result.pairs)
-
-  // These have a condition in place of a `proved require`, which is false of a cost that can panic.
-  spec are_priced = (every i, label in first.labels { deletions[i] == costs.delete(label) })
-    and every j, label in second.labels { insertions[j] == costs.insert(label) }
-  claim if are_priced {
-    ranking.is_highest(costs, first.model(), second.model(), result.pairs, result.saving)
-  }
-
-  claim if are_priced {
-    every i, from in first.labels {
-      every j, to in second.labels {
-        if pairing.can_add(first.depths, second.depths, result.pairs, i, j) {
-          costs.of_change(from, to) > costs.delete(from) + costs.insert(to)
-        }
-      }
-    }
-  }
-
-  claim if first == second { are_level(result.pairs) }
-
-  proof ranking.total_at_stake(deletions, insertions, weight)
-  proof ranking.pairs_fit(deletions, insertions, weight)
-  scores = List.filled_by(first.size(), i => List.filled_by(second.size(), j => {
-    (from, to) = (first.labels[i], second.labels[j])
-    is_unchanged = from == to
-    change = if is_unchanged { 0 } else { costs.relabel(from, to) }
-    ranking.pair_score<N>(deletions[i] + insertions[j], change, is_unchanged, weight)
-  }))
-
-  spec table = values(scores)
-  proof ranking.stakes_cover(table, deletions, insertions, weight)
-  found = direction.best_pairing(first.depths, second.depths, scores, proof_only(stakes))
-
-  // These have to come after the search. Users prove its `proved require`s for their own costs,
-  // along with every step above it, and these are false of a cost that can panic.
-  prove every i, from in first.labels {
-    every j, to in second.labels {
-      saving = deletions[i] + insertions[j] - costs.of_change(from, to)
-      cell(table, i, j) == ranking.exact_score(saving, from == to, weight)
-    }
-  }
-
-  proof ranking.keeping_scores_all(table, deletions, insertions, weight)
-  prove every pairs: List<Pair> {
-    if are_priced {
-      saved(table, pairs) == ranking.of_pairing(costs, first.labels, second.labels, pairs)
-    }
-  } by {
-    if are_priced {
-      sum_same(
-        pairs,
-        pair => cell(table, pair.first, pair.second),
-        pair => ranking.of_pair(costs, first.labels, second.labels, pair),
-      )
-    }
-  }
-
-  found
-}
-
-fn total(amounts: [Cost]) -> Int fails CostOverflow {
-  claim if amounts.sum() > Int.max_value() { fails } else { succeeds and result == amounts.sum() }
-
-  var sum = 0
-  for amount in amounts { sum = sum.checked_add(amount) else fail CostOverflow {} }
-  sum
-}

@@ -17,7 +17,7 @@ import ./twins { are_level, are_twins, keeping_is_free }
 
 // Returns a pairing of two outlines that saves the most, if pairing nodes i and j saves
 // `savings[i][j]`. No pair can be added to it for nothing. The pairs are in preorder.
-pub fn best_pairing<N: Score>(
+internal fn best_pairing<N: Score>(
   first: [Size],
   second: [Size],
   take savings: List<List<N>>,

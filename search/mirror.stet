@@ -26,7 +26,7 @@ pub spec fn Mirror.reflects(self, shape: Shape) -> Bool {
     and every at, image in @images { @originals[image] == at }
 }
 
-pub fn Mirror.of(depths: [Size], shape: Shape) -> Mirror {
+internal fn Mirror.of(depths: [Size], shape: Shape) -> Mirror {
   proved require is_outline(depths), shape.describes(depths)
   claim result.reflects(shape)
 

@@ -12,7 +12,7 @@ pub type Problem {
 }
   claim @stakes.cover(@savings, @first.ends.size, @second.ends.size)
 
-pub fn Problem.new(
+internal fn Problem.new(
   take first: Shape,
   take second: Shape,
   savings: ProofOnly<List<List<i128>>>,

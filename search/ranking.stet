@@ -2,23 +2,76 @@
 //
 // An unchanged node scores 1, and each unit of cost that's saved scores `weight`. That's more than
 // there are nodes, so no number of unchanged ones makes up for any cost.
-import ../trees/costs as pricing { Cost, Costs }
-import ../trees/forest { Model }
-import ../trees/pairing { Pair, count_unchanged, is_pairing }
+import ../trees/costs { Cost }
+import ../trees/pairing { Pair, can_add, is_pairing }
+import ./pairings { saved }
 import ./problem { cell }
 import ./score { Score }
 import ./stakes { Stakes }
+import ./ties
 import ./twins { keeping_is_free }
 
-// Returns the score of a pair, given the costs of replacing its node and of changing its label. One
-// that makes a loss is never in a cheapest pairing, so all losses can score alike. Then ruling a
-// relabelling out doesn't call for an i128.
-pub fn pair_score<N: Score>(replacement: Cost, change: Cost, is_unchanged: Bool, weight: Int) -> N {
-  proved require weight > 0, exact_score(replacement, true, weight) <= N.largest
-  claim result.value() == exact_score(replacement - change, is_unchanged, weight)
-  claim result.value() <= exact_score(replacement, true, weight)
+// What it costs to turn one node's label into another's, or `unchanged` if they're equal.
+pub type Change = Int where it >= unchanged
 
-  N.narrowed(i128(max(replacement - change, -1)) * weight + Int(is_unchanged))
+pub const unchanged = -1
+
+// All that the search knows of two forests' labels and costs.
+pub spec data Charges { deletions: List<Int>, insertions: List<Int>, changes: List<List<Int>> }
+
+pub spec fn Charges.replacement(self) -> Int { @deletions.sum() + @insertions.sum() }
+
+pub spec fn Charges.with_row(self, row: [Int]) -> Charges {
+  Charges { ..self, changes: @changes + [row] }
+}
+
+pub spec fn Charges.change(self, i: Int, j: Int) -> Int {
+  if 0 <= i < @changes.size and 0 <= j < @changes[i].size { @changes[i][j] } else { 0 }
+}
+
+pub spec fn Charges.is_unchanged(self, i: Int, j: Int) -> Bool { @change(i, j) == unchanged }
+
+// How much less it costs to pair nodes i and j than to delete the one and insert the other.
+pub spec fn Charges.saving(self, i: Int, j: Int) -> Int {
+  if not (0 <= i < @deletions.size and 0 <= j < @insertions.size) { return 0 }
+  @deletions[i] + @insertions[j] - max(@change(i, j), 0)
+}
+
+pub spec fn Charges.saved_by(self, pairs: [Pair]) -> Int {
+  pairs.sum(pair => @saving(pair.first, pair.second))
+}
+
+pub spec fn Charges.count_unchanged(self, pairs: [Pair]) -> Int {
+  pairs.count(pair => @is_unchanged(pair.first, pair.second))
+}
+
+// Whether a rival costs more, or costs the same and leaves no more nodes unchanged.
+pub spec fn Charges.prefers(self, pairs: [Pair], rival: [Pair]) -> Bool {
+  @saved_by(rival) < @saved_by(pairs)
+    or (@saved_by(rival) == @saved_by(pairs) and @count_unchanged(rival) <= @count_unchanged(pairs))
+}
+
+// Whether this is a pairing, it's preferred to every other, and no pair can be added for nothing.
+pub spec fn Charges.is_best(self, first: [Int], second: [Int], pairs: [Pair]) -> Bool {
+  is_pairing(first, second, pairs)
+    and (every rival: List<Pair> {
+      if is_pairing(first, second, rival) { @prefers(pairs, rival) }
+    })
+    and every i in 0..first.size {
+      every j in 0..second.size {
+        if can_add(first, second, pairs, i, j) { @saving(i, j) < 0 }
+      }
+    }
+}
+
+// Returns the score of a pair, given the cost of replacing its node. One that makes a loss is never
+// in a cheapest pairing, so all losses can score alike. Then ruling a relabelling out doesn't call
+// for an i128.
+internal fn pair_score<N: Score>(replacement: Cost, change: Change, weight: Int) -> N {
+  proved require weight > 0, exact_score(replacement, true, weight) <= N.largest
+  claim result.value() == exact_score(replacement - max(change, 0), change == unchanged, weight)
+
+  N.narrowed(i128(max(replacement - max(change, 0), -1)) * weight + Int(change == unchanged))
 }
 
 pub spec fn exact_score(saving: Int, is_unchanged: Bool, weight: Int) -> Int {
@@ -62,146 +115,92 @@ pub proof fn pairs_fit(deletions: [Cost], insertions: [Cost], weight: Int) {
   }
 }
 
-pub proof fn stakes_cover(
-  scores: [List<i128>],
-  deletions: [Cost],
-  insertions: [Cost],
-  weight: Int,
-) {
-  require weight > 0
-  require every i, a in deletions {
-    every j, b in insertions { cell(scores, i, j) <= exact_score(a + b, true, weight) }
-  }
-
-  claim at_stake(deletions, insertions, weight).cover(scores, deletions.size, insertions.size)
-}
-
-// A node that's unchanged scores all that's at stake for it.
-pub proof fn keeping_scores_all(
-  scores: [List<i128>],
-  deletions: [Cost],
-  insertions: [Cost],
-  weight: Int,
-) {
-  spec are_kept = deletions.size == insertions.size and every at, cost in deletions {
-    cell(scores, at, at) == exact_score(cost + insertions[at], true, weight)
-  }
-
-  claim if are_kept {
-    keeping_is_free(scores, at_stake(deletions, insertions, weight))
-  }
-}
-
-pub spec fn of_pair<Label: Owned + Equal>(
-  costs: Costs<Label>,
-  first: [Label],
-  second: [Label],
-  pair: Pair,
-) -> Int {
-  if pair.first >= first.size or pair.second >= second.size { return 0 }
-  is_unchanged = pairing.is_unchanged(first, second, pair)
-  exact_score(costs.saving(first, second, pair), is_unchanged, first.size + 1)
-}
-
-pub spec fn of_pairing<Label: Owned + Equal>(
-  costs: Costs<Label>,
-  first: [Label],
-  second: [Label],
-  pairs: [Pair],
-) -> Int {
-  pairs.sum(pair => of_pair(costs, first, second, pair))
-}
-
-// Whether this is a pairing, that's its score, and no other scores more.
-pub spec fn is_highest<Label: Owned + Equal>(
-  costs: Costs<Label>,
-  first: Model<Label>,
-  second: Model<Label>,
-  pairs: [Pair],
-  highest: i128,
-) -> Bool {
-  is_pairing(first.depths, second.depths, pairs)
-    and of_pairing(costs, first.labels, second.labels, pairs) == highest
-    and every rival: List<Pair> {
-      if is_pairing(first.depths, second.depths, rival) {
-        of_pairing(costs, first.labels, second.labels, rival) <= highest
-      }
-    }
-}
-
-// Whether every pairing costs more than this one, or costs the same and leaves no more nodes
-// unchanged.
-pub spec fn is_preferred<Label: Owned + Equal>(
-  costs: Costs<Label>,
-  first: Model<Label>,
-  second: Model<Label>,
-  pairs: [Pair],
-) -> Bool {
-  every rival: List<Pair> {
-    if is_pairing(first.depths, second.depths, rival) {
-      is_no_worse(costs, first.labels, second.labels, pairs, rival)
+// Whether this table has the score of each pair.
+pub spec fn are_scores(scores: [List<i128>], charges: Charges, weight: Int) -> Bool {
+  every i in 0..charges.changes.size {
+    every j in 0..charges.insertions.size {
+      cell(scores, i, j) == exact_score(charges.saving(i, j), charges.is_unchanged(i, j), weight)
     }
   }
 }
 
-spec fn is_no_worse<Label: Owned + Equal>(
-  costs: Costs<Label>,
-  first: [Label],
-  second: [Label],
-  pairs: [Pair],
-  rival: [Pair],
-) -> Bool {
-  extra = costs.of_pairing(first, second, rival) - costs.of_pairing(first, second, pairs)
-  extra > 0
-    or (extra == 0
-      and count_unchanged(first, second, rival) <= count_unchanged(first, second, pairs))
+pub proof fn stakes_cover(scores: [List<i128>], charges: Charges, weight: Int) {
+  spec stakes = at_stake(charges.deletions, charges.insertions, weight)
+
+  require weight > 0, charges.changes.size == charges.deletions.size
+  require every cost in charges.deletions { cost >= 0 },
+    every cost in charges.insertions { cost >= 0 }
+  require are_scores(scores, charges, weight)
+
+  claim stakes.cover(scores, charges.deletions.size, charges.insertions.size)
+
+  // A node that's unchanged scores all that's at stake for it.
+  claim if charges.are_twins() { keeping_is_free(scores, stakes) }
+
+  prove every i, a in charges.deletions {
+    every j, b in charges.insertions { cell(scores, i, j) <= a * weight + 1 + b * weight }
+  } by {
+    unfold exact_score(charges.saving(i, j), charges.is_unchanged(i, j), weight)
+  }
 }
 
-pub proof fn highest_is_preferred<Label: Owned + Equal>(
-  costs: Costs<Label>,
-  first: Model<Label>,
-  second: Model<Label>,
+// Whether each node's label equals that of the other forest's node with the same number.
+pub spec fn Charges.are_twins(self) -> Bool {
+  @deletions.size == @insertions.size and every at in 0..@deletions.size { @is_unchanged(at, at) }
+}
+
+// The pairing with the highest score is the best.
+pub proof fn highest_is_best(
+  scores: [List<i128>],
+  charges: Charges,
+  weight: Int,
+  first: [Int],
+  second: [Int],
   pairs: [Pair],
-  highest: i128,
 ) {
-  spec a = first.labels
-  spec b = second.labels
+  require charges.changes.size == first.size, charges.insertions.size == second.size
+  require weight > first.size, are_scores(scores, charges, weight)
+  require is_pairing(first, second, pairs), ties.is_full_in_depths(first, second, scores, pairs)
+  require every rival: List<Pair> {
+    if is_pairing(first, second, rival) { saved(scores, rival) <= saved(scores, pairs) }
+  }
 
-  require a.size == first.depths.size, is_highest(costs, first, second, pairs, highest)
-
-  claim is_preferred(costs, first, second, pairs)
-  claim costs.of_pairing(a, b, pairs) == costs.of_replacing(a, b) - highest / (a.size + 1)
+  require pairs.size <= 1 << 48
+  claim charges.is_best(first, second, pairs)
+  claim charges.saved_by(pairs) == saved(scores, pairs) / weight
 
   // Dropping a pair that made a loss would raise the score.
-  prove every at, pair in pairs { costs.saving(a, b, pair) >= 0 } by {
-    prove is_pairing(first.depths, second.depths, pairs.without(at))
+  prove every at, pair in pairs { charges.saving(pair.first, pair.second) >= 0 } by {
+    prove is_pairing(first, second, pairs.without(at))
+    prove cell(scores, pair.first, pair.second) >= 0
   }
 
-  in_two_parts(costs, a, b, pairs)
-  pigeonhole_in_range(pairs, pair => pair.first, 0, a.size)
+  in_two_parts(scores, charges, weight, pairs)
+  pigeonhole_in_range(pairs, pair => pair.first, 0, first.size)
   prove every rival: List<Pair> {
-    if is_pairing(first.depths, second.depths, rival) { is_no_worse(costs, a, b, pairs, rival) }
+    if is_pairing(first, second, rival) { charges.prefers(pairs, rival) }
   } by {
-    in_two_parts(costs, a, b, rival)
+    in_two_parts(scores, charges, weight, rival)
   }
 }
 
 // A score is the weighted saving plus the unchanged nodes, or more if a pair makes a loss.
-proof fn in_two_parts<Label: Owned + Equal>(
-  costs: Costs<Label>,
-  first: [Label],
-  second: [Label],
-  pairs: [Pair],
-) {
-  spec saving = pairs.sum(pair => costs.saving(first, second, pair))
-  spec parts = saving * (first.size + 1) + count_unchanged(first, second, pairs)
+proof fn in_two_parts(scores: [List<i128>], charges: Charges, weight: Int, pairs: [Pair]) {
+  spec parts = charges.saved_by(pairs) * weight + charges.count_unchanged(pairs)
+
+  require weight > 0, are_scores(scores, charges, weight)
+  require every pair in pairs {
+    pair.first < charges.changes.size and pair.second < charges.insertions.size
+  }
 
   decreases pairs.size
 
-  claim of_pairing(costs, first, second, pairs) >= parts
-  claim if every pair in pairs { costs.saving(first, second, pair) >= 0 } {
-    of_pairing(costs, first, second, pairs) == parts
+  claim saved(scores, pairs) >= parts
+  claim if every pair in pairs { charges.saving(pair.first, pair.second) >= 0 } {
+    saved(scores, pairs) == parts
   }
 
-  if pairs.size > 0 { in_two_parts(costs, first, second, pairs[..pairs.size - 1]) }
+  if pairs.size > 0 {
+    in_two_parts(scores, charges, weight, pairs[..pairs.size - 1])
+  }
 }

@@ -1,5 +1,5 @@
 // The integers that the search can work in. An Int is quicker, and an i128 holds any costs.
-pub trait Score: Number {
+internal trait Score: Number {
   const largest: i128
   spec value(self) -> i128
   widened(self) -> i128
@@ -24,6 +24,6 @@ pub i128 is Score {
 }
 
 // A table as the proofs see it.
-pub spec fn values<N: Score>(table: [List<N>]) -> List<List<i128>> {
+internal spec fn values<N: Score>(table: [List<N>]) -> List<List<i128>> {
   table.map(row => row.map(score => score.value()))
 }

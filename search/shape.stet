@@ -35,7 +35,7 @@ pub fn Shape.of(depths: [Size]) -> Shape {
   Shape { ends: outline.subtree_ends(depths) }
 }
 
-pub fn Shape.from_ends(take ends: List<Size>) -> Shape {
+internal fn Shape.from_ends(take ends: List<Size>) -> Shape {
   proved require is_nested(ends)
 
   Shape { ends }

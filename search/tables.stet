@@ -49,7 +49,7 @@ pub spec fn Found.is_best(self, problem: Problem) -> Bool {
 }
 
 // Returns a pairing that saves the most. `savings` is the problem's table.
-pub fn best_pairing<N: Score>(problem: Problem, take savings: List<List<N>>) -> Found {
+internal fn best_pairing<N: Score>(problem: Problem, take savings: List<List<N>>) -> Found {
   proved require values(savings) == problem.savings,
     problem.stakes.total() <= N.largest,
     is_grid(savings, problem.first.ends.size, problem.second.ends.size)

@@ -1,0 +1,156 @@
+// The way into the search. It's told what each edit costs, and never sees a label.
+import ../trees/costs { Cost }
+import ../trees/outline { is_outline }
+import ../trees/pairing { Pair }
+import ./direction
+import ./problem { is_grid }
+import ./ranking { Change, Charges, are_scores }
+import ./score { Score, values }
+import ./twins { are_level }
+
+// The score of pairing each node of the first forest with each node of the second. It's made a row
+// at a time, so that there's never a whole table of costs beside it.
+internal type Scoring {
+  deletions: List<Cost>,
+  insertions: List<Cost>,
+  changes: ProofOnly<List<List<Int>>>,
+  replacement: Cost,
+  rows: Rows,
+}
+  claim @replacement == @deletions.sum() + @insertions.sum()
+  claim @changes.size <= @deletions.size
+  claim match @rows {
+    :narrow(rows) =>
+      holds(rows, Charges { deletions: @deletions, insertions: @insertions, changes: @changes })
+    :wide(rows) =>
+      holds(rows, Charges { deletions: @deletions, insertions: @insertions, changes: @changes })
+  }
+
+type Rows = narrow(List<List<Int>>) | wide(List<List<i128>>)
+
+internal spec fn Scoring.charges(self) -> Charges {
+  Charges { deletions: @deletions, insertions: @insertions, changes: @changes }
+}
+
+spec fn has_room<N: Score>(charges: Charges) -> Bool {
+  charges.replacement() * (charges.deletions.size + 1) + charges.deletions.size <= N.largest
+}
+
+// Whether these are the scores so far, and no pairing could score more than their type holds.
+spec fn holds<N: Score>(rows: [List<N>], charges: Charges) -> Bool {
+  has_room<N>(charges)
+    and is_grid(rows, charges.changes.size, charges.insertions.size)
+    and are_scores(values(rows), charges, charges.deletions.size + 1)
+}
+
+// Starts with no rows. Returns none if the costs add up to more than an Int holds.
+internal fn Scoring.of(take deletions: List<Cost>, take insertions: List<Cost>) -> Scoring? {
+  claim (result is none) == (deletions.sum() + insertions.sum() > Int.max_value())
+  claim if result is some(scoring) {
+    scoring.charges() == Charges { deletions, insertions, changes: [] }
+  }
+
+  replacement = try (try total(deletions)).checked_add(try total(insertions))
+  highest = i128(replacement) * (deletions.size + 1) + deletions.size
+  rows: Rows = if highest <= Int.max_value() { :narrow([]) } else { :wide([]) }
+  Scoring { deletions, insertions, changes: proof_only([]), replacement, rows }
+}
+
+fn total(amounts: [Cost]) -> Int? {
+  claim if result is some(sum) { sum == amounts.sum() } else { amounts.sum() > Int.max_value() }
+
+  var sum = 0
+  for amount in amounts { sum = try sum.checked_add(amount) }
+  sum
+}
+
+// Adds the scores of the first forest's next node, given what each of its relabellings costs.
+internal fn Scoring.add_row(edit self, changes: [Change]) {
+  proved require @charges().changes.size < @charges().deletions.size
+  proved require changes.size == @charges().insertions.size
+  claim @charges() == (old self).charges().with_row(changes)
+
+  match edit @rows {
+    :narrow(rows) => add_scores(edit rows, @deletions, @insertions, changes, @changes)
+    :wide(rows) => add_scores(edit rows, @deletions, @insertions, changes, @changes)
+  }
+
+  @changes = proof_only(@changes + [changes])
+}
+
+fn add_scores<N: Score>(
+  edit rows: List<List<N>>,
+  deletions: [Cost],
+  insertions: [Cost],
+  changes: [Change],
+  _earlier: ProofOnly<List<List<Int>>>,
+) {
+  spec charges = Charges { deletions, insertions, changes: _earlier }
+  proved require holds(rows, charges), charges.replacement() <= Int.largest
+  proved require rows.size < deletions.size, changes.size == insertions.size
+  claim holds(rows, charges.with_row(changes))
+
+  (deletion, weight) = (deletions[rows.size], deletions.size + 1)
+  proof ranking.pairs_fit(deletions, insertions, weight)
+  var row = List.filled(changes.size, N.narrowed(0))
+  for j, change in changes {
+    invariant every k in 0..j {
+      row[k].value() == ranking.exact_score(
+        deletion + insertions[k] - max(changes[k], 0),
+        changes[k] == ranking.unchanged,
+        weight,
+      )
+    }
+
+    row[j] = ranking.pair_score<N>(deletion + insertions[j], change, weight)
+  }
+
+  rows.push(row)
+}
+
+// Returns the best pairing of two outlines and its cost, once every row has been added.
+internal fn Scoring.cheapest(take self, first: [Size], second: [Size]) -> (List<Pair>, Cost) {
+  spec charges = (old self).charges()
+  proved require is_outline(first), is_outline(second)
+  proved require @charges().changes.size == @charges().deletions.size == first.size,
+    @charges().insertions.size == second.size
+  claim result.0.all(pair => pair.first < first.size and pair.second < second.size)
+  claim charges.is_best(first, second, result.0)
+  claim result.1 == charges.replacement() - charges.saved_by(result.0)
+  claim if first == second and charges.are_twins() { are_level(result.0) }
+
+  (pairs, saving) = match take @rows {
+    :narrow(rows) => best_of(first, second, rows, proof_only(charges))
+    :wide(rows) => best_of(first, second, rows, proof_only(charges))
+  }
+
+  // With this test, the first claim holds without the search's proofs.
+  if not pairs.all(pair => pair.first < first.size and pair.second < second.size) { never }
+  (pairs, @replacement - saving)
+}
+
+fn best_of<N: Score>(
+  first: [Size],
+  second: [Size],
+  take rows: List<List<N>>,
+  _charges: ProofOnly<Charges>,
+) -> (List<Pair>, Int) {
+  proved require is_outline(first), is_outline(second), holds(rows, _charges)
+  proved require _charges.changes.size == _charges.deletions.size == first.size,
+    _charges.insertions.size == second.size
+  proved require (every cost in _charges.deletions { cost >= 0 }),
+    every cost in _charges.insertions { cost >= 0 }
+  proved require _charges.replacement() <= Int.largest
+  claim _charges.is_best(first, second, result.0)
+  claim result.1 == _charges.saved_by(result.0) and 0 <= result.1 <= _charges.replacement()
+  claim if first == second and _charges.are_twins() { are_level(result.0) }
+
+  weight = first.size + 1
+  spec table = values(rows)
+  spec stakes = ranking.at_stake(_charges.deletions, _charges.insertions, weight)
+  proof ranking.total_at_stake(_charges.deletions, _charges.insertions, weight)
+  proof ranking.stakes_cover(table, _charges, weight)
+  found = direction.best_pairing(first, second, rows, proof_only(stakes))
+  proof ranking.highest_is_best(table, _charges, weight, first, second, found.pairs)
+  (found.pairs, Int(found.saving / weight))
+}
