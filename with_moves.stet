@@ -104,8 +104,6 @@ pub fn compare_with_moves<Label: Owned + Equal + Copy>(
   rest = if rearranged == second { unchanged(second) } else { compare(rearranged, second, costs) }
   if rest.distance >= plain.distance - price { return without_moves(plain) }
 
-  // This has to come before the steps below. A user's prover has to show that the pairs are in
-  // range, and those steps lead it astray if the labels hold floats.
   pairs = plan.original_pairs(rest.pairs)
 
   proof then_edits(first.model(), moves, rearranged.model(), rest.script)
@@ -128,7 +126,8 @@ fn proposed_moves<Label: Owned + Equal>(
   first: Forest<Label>,
   second: Forest<Label>,
 ) -> Rearrangement {
-  claim result.start.depths == first.depths and result.numbered.size() == first.size()
+  claim result.start.depths == first.depths
+  claim result.size == first.size()
   claim result.moved.all_distinct(node => node)
   claim every move: Move {
     if single.turns_into(first.model(), second.model(), move) {
@@ -136,10 +135,11 @@ fn proposed_moves<Label: Owned + Equal>(
     }
   }
 
+  // The plan always allows the move that's found, but to prove that takes claims about the labels.
   var plan = Rearrangement.of(first)
   match single.find(first, second) {
-    some(move) => plan.add(move)
-    none => arrange.add_moves(edit plan, second.depths, namesakes.find(first, second))
+    some(move) if plan.allows(move) => plan.add(move)
+    else => arrange.add_moves(edit plan, second.depths, namesakes.find(first, second))
   }
 
   plan
@@ -148,6 +148,7 @@ fn proposed_moves<Label: Owned + Equal>(
 // Returns what `compare` gives for a forest and itself.
 fn unchanged<Label: Owned>(given: Forest<Label>) -> Comparison<Label> {
   claim result.distance == 0 and result.script.is_empty()
+  claim result.pairs.all(pair => pair.first < given.size())
   claim result.pairs.size == given.size()
     and every at, pair in result.pairs { pair.first == at and pair.second == at }
 

@@ -2,6 +2,10 @@
 import ../trees/forest { Forest }
 import ../trees/pairing { Pair }
 
+// These stand in for a node's partner or suitor, if it has none or more than one.
+const nobody = -1
+const several = -2
+
 // Returns the namesakes, in the first forest's preorder. Their labels are equal, and either that
 // label occurs once in each forest, or neither has a sibling with it and their parents are
 // namesakes. Roots count as siblings whose parents are namesakes.
@@ -9,7 +13,7 @@ pub fn find<Label: Owned + Equal>(first: Forest<Label>, second: Forest<Label>) -
   claim every pair in result { pair.first < first.size() and pair.second < second.size() }
   claim result.all_distinct(pair => pair.first)
 
-  var partners = List<Size?>.filled(first.size(), none)
+  var partners = List.filled(first.size(), nobody)
   pair_sole_labels(
     edit partners,
     first.labels,
@@ -27,7 +31,9 @@ pub fn find<Label: Owned + Equal>(first: Forest<Label>, second: Forest<Label>) -
 
   var pairs = List<Pair>()
   for i in 0..first.size() {
-    j = partners[i] else continue
+    invariant partners.all(j => j < second.size())
+
+    j = Size.of(partners[i]) else continue
     pairs.push(Pair { first: i, second: j })
     pair_sole_labels(
       edit partners,
@@ -41,14 +47,17 @@ pub fn find<Label: Owned + Equal>(first: Forest<Label>, second: Forest<Label>) -
   pairs
 }
 
-spec fn are_below(partners: [Size?], size: Int) -> Bool {
-  every partner in partners {
-    if partner is some(j) { j < size }
-  }
+fn nodes(depths: [Size]) -> List<Size> {
+  claim result.all(at => at < depths.size)
+
+  List.filled_by(depths.size, at => Size(at))
 }
 
-fn nodes(depths: [Size]) -> List<Size> { List.filled_by(depths.size, at => Size(at)) }
-fn roots(depths: [Size]) -> List<Size> { nodes(depths).filter(at => depths[at] == 0) }
+fn roots(depths: [Size]) -> List<Size> {
+  claim result.all(at => at < depths.size)
+
+  nodes(depths).filter(at => depths[at] == 0)
+}
 
 // Pairs the nodes whose label occurs once among `these` and once among `those`.
 //
@@ -56,7 +65,7 @@ fn roots(depths: [Size]) -> List<Size> { nodes(depths).filter(at => depths[at] =
 // square of its size, even against a tiny forest. So this only compares across the two.
 // allow(slow-guard): it goes through the nodes anyway
 fn pair_sole_labels<Label: Owned + Equal>(
-  edit partners: [Size?],
+  edit partners: [Int],
   first: [Label],
   these: [Size],
   second: [Label],
@@ -64,21 +73,22 @@ fn pair_sole_labels<Label: Owned + Equal>(
 ) {
   require partners.size == first.size
   require these.all(i => i < first.size), those.all(j => j < second.size)
-  claim if are_below(old partners, second.size) { are_below(partners, second.size) }
+  require partners.all(j => j < second.size)
+  claim partners.all(j => j < second.size)
 
   // A node that has a partner already is the only one of these with its label.
-  unpaired = these.filter(i => partners[i] is none)
-  var suitors = List<List<Size>>.filled(unpaired.size, [])
+  unpaired = these.filter(i => partners[i] == nobody)
+  var suitors = List.filled(unpaired.size, nobody)
   for j in those {
-    invariant every found in suitors {
-      every suitor in found { suitor < second.size }
-    }
+    invariant suitors.all(suitor => suitor < second.size)
 
     at = unpaired.find_where(i => first[i] == second[j]) else continue
-    if not unpaired[at + 1..].any(i => first[i] == second[j]) { suitors[at].push(j) }
+    if not unpaired[at + 1..].any(i => first[i] == second[j]) {
+      suitors[at] = if suitors[at] == nobody { j } else { several }
+    }
   }
 
   for at, i in unpaired {
-    if suitors[at] is [j] { partners[i] = j }
+    if suitors[at] >= 0 { partners[i] = suitors[at] }
   }
 }

@@ -1,9 +1,6 @@
 #!/bin/sh
-# Adds the package to a new program, as a user would, and then proves and runs that program.
-#
-# A user has to prove the package's generic `proved require`s again for their own labels. That
-# can't be done for labels that hold floats or Maps, or for costs that can panic, and the package's
-# own proofs wouldn't notice.
+# Adds the package to a new program, as a user would, and then proves, releases and runs it. Its
+# labels hold floats or Maps, and its costs can panic.
 set -eu
 
 package=$PWD
@@ -90,6 +87,7 @@ fn main() {
 END
 
 stet prove --thorough
+stet release
 stet run > printed.txt
 diff - printed.txt <<'END'
 1 [0->0, 1->2] true

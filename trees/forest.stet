@@ -62,7 +62,7 @@ pub fn Forest.tree(take label: Label, take children: List<Forest<Label>>) -> For
   for done, child in take children {
     invariant identical(labels, [old label] + (old children)[..done].flat_map(each => each.labels))
 
-    for depth in child.depths { depths.push(depth + 1) }
+    outline.append_below(edit depths, child.depths)
     labels.append(take child.labels)
   }
 
@@ -103,6 +103,7 @@ pub fn Forest.parent(self, at: Size) -> Int? {
 // Returns the positions of a node's children, from left to right.
 pub fn Forest.children(self, at: Size) -> List<Size> {
   require at < @depths.size
+  claim result.all(child => child < @depths.size)
   claim every child in result { outline.is_parent(@depths, at, child) }
   claim every node in 0..@depths.size {
     if outline.is_parent(@depths, at, node) { result.has(node) }
@@ -110,12 +111,7 @@ pub fn Forest.children(self, at: Size) -> List<Size> {
 
   claim every i in 1..result.size { result[i - 1] < result[i] }
 
-  var children = List<Size>()
-  for inner in at + 1..@subtree_end(at) {
-    if @depths[inner] == @depths[at] + 1 { children.push(inner) }
-  }
-
-  children
+  outline.children(@depths, at)
 }
 
 // Shows a forest as in "a(b c(d)) e".

@@ -36,6 +36,7 @@ pub fn can_follow(before: [Size], depth: Size) -> Bool {
 // Returns the position just after a node's last descendant.
 pub fn subtree_end(depths: [Size], at: Size) -> Size {
   require at < depths.size
+  claim at < result <= depths.size
   claim is_subtree_end(depths, at, result)
 
   var end = at + 1
@@ -43,9 +44,23 @@ pub fn subtree_end(depths: [Size], at: Size) -> Size {
   end
 }
 
+// Returns the positions of a node's children, from left to right.
+pub fn children(depths: [Size], at: Size) -> List<Size> {
+  require at < depths.size
+  claim result.all(child => child < depths.size)
+
+  var found = List<Size>()
+  for inner in at + 1..subtree_end(depths, at) {
+    if depths[inner] == depths[at] + 1 { found.push(inner) }
+  }
+
+  found
+}
+
 // Returns every node's `subtree_end`, in time proportional to their number.
 pub fn subtree_ends(depths: [Size]) -> List<Size> {
   claim result.size == depths.size
+  claim every at in 0..depths.size { at < result[at] <= depths.size }
   claim every at in 0..depths.size { is_subtree_end(depths, at, result[at]) }
 
   var ends = List.filled(depths.size, Size(0))
@@ -53,7 +68,7 @@ pub fn subtree_ends(depths: [Size]) -> List<Size> {
     invariant every later in at..depths.size { is_subtree_end(depths, later, ends[later]) }
 
     // This follows, but `stet add` needs the short form to see that the inner loop ends.
-    invariant every later in at..depths.size { later < ends[later] }
+    invariant every later in at..depths.size { later < ends[later] <= depths.size }
 
     var end = at + 1
     while end < depths.size and depths[end] > depths[at] {
@@ -107,11 +122,21 @@ pub spec fn can_insert(depths: [Int], at: Int, depth: Int, count: Int) -> Bool {
 // Removes a node, and puts its children in its place.
 pub fn delete(edit depths: List<Size>, at: Size) {
   require at < depths.size
+  claim depths.size == old depths.size - 1
   claim depths == deleted(old depths, at)
   claim if is_outline(old depths) { is_outline(depths) }
 
   for edit depth in depths[at + 1..subtree_end(depths, at)] { depth -= 1 }
   depths.remove(at)
+}
+
+// Adds another outline's nodes at the end, each one level deeper.
+internal fn append_below(edit depths: List<Size>, subtrees: [Size]) {
+  proved require is_outline(subtrees)
+  claim depths.size == old depths.size + subtrees.size
+  claim depths == old depths + subtrees.map(depth => depth + 1)
+
+  for depth in subtrees { depths.push(depth + 1) }
 }
 
 // Whether a new node can stand at this position and depth, without taking a node from its parent.
@@ -130,9 +155,10 @@ pub fn is_run_of_siblings(depths: [Size], at: Size, depth: Size, count: Size) ->
 }
 
 // Adds a node, and makes the next `descendants` nodes its descendants.
-pub fn insert(edit depths: List<Size>, at: Size, depth: Size, descendants: Size) {
+internal fn insert(edit depths: List<Size>, at: Size, depth: Size, descendants: Size) {
   require at + descendants <= depths.size
   proved require is_outline(depths)
+  claim depths.size == old depths.size + 1
   claim depths == inserted(old depths, at, depth, descendants)
   claim if can_insert(old depths, at, depth, descendants) { is_outline(depths) }
 
@@ -168,8 +194,9 @@ pub proof fn relocating_permutes<T: Exact>(items: [T], at: Int, end: Int, to: In
 }
 
 // Takes out a subtree, and puts it back with its root at this position and depth.
-pub fn move(edit depths: List<Size>, at: Size, to: Size, depth: Size) {
+internal fn move(edit depths: List<Size>, at: Size, to: Size, depth: Size) {
   proved require is_outline(depths), can_move(depths, at, to, depth)
+  claim depths.size == old depths.size
   claim depths == moved(old depths, at, to, depth) and is_outline(depths)
 
   (end, old_depth) = (subtree_end(depths, at), depths[at])
@@ -180,6 +207,7 @@ pub fn move(edit depths: List<Size>, at: Size, to: Size, depth: Size) {
 // Takes out the items in `at..end`, and puts them back so that they start at `to`.
 pub fn relocate<T: Owned>(edit items: List<T>, at: Size, end: Size, to: Size) {
   require at <= end <= items.size, to <= items.size - (end - at)
+  claim items.size == old items.size
   claim identical(items, relocated(old items, at, end, to))
 
   later = items.split_off(end)
@@ -193,6 +221,7 @@ pub fn relocate<T: Owned>(edit items: List<T>, at: Size, end: Size, to: Size) {
 // Returns the items that aren't in `at..end`.
 pub fn outside(items: [Size], at: Size, end: Size) -> List<Size> {
   require at <= end <= items.size
+  claim result.size == items.size - (end - at)
   claim result == items[..at] + items[end..]
 
   var rest = copy items

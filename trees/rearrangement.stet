@@ -14,10 +14,15 @@ pub type Rearrangement {
   pub readonly moves: List<Move>,
   // The number of the node that each of those took.
   pub readonly moved: List<Size>,
+  // No move changes this, which a guard's proof can see without any claim.
+  pub readonly size: Size,
 }
+  where numbered.labels.size == size,
+    numbered.labels.all(node => node < size),
+    moved.size == moves.size,
+    moved.all(node => node < size)
   claim @start.labels == range_list(0, @numbered.labels.size)
   claim is_shuffle(@numbered.labels)
-  claim @moved.size == @moves.size and every node in @moved { node < @numbered.labels.size }
   claim followed(@start, @moves, @moved) == some(@numbered.model())
 
 // Whether these are the numbers from 0 up, in any order.
@@ -45,28 +50,69 @@ spec fn followed(start: Model<Size>, moves: [Move], moved: [Int]) -> Model<Size>
 pub fn Rearrangement.of<Label: Owned>(first: Forest<Label>) -> Rearrangement {
   claim result.start.depths == first.depths and result.numbered.depths == first.depths
   claim result.moved.is_empty()
+  claim result.size == first.size()
 
   numbered = first.with_labels(List.filled_by(first.size(), at => Size(at)))
-  Rearrangement { start: proof_only(numbered.model()), numbered, moves: [], moved: [] }
+  Rearrangement {
+    start: proof_only(numbered.model()),
+    numbered,
+    moves: [],
+    moved: [],
+    size: first.size(),
+  }
 }
 
+// Returns whether a move fits the forest as it stands.
+pub fn Rearrangement.allows(self, move: Move) -> Bool {
+  claim result == can_move(@numbered.depths, move.at, move.to, move.depth)
+
+  if move.at >= @size { return false }
+  rest = outline.outside(@numbered.depths, move.at, @numbered.subtree_end(move.at))
+  outline.has_place(rest, move.to, move.depth)
+}
+
+// allow(slow-guard): it goes through the nodes anyway
 pub fn Rearrangement.add(edit self, move: Move) {
-  require move.at < @numbered.size()
-  proved require can_move(@numbered.depths, move.at, move.to, move.depth)
+  require @allows(move)
   claim @start == old @start
   claim @numbered.model() == (old @numbered).model().moved(move.at, move.to, move.depth)
   claim @moves == old @moves + [move] and @moved == old @moved + [old @numbered.labels[move.at]]
 
-  spec end = outline.end_of(@numbered.depths, move.at)
+  (node, end) = (@numbered.labels[move.at], @numbered.subtree_end(move.at))
+
+  // Users whose claims rest on the package's prove these again, and without them that's slow.
   proof outline.relocating_permutes(@numbered.labels, move.at, end, move.to)
+  proof follows_one_more(@start, @moves, @moved, @numbered.model(), move)
+  proof still_a_shuffle(
+    @numbered.labels,
+    outline.relocated(@numbered.labels, move.at, end, move.to),
+  )
   @moves.push(move)
-  @moved.push(@numbered.labels[move.at])
-  @numbered.move(move.at, move.to, move.depth)
+  @moved.push(node)
+  @numbered.move(move.at, end, move.to, move.depth)
+}
+
+proof fn follows_one_more(
+  start: Model<Size>,
+  moves: [Move],
+  moved: [Int],
+  now: Model<Size>,
+  move: Move,
+) {
+  require followed(start, moves, moved) == some(now), now.labels.size == now.depths.size
+  require can_move(now.depths, move.at, move.to, move.depth)
+  claim followed(start, moves + [move], moved + [now.labels[move.at]])
+    == some(now.moved(move.at, move.to, move.depth))
+}
+
+proof fn still_a_shuffle(before: [Int], after: [Int]) {
+  require is_shuffle(before), is_permutation(after, before)
+  claim is_shuffle(after)
 }
 
 // Returns where a node is now.
 pub fn Rearrangement.position_of(self, node: Size) -> Size {
-  proved require node < @numbered.labels.size
+  require node < @size
   claim @numbered.labels.get(result) == some(node)
 
   prove range_list(0, @numbered.labels.size)[node] == node
@@ -77,14 +123,15 @@ pub fn Rearrangement.position_of(self, node: Size) -> Size {
 
 // Returns what the moves make of the forest that they started from.
 pub fn Rearrangement.applied_to<Label: Owned + Copy>(self, first: Forest<Label>) -> Forest<Label> {
-  require first.size() == @numbered.size()
+  require first.size() == @size
+  claim result.size() == @size
   claim identical(result.model(), named(@numbered.model(), first.labels))
 
   @numbered.with_labels(@numbered.labels.map(node => first.labels[node]))
 }
 
 pub fn Rearrangement.script<Label: Owned + Copy>(self, first: Forest<Label>) -> List<Step<Label>> {
-  require first.size() == @numbered.size()
+  require first.size() == @size
   claim are_steps_of(result, @moves, @moved, first.labels)
 
   List.filled_by(@moves.size, step => {
@@ -96,7 +143,7 @@ pub fn Rearrangement.script<Label: Owned + Copy>(self, first: Forest<Label>) -> 
 // Takes pairs of the rearranged forest, and numbers and orders them by the original.
 // allow(slow-guard): it goes through the pairs anyway
 pub fn Rearrangement.original_pairs(self, pairs: [Pair]) -> List<Pair> {
-  require pairs.all(pair => pair.first < @numbered.size())
+  require pairs.all(pair => pair.first < @size)
   claim every pair in result {
     pair.first < @numbered.size() and any given in pairs { given.second == pair.second }
   }

@@ -40,19 +40,22 @@ pub fn Forest.apply_step<Label: Owned + Equal + Copy>(edit self, step: Step<Labe
   match step {
     :move(at, label, to, depth) => {
       @check_label(at, label)
-      rest = outline.outside(@depths, at, @subtree_end(at))
+      end = @subtree_end(at)
+      rest = outline.outside(@depths, at, end)
       if not outline.has_place(rest, to, depth) { fail :no_such_place }
-      @move(at, to, depth)
+      @move(at, end, to, depth)
     }
     :plain(change) => @apply(change)
   }
 }
 
-internal fn Forest.move(edit self, at: Size, to: Size, depth: Size) {
-  proved require outline.can_move(@depths, at, to, depth)
+// `end` is where the subtree at `at` ends.
+internal fn Forest.move(edit self, at: Size, end: Size, to: Size, depth: Size) {
+  require at <= end <= @depths.size, to <= @depths.size - (end - at)
+  proved require outline.can_move(@depths, at, to, depth), end == outline.end_of(@depths, at)
   claim identical(@model(), (old self).model().moved(at, to, depth))
 
-  outline.relocate(edit @labels, at, outline.subtree_end(@depths, at), to)
+  outline.relocate(edit @labels, at, end, to)
   outline.move(edit @depths, at, to, depth)
 }
 
