@@ -66,7 +66,7 @@ pub fn find<Label: Owned + Equal>(
     }
 
     invariant every i in 0..done {
-      every j, to in b { max(so_far.change(i, j), 0) == costs.of_change(a[i], to) }
+      every j, to in b { max(so_far.change(i, j), 0) == costs.change_price(a[i], to) }
     }
 
     changes: List<Change> =
@@ -78,7 +78,8 @@ pub fn find<Label: Owned + Equal>(
   found = scoring.cheapest(first.depths, second.depths)
   prove every i, from in a {
     every j, to in b {
-      charges.saving(i, j) == costs.delete(from) + costs.insert(to) - costs.of_change(from, to)
+      charges.saving(i, j)
+        == costs.delete_price(from) + costs.insert_price(to) - costs.change_price(from, to)
     }
   }
 

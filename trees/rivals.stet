@@ -50,10 +50,10 @@ pub spec fn edits_again<Label: Owned>(nodes: [Tracked<Label>], change: Edit<Labe
 pub spec fn obeys_triangle<Label: Owned + Equal>(costs: Costs<Label>) -> Bool {
   every a: Label {
     every b: Label {
-      costs.delete(a) <= costs.of_change(a, b) + costs.delete(b)
-        and costs.insert(b) <= costs.insert(a) + costs.of_change(a, b)
+      costs.delete_price(a) <= costs.change_price(a, b) + costs.delete_price(b)
+        and costs.insert_price(b) <= costs.insert_price(a) + costs.change_price(a, b)
         and every c: Label {
-          costs.of_change(a, c) <= costs.of_change(a, b) + costs.of_change(b, c)
+          costs.change_price(a, c) <= costs.change_price(a, b) + costs.change_price(b, c)
         }
     }
   }
@@ -140,8 +140,8 @@ spec fn extra<Label: Owned + Equal>(
   start: [Label],
   node: Tracked<Label>,
 ) -> Int {
-  if not (0 <= node.origin < start.size) { return costs.insert(node.label) }
-  costs.of_change(start[node.origin], node.label) - costs.delete(start[node.origin])
+  if not (0 <= node.origin < start.size) { return costs.insert_price(node.label) }
+  costs.change_price(start[node.origin], node.label) - costs.delete_price(start[node.origin])
 }
 
 // What it costs to get these nodes by editing each one directly.
@@ -150,7 +150,7 @@ spec fn direct_cost<Label: Owned + Equal>(
   start: [Label],
   nodes: [Tracked<Label>],
 ) -> Int {
-  start.sum(label => costs.delete(label)) + nodes.sum(node => extra(costs, start, node))
+  start.sum(label => costs.delete_price(label)) + nodes.sum(node => extra(costs, start, node))
 }
 
 spec fn is_untouched<Label: Owned + Equal>(start: [Label], node: Tracked<Label>) -> Bool {
@@ -199,7 +199,7 @@ proof fn edit_pays_its_way<Label: Owned + Equal>(
 
   require not edits_again(nodes, change) or obeys_triangle(costs)
   claim direct_cost(costs, start, tracked_once(nodes, change))
-    <= direct_cost(costs, start, nodes) + costs.of(change)
+    <= direct_cost(costs, start, nodes) + costs.price(change)
 }
 
 // The pairs of the first `size` nodes.
@@ -235,7 +235,7 @@ proof fn kept_pairs_cost<Label: Owned + Equal>(
   require every at, node in nodes { node.label == end[at] and node.origin < start.size }
   decreases size
   claim nodes[..size].sum(node => extra(costs, start, node))
-    == end[..size].sum(label => costs.insert(label))
+    == end[..size].sum(label => costs.insert_price(label))
       - kept_pairs(nodes, size).sum(pair => costs.saving(start, end, pair))
 
   if size > 0 { kept_pairs_cost(costs, start, end, nodes, size - 1) }

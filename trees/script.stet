@@ -79,8 +79,9 @@ fn relabellings<Label: Owned + Equal + Copy>(
   }
 
   claim if is_valid {
-    _costs.of_script(result)
-      == pairs.sum(pair => _costs.of_change(first.labels[pair.first], second.labels[pair.second]))
+    _costs.of_script(result) == pairs.sum(
+      pair => _costs.change_price(first.labels[pair.first], second.labels[pair.second])
+    )
   }
 
   claim if is_valid {
@@ -96,8 +97,9 @@ fn relabellings<Label: Owned + Equal + Copy>(
 
     // A pair that keeps its label has no edit, and costs nothing.
     invariant if is_valid {
-      _costs.of_script(script)
-        == pairs[..done].sum(p => _costs.of_change(first.labels[p.first], second.labels[p.second]))
+      _costs.of_script(script) == pairs[..done].sum(
+        p => _costs.change_price(first.labels[p.first], second.labels[p.second])
+      )
     }
 
     invariant if is_valid {
@@ -128,8 +130,8 @@ fn deletions<Label: Owned + Equal + Copy>(
 
   claim if is_valid {
     _costs.of_script(result)
-      == first.labels.sum(label => _costs.delete(label))
-        - kept.sum(at => _costs.delete(first.labels[at]))
+      == first.labels.sum(label => _costs.delete_price(label))
+        - kept.sum(at => _costs.delete_price(first.labels[at]))
   }
 
   claim if is_valid { are_deletions(result, first.model(), kept, 0) }
@@ -140,9 +142,12 @@ fn deletions<Label: Owned + Equal + Copy>(
     invariant if is_valid {
       is_cursor(kept, first.depths.size, at, next)
         and _renamed.replayed(script) == some(pruned(_renamed, kept, at, next))
-        and _costs.of_script(script)
-          == first.labels[at..].sum(each => _costs.delete(each))
-            - kept[next..].sum(node => _costs.delete(first.labels[node]))
+    }
+
+    invariant if is_valid {
+      _costs.of_script(script)
+        == first.labels[at..].sum(each => _costs.delete_price(each))
+          - kept[next..].sum(node => _costs.delete_price(first.labels[node]))
     }
 
     invariant if is_valid { are_deletions(script, first.model(), kept, at) }
@@ -168,8 +173,8 @@ fn insertions<Label: Owned + Equal + Copy>(
   claim if is_valid { start.replayed(result) == some(second.model()) }
   claim if is_valid {
     _costs.of_script(result)
-      == second.labels.sum(label => _costs.insert(label))
-        - kept.sum(at => _costs.insert(second.labels[at]))
+      == second.labels.sum(label => _costs.insert_price(label))
+        - kept.sum(at => _costs.insert_price(second.labels[at]))
   }
 
   claim if is_valid {
@@ -183,9 +188,12 @@ fn insertions<Label: Owned + Equal + Copy>(
     invariant if is_valid {
       is_cursor(kept, second.depths.size, at, next)
         and start.replayed(script) == some(pruned(second.model(), kept, at, next))
-        and _costs.of_script(script)
-          == second.labels[..at].sum(each => _costs.insert(each))
-            - kept[..next].sum(node => _costs.insert(second.labels[node]))
+    }
+
+    invariant if is_valid {
+      _costs.of_script(script)
+        == second.labels[..at].sum(each => _costs.insert_price(each))
+          - kept[..next].sum(node => _costs.insert_price(second.labels[node]))
     }
 
     invariant if is_valid { are_insertions(script, second.model(), kept, at) }
