@@ -15,7 +15,10 @@ import ./slots { are_slots, row_slots }
 import ./ties { misses_none }
 import ./twins { stays_level }
 
+// How far ahead `paired` is fetched, and how many of its scores come in each cache line.
 const rows_ahead = 4
+const columns_ahead = 32
+const columns_per_line = 8
 
 type Tables<N: Score> {
   // What's saved by pairing nodes i and j, along with the best pairing of their descendants once
@@ -382,7 +385,14 @@ inline fn Tables.fill_row(edit self, problem: Problem, window: Window, i: Size, 
   claim if is_traced { has_choices_from(@choices, problem, window, i) }
 
   // A narrow window reads only a little of each row, so the processor can't guess what comes next.
-  if i >= rows_ahead { @paired[i - rows_ahead].prefetch(window.second.end - 1) }
+  if i >= rows_ahead {
+    @paired[i - rows_ahead].prefetch(window.second.end - 1)
+    if window.second.end - window.second.from > columns_per_line {
+      for back in columns_per_line..columns_ahead by columns_per_line {
+        @paired[i - rows_ahead].prefetch(max(window.second.end - 1 - back, window.second.from))
+      }
+    }
+  }
 
   next = @best[@slots[i + 1]]
   after_subtree = @best[@slots[problem.first.ends[i]]]
