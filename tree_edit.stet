@@ -70,8 +70,8 @@ IncomparableLabel is Shown {
 
 // Returns the distance between two forests, which of their nodes correspond, and a cheapest script
 // that turns the first into the second. Of the cheapest answers, it's one that leaves the most
-// nodes unchanged. It takes about 9 bytes for each pair of their nodes, or 17 if the costs are
-// huge.
+// nodes unchanged. It takes about 9 bytes for each pair of their nodes, or 13 if the costs are
+// large.
 pub fn compare<Label: Owned + Equal + Copy>(
   first: Forest<Label>,
   second: Forest<Label>,

@@ -7,8 +7,8 @@ import ../trees/outline { is_outline }
 import ../trees/pairing { Pair, is_pairing }
 import ./mirror { Mirror }
 import ./pairings { is_valid, saved }
-import ./problem { Problem, cell, is_grid }
-import ./score { Score, values }
+import ./problem { Problem, cell }
+import ./rows { Count, Row, can_store, is_grid_of, values }
 import ./shape { Shape }
 import ./stakes { Stakes, picked, picked_once }
 import ./tables { Found }
@@ -17,14 +17,15 @@ import ./twins { are_level, are_twins, keeping_is_free }
 
 // Returns a pairing of two outlines that saves the most, if pairing nodes i and j saves
 // `savings[i][j]`. No pair can be added to it for nothing. The pairs are in preorder.
-internal fn best_pairing<N: Score>(
+internal fn best_pairing<C: Count>(
   first: [Size],
   second: [Size],
-  take savings: List<List<N>>,
+  take savings: List<Row<C>>,
   stakes: ProofOnly<Stakes>,
 ) -> Found {
-  proved require is_outline(first), is_outline(second), is_grid(savings, first.size, second.size)
-  proved require stakes.cover(values(savings), first.size, second.size), stakes.total() <= N.largest
+  proved require is_outline(first), is_outline(second), is_grid_of(savings, first.size, second.size)
+  proved require stakes.cover(values(savings), first.size, second.size),
+    can_store<C>(values(savings), stakes)
   claim 0 <= result.saving <= stakes.total()
   claim is_pairing(first, second, result.pairs)
     and saved(values(old savings), result.pairs) == result.saving
@@ -73,15 +74,15 @@ fn work(first: Shape, second: Shape) -> F64 { rows(first) * rows(second) }
 
 fn rows(shape: Shape) -> F64 { shape.key_spans().sum(span => F64(span.end - span.from)) }
 
-fn best_in_mirror<N: Score>(
+fn best_in_mirror<C: Count>(
   _problem: Problem,
   first: Mirror,
   second: Mirror,
-  take savings: List<List<N>>,
+  take savings: List<Row<C>>,
 ) -> Found {
   proved require values(savings) == _problem.savings,
-    _problem.stakes.total() <= N.largest,
-    is_grid(savings, _problem.first.ends.size, _problem.second.ends.size)
+    can_store<C>(_problem.savings, _problem.stakes),
+    is_grid_of(savings, _problem.first.ends.size, _problem.second.ends.size)
   proved require first.reflects(_problem.first), second.reflects(_problem.second)
   claim result.is_best(_problem)
   claim if are_twins(_problem) and first == second { are_level(result.pairs) }
@@ -132,39 +133,38 @@ fn renumbered(pairs: [Pair], first: [Size], second: [Size]) -> List<Pair> {
 }
 
 // This takes the table and frees each row as it goes, so that there are never two whole tables.
-fn mirrored<N: Score>(take savings: List<List<N>>, first: Mirror, second: Mirror) -> List<List<N>> {
-  proved require is_grid(savings, first.originals.size, second.originals.size)
+fn mirrored<C: Count>(take savings: List<Row<C>>, first: Mirror, second: Mirror) -> List<Row<C>> {
+  proved require is_grid_of(savings, first.originals.size, second.originals.size)
   proved require every i in first.originals { i < first.originals.size }
   proved require first.originals.all_distinct(i => i)
   proved require every j in second.originals { j < second.originals.size }
-  claim is_grid(result, first.originals.size, second.originals.size)
+  claim is_grid_of(result, first.originals.size, second.originals.size)
   claim every i, a in first.originals {
-    every j, b in second.originals { result[i][j].value() == cell(values(old savings), a, b) }
+    every j, b in second.originals { result[i].value(j) == cell(values(old savings), a, b) }
   }
 
-  var table = List<List<N>>()
+  var table = List<Row<C>>()
   for done, i in first.originals {
     invariant every k, a in first.originals {
       if k < done {
-        every j, b in second.originals { table[k][j] == (old savings)[a][b] }
+        every j, b in second.originals { table[k].value(j) == (old savings)[a].value(b) }
       } else {
-        savings[a] == (old savings)[a]
+        identical(savings[a], (old savings)[a])
       }
     }
 
-    table.push(reordered(replace(edit savings[i], []), second.originals))
+    table.push(reordered(replace(edit savings[i], Row<C>.blank(0)), second.originals))
   }
 
   table
 }
 
-fn reordered<N: Score>(row: [N], order: [Size]) -> List<N> {
-  proved require every j in order { j < row.size }
-  claim result.size == order.size and every at, j in order { result[at] == row[j] }
+fn reordered<C: Count>(row: Row<C>, order: [Size]) -> Row<C> {
+  proved require every j in order { j < row.size() }
+  claim result.size() == order.size and every at, j in order { result.value(at) == row.value(j) }
 
-  // This is a loop for the same reason that `renumbered` isn't generic.
-  var scores = List.filled(order.size, N.narrowed(0))
-  for at, j in order { scores[at] = row[j] }
+  var scores = Row<C>.blank(order.size)
+  for at, j in order { scores.set(at, row.high(j), row.low(j)) }
   scores
 }
 

@@ -1,4 +1,5 @@
 import ../trees/samples { Sketch, drawn, parse }
+import ./rows { LongCount, NoCount }
 
 fn mirror_of(depths: [Size]) -> Mirror { Mirror.of(depths, Shape.of(depths)) }
 
@@ -14,18 +15,40 @@ test "a tree that leans left is less work in the mirror" {
   expect rows(mirror_of(depths).shape) == 8
 }
 
-test "both directions find the same saving" (first: Sketch, second: Sketch, seed: u8) {
-  (a, b) = (drawn(first).depths, drawn(second).depths)
-  savings =
-    List.filled_by(a.size, i => List.filled_by(b.size, j => (i * 7 + j * j + seed) % 11 - 3))
+// Searches both ways, and returns the high and low digits of the highest score.
+fn both_ways<C: Count>(a: [Size], b: [Size], seed: u8) -> (i128, i128) {
+  savings = List.filled_by(a.size, i => {
+    var row = Row<C>.blank(b.size)
+    for j in 0..b.size {
+      row.set(j, (i * 7 + j * j + seed) % 11 - 3, (i + j + seed) % min(C.base, 2))
+    }
+
+    row
+  })
+
   problem = Problem(
     Shape.of(a),
     Shape.of(b),
     proof_only(values(savings)),
-    proof_only(Stakes { first: a.map(_ => 7), second: b.map(_ => 0) }),
+    proof_only(Stakes { first: a.map(_ => 8 * C.base), second: b.map(_ => 0) }),
   )
   direct = tables.best_pairing(problem, savings)
   mirror = best_in_mirror(problem, mirror_of(a), mirror_of(b), savings)
   expect direct.saving == mirror.saving
-  expect mirror.pairs.sum(pair => savings[pair.first][pair.second]) == mirror.saving
+
+  (high, low) = (mirror.saving / C.base, mirror.saving % C.base)
+  expect mirror.pairs.sum(pair => savings[pair.first].high(pair.second)) == high
+  expect mirror.pairs.sum(pair => savings[pair.first].low(pair.second)) == low
+  (high, low)
+}
+
+test "both directions find the same saving, in every kind of row" (
+  first: Sketch,
+  second: Sketch,
+  seed: u8,
+) {
+  (a, b) = (drawn(first).depths, drawn(second).depths)
+  wide = both_ways<u32>(a, b, seed)
+  expect both_ways<LongCount>(a, b, seed) == wide
+  expect both_ways<NoCount>(a, b, seed) == (wide.0, 0)
 }

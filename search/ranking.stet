@@ -6,7 +6,6 @@ import ../trees/costs { Cost }
 import ../trees/pairing { Pair, can_add, is_pairing }
 import ./pairings { saved }
 import ./problem { cell }
-import ./score { Score }
 import ./stakes { Stakes }
 import ./ties
 import ./twins { keeping_is_free }
@@ -62,16 +61,6 @@ pub spec fn Charges.is_best(self, first: [Int], second: [Int], pairs: [Pair]) ->
         if can_add(first, second, pairs, i, j) { @saving(i, j) < 0 }
       }
     }
-}
-
-// Returns the score of a pair, given the cost of replacing its node. One that makes a loss is never
-// in a cheapest pairing, so all losses can score alike. Then ruling a relabelling out doesn't call
-// for an i128.
-internal fn pair_score<N: Score>(replacement: Cost, change: Change, weight: Int) -> N {
-  proved require weight > 0, exact_score(replacement, true, weight) <= N.largest
-  claim result.value() == exact_score(replacement - max(change, 0), change == unchanged, weight)
-
-  N.narrowed(i128(max(replacement - max(change, 0), -1)) * weight + Int(change == unchanged))
 }
 
 pub spec fn exact_score(saving: Int, is_unchanged: Bool, weight: Int) -> Int {

@@ -3,10 +3,13 @@ import ../trees/costs { Cost }
 import ../trees/outline { is_outline }
 import ../trees/pairing { Pair }
 import ./direction
-import ./problem { is_grid }
 import ./ranking { Change, Charges, are_scores }
-import ./score { Score, values }
+import ./rows as storage { Count, LongCount, NoCount, Row, is_grid_of, values }
 import ./twins { are_level }
+
+// A `proved require` mustn't call ordinary code, even `max_value()`. A user's prover would have to
+// assume that the call returns, and under a `must` line it then couldn't prove the search's guards.
+const largest_cost = Int.max_value()
 
 // The score of pairing each node of the first forest with each node of the second. It's made a row
 // at a time, so that there's never a whole table of costs beside it.
@@ -19,28 +22,41 @@ internal type Scoring {
 }
   claim @replacement == @deletions.sum() + @insertions.sum()
   claim @changes.size <= @deletions.size
-  claim match @rows {
-    :narrow(rows) =>
-      holds(rows, Charges { deletions: @deletions, insertions: @insertions, changes: @changes })
-    :wide(rows) =>
-      holds(rows, Charges { deletions: @deletions, insertions: @insertions, changes: @changes })
-  }
+  claim @rows.hold(Charges { deletions: @deletions, insertions: @insertions, changes: @changes })
 
-type Rows = narrow(List<List<Int>>) | wide(List<List<i128>>)
+// The search uses the first of these that holds every pairing's score.
+type Rows = narrow(List<Row<NoCount>>) | wide(List<Row<u32>>) | widest(List<Row<LongCount>>)
+
+spec fn Rows.hold(self, charges: Charges) -> Bool {
+  match self {
+    :narrow(rows) => holds(rows, charges)
+    :wide(rows) => holds(rows, charges)
+    :widest(rows) => holds(rows, charges)
+  }
+}
 
 internal spec fn Scoring.charges(self) -> Charges {
   Charges { deletions: @deletions, insertions: @insertions, changes: @changes }
 }
 
-spec fn has_room<N: Score>(charges: Charges) -> Bool {
-  charges.replacement() * (charges.deletions.size + 1) + charges.deletions.size <= N.largest
+// What a unit of cost scores, if the first forest has this many nodes. Where there's a low digit,
+// that leaves it to count the unchanged ones.
+spec fn weight_in<C: Count>(nodes: Size) -> Int {
+  if C.base == 1 { nodes + 1 } else { C.base }
+}
+
+spec fn has_room<C: Count>(charges: Charges) -> Bool {
+  charges.deletions.size <= 1 << 48
+    and charges.deletions.size < weight_in<C>(charges.deletions.size)
+    and charges.replacement() * weight_in<C>(charges.deletions.size) + charges.deletions.size
+      <= C.largest
 }
 
 // Whether these are the scores so far, and no pairing could score more than their type holds.
-spec fn holds<N: Score>(rows: [List<N>], charges: Charges) -> Bool {
-  has_room<N>(charges)
-    and is_grid(rows, charges.changes.size, charges.insertions.size)
-    and are_scores(values(rows), charges, charges.deletions.size + 1)
+spec fn holds<C: Count>(rows: [Row<C>], charges: Charges) -> Bool {
+  has_room<C>(charges)
+    and is_grid_of(rows, charges.changes.size, charges.insertions.size)
+    and are_scores(values(rows), charges, weight_in<C>(charges.deletions.size))
 }
 
 // Starts with no rows. Returns none if the costs add up to more than an Int holds.
@@ -52,7 +68,14 @@ internal fn Scoring.of(take deletions: List<Cost>, take insertions: List<Cost>) 
 
   replacement = try (try total(deletions)).checked_add(try total(insertions))
   highest = i128(replacement) * (deletions.size + 1) + deletions.size
-  rows: Rows = if highest <= Int.max_value() { :narrow([]) } else { :wide([]) }
+  rows: Rows = if highest <= NoCount.largest {
+    :narrow([])
+  } else if deletions.size <= u32.max_value() {
+    :wide([])
+  } else {
+    :widest([])
+  }
+
   Scoring { deletions, insertions, changes: proof_only([]), replacement, rows }
 }
 
@@ -73,36 +96,46 @@ internal fn Scoring.add_row(edit self, changes: [Change]) {
   match edit @rows {
     :narrow(rows) => add_scores(edit rows, @deletions, @insertions, changes, @changes)
     :wide(rows) => add_scores(edit rows, @deletions, @insertions, changes, @changes)
+    :widest(rows) => add_scores(edit rows, @deletions, @insertions, changes, @changes)
   }
 
   @changes = proof_only(@changes + [changes])
 }
 
-fn add_scores<N: Score>(
-  edit rows: List<List<N>>,
+fn add_scores<C: Count>(
+  edit rows: List<Row<C>>,
   deletions: [Cost],
   insertions: [Cost],
   changes: [Change],
   _earlier: ProofOnly<List<List<Int>>>,
 ) {
   spec charges = Charges { deletions, insertions, changes: _earlier }
-  proved require holds(rows, charges), charges.replacement() <= Int.largest
+  proved require holds(rows, charges), charges.replacement() <= largest_cost
   proved require rows.size < deletions.size, changes.size == insertions.size
   claim holds(rows, charges.with_row(changes))
 
-  (deletion, weight) = (deletions[rows.size], deletions.size + 1)
+  deletion = deletions[rows.size]
+  spec weight = weight_in<C>(deletions.size)
   proof ranking.pairs_fit(deletions, insertions, weight)
-  var row = List.filled(changes.size, N.narrowed(0))
+  var row = Row<C>.blank(changes.size)
   for j, change in changes {
     invariant every k in 0..j {
-      row[k].value() == ranking.exact_score(
+      row.value(k) == ranking.exact_score(
         deletion + insertions[k] - max(changes[k], 0),
         changes[k] == ranking.unchanged,
         weight,
       )
     }
 
-    row[j] = ranking.pair_score<N>(deletion + insertions[j], change, weight)
+    // A pair that makes a loss is never in a cheapest pairing, so all losses can score alike. Then
+    // ruling a relabelling out doesn't call for wide rows.
+    saving = max(deletion + insertions[j] - max(change, 0), -1)
+    count = Int(change == ranking.unchanged)
+    if C.base == 1 {
+      row.set(j, saving * (deletions.size + 1) + count, 0)
+    } else {
+      row.set(j, saving, count)
+    }
   }
 
   rows.push(row)
@@ -122,6 +155,7 @@ internal fn Scoring.cheapest(take self, first: [Size], second: [Size]) -> (List<
   (pairs, saving) = match take @rows {
     :narrow(rows) => best_of(first, second, rows, proof_only(charges))
     :wide(rows) => best_of(first, second, rows, proof_only(charges))
+    :widest(rows) => best_of(first, second, rows, proof_only(charges))
   }
 
   // With this test, the first claim holds without the search's proofs.
@@ -129,10 +163,10 @@ internal fn Scoring.cheapest(take self, first: [Size], second: [Size]) -> (List<
   (pairs, @replacement - saving)
 }
 
-fn best_of<N: Score>(
+fn best_of<C: Count>(
   first: [Size],
   second: [Size],
-  take rows: List<List<N>>,
+  take rows: List<Row<C>>,
   _charges: ProofOnly<Charges>,
 ) -> (List<Pair>, Int) {
   proved require is_outline(first), is_outline(second), holds(rows, _charges)
@@ -140,12 +174,12 @@ fn best_of<N: Score>(
     _charges.insertions.size == second.size
   proved require (every cost in _charges.deletions { cost >= 0 }),
     every cost in _charges.insertions { cost >= 0 }
-  proved require _charges.replacement() <= Int.largest
+  proved require _charges.replacement() <= largest_cost
   claim _charges.is_best(first, second, result.0)
   claim result.1 == _charges.saved_by(result.0) and 0 <= result.1 <= _charges.replacement()
   claim if first == second and _charges.are_twins() { are_level(result.0) }
 
-  weight = first.size + 1
+  weight = if C.base == 1 { first.size + 1 } else { C.base }
   spec table = values(rows)
   spec stakes = ranking.at_stake(_charges.deletions, _charges.insertions, weight)
   proof ranking.total_at_stake(_charges.deletions, _charges.insertions, weight)

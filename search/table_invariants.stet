@@ -2,19 +2,19 @@
 part of tables
 
 spec fn Tables.has_room(self, problem: Problem) -> Bool {
-  is_grid(@paired, problem.first.ends.size, problem.second.ends.size)
-    and is_grid(@best, @best.size, problem.second.ends.size + 1)
-    and problem.stakes.total() <= N.largest
+  is_grid_of(@paired, problem.first.ends.size, problem.second.ends.size)
+    and is_grid_of(@best, @best.size, problem.second.ends.size + 1)
+    and can_store<C>(problem.savings, problem.stakes)
     and are_slots(@slots, problem.first)
     and (every slot in @slots { slot < @best.size })
-    and @row.size == problem.second.ends.size + 1
+    and @row.size() == problem.second.ends.size + 1
     and is_grid(@choices, problem.first.ends.size, problem.second.ends.size)
 }
 
 // Whether this is row i of `best` for the window.
-spec fn is_row<N: Score>(row: [N], problem: Problem, window: Window, i: Int) -> Bool {
-  window.second.end < row.size and every j in window.second.from..window.second.end + 1 {
-    row[j].value() == problem.most(i, window.first.end, j, window.second.end)
+spec fn is_row<C: Count>(row: Row<C>, problem: Problem, window: Window, i: Int) -> Bool {
+  window.second.end < row.size() and every j in window.second.from..window.second.end + 1 {
+    row.value(j) == problem.most(i, window.first.end, j, window.second.end)
   }
 }
 
@@ -60,33 +60,33 @@ spec fn has_choices_from(
 }
 
 // Whether row i of `paired` includes the descendants in column j.
-spec fn is_solved<N: Score>(row: [N], problem: Problem, i: Int, j: Int) -> Bool {
+spec fn is_solved<C: Count>(row: Row<C>, problem: Problem, i: Int, j: Int) -> Bool {
   0 <= i < problem.first.ends.size
     and 0 <= j < problem.second.ends.size
-    and j < row.size
-    and row[j].value() == cell(problem.savings, i, j) + problem.most_below(i, j)
+    and j < row.size()
+    and row.value(j) == cell(problem.savings, i, j) + problem.most_below(i, j)
 }
 
-spec fn is_complete<N: Score>(paired: [List<N>], problem: Problem) -> Bool {
+spec fn is_complete<C: Count>(paired: [Row<C>], problem: Problem) -> Bool {
   every i, row in paired {
-    every j in 0..row.size { is_solved(row, problem, i, j) }
+    every j in 0..row.size() { is_solved(row, problem, i, j) }
   }
 }
 
 // Whether `paired` is solved for the pairs whose subtrees' ends come before `(i_end, j_end)`, and
 // from row `from` on for those that have just those ends. The rest are as they were given.
-spec fn is_solved_before<N: Score>(
-  paired: [List<N>],
+spec fn is_solved_before<C: Count>(
+  paired: [Row<C>],
   problem: Problem,
   i_end: Int,
   j_end: Int,
   from: Int,
 ) -> Bool {
-  is_grid(paired, problem.first.ends.size, problem.second.ends.size)
+  is_grid_of(paired, problem.first.ends.size, problem.second.ends.size)
     and every i, a in problem.first.ends {
       every j, b in problem.second.ends {
         is_done = a < i_end or (a == i_end and (b < j_end or (b == j_end and i >= from)))
-        paired[i][j].value()
+        paired[i].value(j)
           == cell(problem.savings, i, j) + if is_done { problem.most_below(i, j) } else { 0 }
       }
     }

@@ -9,7 +9,7 @@ part table_invariants
 import ../trees/pairing { Pair }
 import ./pairings { is_free, is_partial, promised }
 import ./problem { Problem, Window, cell, is_grid, most_fits, subtrees_fit, three_choices }
-import ./score { Score, values }
+import ./rows { Count, Row, can_store, is_grid_of, never_carries, values }
 import ./shape { Shape, Span }
 import ./slots { are_slots, row_slots }
 import ./ties { misses_none }
@@ -20,16 +20,16 @@ const rows_ahead = 4
 const columns_ahead = 32
 const columns_per_line = 8
 
-type Tables<N: Score> {
+type Tables<C: Count> {
   // What's saved by pairing nodes i and j, along with the best pairing of their descendants once
   // that's known.
-  paired: List<List<N>>,
+  paired: List<Row<C>>,
   // The most that can be saved in the current window, from nodes i and j to its ends. Row i is at
   // `slots[i]`, for as long as it's needed.
-  best: List<List<N>>,
+  best: List<Row<C>>,
   slots: List<Size>,
   // The row of `best` that's being made.
-  row: List<N>,
+  row: Row<C>,
   // How the most is saved from nodes i and j on, if the window is being traced.
   choices: List<List<Choice>>,
 }
@@ -52,17 +52,18 @@ pub spec fn Found.is_best(self, problem: Problem) -> Bool {
 }
 
 // Returns a pairing that saves the most. `savings` is the problem's table.
-internal fn best_pairing<N: Score>(problem: Problem, take savings: List<List<N>>) -> Found {
+internal fn best_pairing<C: Count>(problem: Problem, take savings: List<Row<C>>) -> Found {
   proved require values(savings) == problem.savings,
-    problem.stakes.total() <= N.largest,
-    is_grid(savings, problem.first.ends.size, problem.second.ends.size)
+    can_store<C>(problem.savings, problem.stakes),
+    is_grid_of(savings, problem.first.ends.size, problem.second.ends.size)
   claim result.is_best(problem)
   claim if twins.are_twins(problem) { twins.are_level(result.pairs) }
 
   whole = Window { first: problem.first.whole(), second: problem.second.whole() }
-  var tables = Tables<N>.nearly_solved(problem, savings)
+  var tables = Tables<C>.nearly_solved(problem, savings)
   tables.solve(problem, whole, is_traced: true)
-  saving = tables.best[tables.slots[0]][0].widened()
+  top = tables.best[tables.slots[0]]
+  saving = i128(top.high(0)) * C.base + top.low(0)
   prove saving == problem.most_in(whole)
   proof pairings.most_is_unbeaten(problem)
   proof most_fits(problem, 0, whole.first.end, 0, whole.second.end)
@@ -226,16 +227,16 @@ fn pair_first_node(
 
 // Makes tables in which `paired` is complete, but for the subtrees that end with both forests.
 // Those are left for the window of the whole forests, which has to be filled anyway to be traced.
-fn Tables.nearly_solved(problem: Problem, take savings: List<List<N>>) -> Tables<N> {
+fn Tables.nearly_solved(problem: Problem, take savings: List<Row<C>>) -> Tables<C> {
   spec n = problem.first.ends.size
   spec m = problem.second.ends.size
   proved require values(savings) == problem.savings,
-    problem.stakes.total() <= N.largest,
-    is_grid(savings, problem.first.ends.size, problem.second.ends.size)
+    can_store<C>(problem.savings, problem.stakes),
+    is_grid_of(savings, problem.first.ends.size, problem.second.ends.size)
   claim result.has_room(problem) and is_solved_before(result.paired, problem, n, m, n)
 
   slots = row_slots(problem.first)
-  row = List.filled(problem.second.ends.size + 1, N.narrowed(0))
+  row = Row<C>.blank(problem.second.ends.size + 1)
   best = List.filled((slots.max() else 0) + 1, row)
   choices =
     List.filled_by(problem.first.ends.size, _ => List.filled(problem.second.ends.size, Choice.pair))
@@ -292,6 +293,7 @@ inline fn Tables.solve(edit self, problem: Problem, window: Window, is_traced: B
     @fill_row(problem, window, i, is_traced)
     if i > 0 and problem.first.ends[i - 1] == window.first.end {
       proof subtrees_fit(problem)
+      proof rows.subtrees_never_carry<C>(problem)
       add_descendants(edit @paired[i - 1], @best[@slots[i]], problem.second, window.second)
     }
   }
@@ -299,24 +301,28 @@ inline fn Tables.solve(edit self, problem: Problem, window: Window, is_traced: B
 
 // Completes a node's row of `paired` where the other node ends with `columns`. `inside` is the row
 // of `best` for its first child.
-fn add_descendants<N: Score>(edit paired: [N], inside: [N], second: Shape, columns: Span) {
-  proved require paired.size == second.ends.size,
-    inside.size == paired.size + 1,
-    columns.end <= paired.size
+fn add_descendants<C: Count>(edit paired: Row<C>, inside: Row<C>, second: Shape, columns: Span) {
+  proved require paired.size() == second.ends.size,
+    inside.size() == paired.size() + 1,
+    columns.end <= paired.size()
   proved require every j in max(columns.from, 1)..columns.end {
     if second.ends[j - 1] == columns.end {
-      inside[j].value() >= 0 and paired[j - 1].value() + inside[j].value() <= N.largest
+      inside.value(j) >= 0
+        and paired.value(j - 1) + inside.value(j) <= C.largest
+        and paired.value(j - 1).floor_mod(C.base) + inside.value(j).floor_mod(C.base) < C.base
     }
   }
 
   claim every j, end in second.ends {
-    paired[j].value()
-      == (old paired)[j].value()
-        + if end == columns.end and columns.from <= j + 1 < end { inside[j + 1].value() } else { 0 }
+    paired.value(j)
+      == (old paired).value(j)
+        + if end == columns.end and columns.from <= j + 1 < end { inside.value(j + 1) } else { 0 }
   }
 
   for j in max(columns.from, 1)..columns.end {
-    if second.ends[j - 1] == columns.end { paired[j - 1] += inside[j] }
+    if second.ends[j - 1] == columns.end {
+      paired.set(j - 1, paired.high(j - 1) + inside.high(j), paired.low(j - 1) + inside.low(j))
+    }
   }
 }
 
@@ -335,18 +341,18 @@ fn Tables.fill(edit self, problem: Problem, window: Window) {
 }
 
 // Works out row i of `choices` from that row of `best`, and the one that follows node i's subtree.
-fn choose<N: Score>(
+fn choose<C: Count>(
   edit choices: [Choice],
-  row: [N],
-  after_subtree: [N],
-  paired: [N],
+  row: Row<C>,
+  after_subtree: Row<C>,
+  paired: Row<C>,
   problem: Problem,
   window: Window,
   _i: Size,
 ) {
   proved require problem.is_closed(window), window.first.from <= _i < window.first.end
   proved require choices.size == problem.second.ends.size, is_row(row, problem, window, _i)
-  proved require problem.stakes.total() <= N.largest
+  proved require can_store<C>(problem.savings, problem.stakes)
   proved require is_row(after_subtree, problem, window, problem.first.ends[_i])
   proved require every j in window.second.from..window.second.end {
     is_solved(paired, problem, _i, j)
@@ -356,8 +362,15 @@ fn choose<N: Score>(
 
   ends = problem.second.ends[..]
   for j in window.second.from..window.second.end {
-    skip: Choice = if row[j + 1] == row[j] { :skip_second } else { :skip_first }
-    choices[j] = if paired[j] + after_subtree[ends[j]] == row[j] { :pair } else { skip }
+    skip: Choice = if row.high(j + 1) == row.high(j) and row.low(j + 1) == row.low(j) {
+      :skip_second
+    } else {
+      :skip_first
+    }
+
+    proof never_carries<C>(problem, _i, window.first.end, j, window.second.end)
+    (high, low) = sum(paired, j, after_subtree, ends[j])
+    choices[j] = if high == row.high(j) and low == row.low(j) { :pair } else { skip }
   }
 }
 
@@ -367,7 +380,8 @@ fn Tables.clear_last_row(edit self, _problem: Problem, window: Window) {
     and @paired == old @paired
     and @has_rows_from(_problem, window, window.first.end)
 
-  @best[@slots[window.first.end]][window.second.from..window.second.end + 1].fill(0)
+  edit row = @best[@slots[window.first.end]]
+  for j in window.second.from..window.second.end + 1 { row.set(j, 0, 0) }
 }
 
 // Works out row i of `best`, and of `choices` too if the window will be traced.
@@ -406,19 +420,19 @@ inline fn Tables.fill_row(edit self, problem: Problem, window: Window, i: Size, 
 
 // The hot loop. `next` and `after_subtree` are the rows of `best` that follow node i and its
 // subtree.
-inline fn fill_cells<N: Score>(
-  edit row: [N],
-  next: [N],
-  after_subtree: [N],
-  paired: [N],
+inline fn fill_cells<C: Count>(
+  edit row: Row<C>,
+  next: Row<C>,
+  after_subtree: Row<C>,
+  paired: Row<C>,
   problem: Problem,
   window: Window,
   i: Size,
 ) {
   proved require problem.is_closed(window), window.first.from <= i < window.first.end
-  proved require row.size == problem.second.ends.size + 1
+  proved require row.size() == problem.second.ends.size + 1
   proved require is_row(next, problem, window, i + 1)
-  proved require problem.stakes.total() <= N.largest
+  proved require can_store<C>(problem.savings, problem.stakes)
   proved require is_row(after_subtree, problem, window, problem.first.ends[i])
   proved require every j in window.second.from..window.second.end {
     is_solved(paired, problem, i, j)
@@ -427,18 +441,33 @@ inline fn fill_cells<N: Score>(
   claim is_row(row, problem, window, i)
 
   ends = problem.second.ends[..]
-  var best: N = 0
-  row[window.second.end] = 0
+  var best_high = 0, best_low = 0
+  row.set(window.second.end, 0, 0)
   for j in reverse window.second.from..window.second.end {
-    invariant best.value() == problem.most(i, window.first.end, j, window.second.end)
+    invariant 0 <= best_low < C.base
+    invariant best_high * C.base + best_low
+      == problem.most(i, window.first.end, j, window.second.end)
     invariant every k in j..window.second.end + 1 {
-      row[k].value() == problem.most(i, window.first.end, k, window.second.end)
+      row.value(k) == problem.most(i, window.first.end, k, window.second.end)
     }
 
     // Leave out node j, or leave out node i, or pair the two.
     proof three_choices(problem, i, window.first.end, j, window.second.end)
     proof most_fits(problem, i, window.first.end, j, window.second.end)
-    best = max(best, max(next[j], paired[j] + after_subtree[ends[j]]))
-    row[j] = best
+    proof never_carries<C>(problem, i, window.first.end, j, window.second.end)
+    (high, low) = sum(paired, j, after_subtree, ends[j])
+    (most_high, most_low) = larger<C>(next.high(j), next.low(j), high, low)
+    (best_high, best_low) = larger<C>(best_high, best_low, most_high, most_low)
+    row.set(j, best_high, best_low)
   }
+}
+
+inline fn sum<C: Count>(a: Row<C>, i: Int, b: Row<C>, j: Int) -> (Int, Int) {
+  (a.high(i) + b.high(j), a.low(i) + b.low(j))
+}
+
+inline fn larger<C: Count>(high: Int, low: Int, other_high: Int, other_low: Int) -> (Int, Int) {
+  if C.base == 1 { return (max(high, other_high), 0) }
+  is_other = other_high > high or (other_high == high and other_low > low)
+  (max(high, other_high), if is_other { other_low } else { low })
 }

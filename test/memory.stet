@@ -7,11 +7,11 @@ import tree_edit { Cost, Costs, compare, compare_with_moves }
 import unix { Process }
 import ./shapes { Kind, shuffled, tree }
 
-// A pair's score takes 8 bytes, or 16 under huge costs, and its choice takes 1. The allocator
+// A pair's score takes 8 bytes, or 12 under large costs, and its choice takes 1. The allocator
 // rounds up their rows.
 table Scale | bytes_per_pair: Int {
   unit      | 12
-  huge      | 20
+  large     | 16
 }
 
 const bytes_per_node = 400
@@ -28,7 +28,7 @@ fn flat(_label: Int, cost: Cost) -> Cost { cost }
 fn flat_change(_from: Int, _to: Int, cost: Cost) -> Cost { cost }
 
 // Costs whose total for this many nodes is nearly all that an Int holds.
-fn huge_costs(nodes: Size) -> Costs<Int> {
+fn largest_costs(nodes: Size) -> Costs<Int> {
   cost = Cost(Int.max_value() / nodes)
   Costs { insert: flat(_, cost), delete: flat(_, cost), relabel: flat_change(_, _, cost) }
 }
@@ -37,7 +37,12 @@ fn check(kind: Kind, first_size: Size, second_size: Size, scale: Scale, at_start
   var rng = random.new(1)
   first = tree(kind, first_size, edit rng)
   second = tree(kind, second_size, edit rng)
-  costs = if scale is :huge { huge_costs(first.size() + second.size()) } else { Costs<Int>.unit() }
+  costs = if scale is :large {
+    largest_costs(first.size() + second.size())
+  } else {
+    Costs<Int>.unit()
+  }
+
   _ = first.after(compare(first, second, costs).script)
 
   // These take a move for nearly every node, and then a second search.

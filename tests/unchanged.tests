@@ -53,8 +53,8 @@ test "an untouched heading is kept under costs of every size" {
   expect answer("r(b c)", "r(c d)", cost, cost) == "{2 * cost} [0->0, 2->1]"
 }
 
-test "the costs can be just either side of what the search can do in an Int" {
-  cost = Int.max_value() / 2 + each(-2..3)
+test "the costs can be just either side of what one digit or an Int holds" {
+  cost = each(1 << 52, Int.max_value() / 2) + each(-2..3)
   found = compare(parse("a"), parse("a"), flat_costs(0, cost, Int.max_value()))
   expect found.distance == 0 and found.script.is_empty()
 }
