@@ -144,6 +144,7 @@ fn mirrored<C: Count>(take savings: List<Row<C>>, first: Mirror, second: Mirror)
   }
 
   var table = List<Row<C>>()
+  table.reserve(savings.size)
   for done, i in first.originals {
     invariant every k, a in first.originals {
       if k < done {

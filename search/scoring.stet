@@ -138,6 +138,7 @@ fn add_scores<C: Count>(
     }
   }
 
+  rows.reserve(deletions.size - rows.size)
   rows.push(row)
 }
 
