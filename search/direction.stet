@@ -46,6 +46,7 @@ internal fn best_pairing<C: Count>(
   }
 
   found = if work(problem.first, problem.second) <= work(first_mirror.shape, second_mirror.shape) {
+    _ = take first_mirror  // It isn't needed, so it's freed before the search.
     tables.best_pairing(problem, savings)
   } else {
     best_in_mirror(problem, first_mirror, second_mirror, savings)

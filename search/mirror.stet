@@ -4,7 +4,7 @@ import ./shape { Shape, is_nested }
 
 // The mirror's node `at` is the forest's `originals[at]`, and the forest's is the mirror's
 // `images[at]`.
-pub data Mirror { shape: Shape, originals: List<Size>, images: List<Size> }
+pub data Mirror { shape: Shape, originals: List<Size>, images: ProofOnly<List<Size>> }
 
 // Whether moving each node `at` to `moved[at]` keeps its descendants and swaps left with right.
 pub spec fn is_reflection(from: [Int], to: [Int], moved: [Int]) -> Bool {
@@ -39,7 +39,7 @@ internal fn Mirror.of(depths: [Size], shape: Shape) -> Mirror {
     depths.size,
     image => Size(image + shape.ends[originals[image]] - originals[image]),
   )
-  Mirror { shape: Shape.from_ends(ends), originals, images }
+  Mirror { shape: Shape.from_ends(ends), originals, images: proof_only(images) }
 }
 
 fn inverse(permutation: [Size]) -> List<Size> {

@@ -153,6 +153,7 @@ internal fn Scoring.cheapest(take self, first: [Size], second: [Size]) -> (List<
   claim result.1 == charges.replacement() - charges.saved_by(result.0)
   claim if first == second and charges.are_twins() { are_level(result.0) }
 
+  _ = take @deletions  // They aren't needed any more, so they're freed before the search.
   (pairs, saving) = match take @rows {
     :narrow(rows) => best_of(first, second, rows, proof_only(charges))
     :wide(rows) => best_of(first, second, rows, proof_only(charges))
