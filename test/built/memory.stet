@@ -5,7 +5,7 @@
 import random
 import tree_edit { Cost, Costs, compare, compare_with_moves }
 import unix { Process }
-import ./shapes { Kind, shuffled, tree }
+import ../shapes { Kind, shuffled, tree }
 
 // A pair's score takes 8 bytes, or 12 under large costs, and its choice takes 1. The allocator
 // rounds up their rows.
