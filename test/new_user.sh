@@ -1,4 +1,4 @@
-# The scripts beside this file source it, to start in a new program that has added the package.
+# A script sources this to start in a new program that has added the package.
 set -eu
 
 package=$PWD

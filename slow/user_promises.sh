@@ -1,5 +1,6 @@
 #!/bin/sh
-# Claims what README.md says a user can, for labels and costs of several kinds.
+# Claims what README.md says a user can, for labels and costs of several kinds. It takes a few
+# minutes. Run it from the package's folder.
 . test/new_user.sh
 
 cat > promises.txt <<'END'
