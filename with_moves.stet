@@ -108,6 +108,8 @@ pub fn compare_with_moves<Label: Owned + Equal + Copy>(
 
   proof then_edits(first.model(), moves, rearranged.model(), rest.script)
   prove costs.of_steps(plain_steps(rest.script), move_price) == rest.distance
+
+  // The script costs what its moves and its edits do.
   proof sum_join(moves, plain_steps(rest.script), step => costs.step_price(step, move_price))
   prove costs.of_steps(moves, move_price) == price by {
     sum_bounds(moves, step => costs.step_price(step, move_price), move_price, move_price)

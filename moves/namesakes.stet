@@ -31,6 +31,7 @@ pub fn find<Label: Owned + Equal>(first: Forest<Label>, second: Forest<Label>) -
 
   var pairs = List<Pair>()
   for i in 0..first.size() {
+    // This is why the partner has children to look up.
     invariant partners.all(j => j < second.size())
 
     j = Size.of(partners[i]) else continue

@@ -128,8 +128,6 @@ pub proof fn stakes_cover(scores: [List<i128>], charges: Charges, weight: Int) {
 
   prove every i, a in charges.deletions {
     every j, b in charges.insertions { cell(scores, i, j) <= a * weight + 1 + b * weight }
-  } by {
-    unfold exact_score(charges.saving(i, j), charges.is_unchanged(i, j), weight)
   }
 }
 
@@ -161,7 +159,6 @@ pub proof fn highest_is_best(
   // Dropping a pair that made a loss would raise the score.
   prove every at, pair in pairs { charges.saving(pair.first, pair.second) >= 0 } by {
     prove is_pairing(first, second, pairs.without(at))
-    prove cell(scores, pair.first, pair.second) >= 0
   }
 
   in_two_parts(scores, charges, weight, pairs)

@@ -127,7 +127,6 @@ internal proof fn low_digit_counts<C: Count>(
   if i == i_end or j == j_end { return }
 
   (after_i, after_j) = (problem.first.ends[i], problem.second.ends[j])
-  three_choices(problem, i, i_end, j, j_end)
   low_digit_counts<C>(problem, i + 1, i_end, j, j_end)
   low_digit_counts<C>(problem, i, i_end, j + 1, j_end)
   low_digit_counts<C>(problem, i + 1, after_i, j + 1, after_j)

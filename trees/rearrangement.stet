@@ -80,9 +80,9 @@ pub fn Rearrangement.add(edit self, move: Move) {
 
   (node, end) = (@numbered.labels[move.at], @numbered.subtree_end(move.at))
 
-  // Users whose claims rest on the package's prove these again, and without them that's slow.
-  proof outline.relocating_permutes(@numbered.labels, move.at, end, move.to)
+  // Users whose claims rest on the package's prove this again, and with no steps they can fail to.
   proof follows_one_more(@start, @moves, @moved, @numbered.model(), move)
+  proof outline.relocating_permutes(@numbered.labels, move.at, end, move.to)
   proof still_a_shuffle(
     @numbered.labels,
     outline.relocated(@numbered.labels, move.at, end, move.to),
