@@ -159,7 +159,8 @@ pub fn compare<Label: Owned + Equal + Copy>(
     }
   }
 
-  // Equal forests need no edits, even if edits are free.
+  // Equal forests are at distance 0. They need no edits, even if edits are free.
+  claim if succeeds and first == second { result.distance == 0 }
   claim if succeeds and first == second { result.script.is_empty() }
 
   // No script that edits each node at most once is cheaper, and under the triangle inequality none

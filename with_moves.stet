@@ -73,6 +73,7 @@ pub fn compare_with_moves<Label: Owned + Equal + Copy>(
       and every pair in result.pairs { pair.first < first.size() and pair.second < second.size() }
   }
 
+  claim if succeeds and first == second { result.total == 0 }
   claim if succeeds and first == second { result.script.is_empty() }
 
   plain = compare(first, second, costs)

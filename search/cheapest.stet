@@ -23,6 +23,7 @@ pub fn find<Label: Owned + Equal>(
 
   claim if result is some((pairs, _)) { is_pairing(first.depths, second.depths, pairs) }
   claim if result is some((pairs, _)) and first == second { are_level(pairs) }
+  claim if result is some((_, distance)) and first == second { distance == 0 }
   claim if result is some((pairs, distance)) { costs.of_pairing(a, b, pairs) == distance }
 
   claim if result is some((_, distance)) {

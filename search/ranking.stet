@@ -136,6 +136,27 @@ pub spec fn Charges.are_twins(self) -> Bool {
   @deletions.size == @insertions.size and every at in 0..@deletions.size { @is_unchanged(at, at) }
 }
 
+// Pairing each of the first `size` nodes with its twin saves all that it costs to replace them.
+pub proof fn twins_save_all(charges: Charges, size: Int) {
+  require charges.are_twins(), 0 <= size <= charges.deletions.size <= 1 << 48
+  decreases size
+  claim charges.saved_by(level_pairs(size))
+    == charges.deletions[..size].sum() + charges.insertions[..size].sum()
+
+  if size > 0 { twins_save_all(charges, size - 1) }
+}
+
+pub spec fn level_pairs(size: Int) -> [Pair] {
+  require 0 <= size <= 1 << 48
+  claim result.size == size and every at, pair in result { pair.first == at and pair.second == at }
+
+  if size == 0 {
+    []
+  } else {
+    level_pairs(size - 1) + [Pair { first: size - 1, second: size - 1 }]
+  }
+}
+
 // The pairing with the highest score is the best.
 pub proof fn highest_is_best(
   scores: [List<i128>],

@@ -1,7 +1,7 @@
 // The way into the search. It's told what each edit costs, and never sees a label.
 import ../trees/costs { Cost }
 import ../trees/outline { is_outline }
-import ../trees/pairing { Pair }
+import ../trees/pairing { Pair, is_pairing }
 import ./direction
 import ./ranking { Change, Charges, are_scores }
 import ./rows as storage { Count, LongCount, NoCount, Row, is_grid_of, values }
@@ -152,6 +152,10 @@ internal fn Scoring.cheapest(take self, first: [Size], second: [Size]) -> (List<
   claim charges.is_best(first, second, result.0)
   claim result.1 == charges.replacement() - charges.saved_by(result.0)
   claim if first == second and charges.are_twins() { are_level(result.0) }
+  claim if first == second and charges.are_twins() { result.1 == 0 } by {
+    ranking.twins_save_all(charges, first.size)
+    prove is_pairing(first, second, ranking.level_pairs(first.size))
+  }
 
   _ = take @deletions  // They aren't needed any more, so they're freed before the search.
   (pairs, saving) = match take @rows {

@@ -40,3 +40,19 @@ pub fn rebuilt(first: Forest<Text>, second: Forest<Text>) -> Forest<Text> {
 
 fn main() { Console.print("{rebuilt(Forest.leaf("a"), Forest.leaf("b"))}") }
 END
+
+# Equal trees are at distance 0 even where equal labels can be told apart, as 0.0 and -0.0 can.
+ships 1 <<'END'
+import me/tree_edit { Cost, Costs, Forest, compare }
+
+fn ten(_x: F64) -> Cost { 10 }
+fn gap(a: F64, b: F64) -> Cost { (a - b).abs().to_int_clamped(0, 1000) }
+
+pub fn distance(first: Forest<F64>, second: Forest<F64>) -> Int {
+  claim if succeeds and first == second { result == 0 }
+
+  compare(first, second, Costs { insert: ten, delete: ten, relabel: gap }).distance
+}
+
+fn main() { Console.print("{distance(Forest.leaf(1.5), Forest.leaf(2.5))}") }
+END
