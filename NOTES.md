@@ -1,7 +1,11 @@
 # Notes
 
 ## Open questions
-None.
+- Rule 17 isn't met for claims about a script if the labels hold floats or Maps. README.md tells users so.
+  Is that enough, or should the script's proofs be redone for labels that are equal without being the same?
+- Are costs of a billion "ordinary"? They're taken to be large. A build can't tell whether it's JavaScript,
+  so native code uses wide scores from 2^53 too, and not from 2^63. In between, it takes 13 bytes for each
+  pair of nodes and not 9, and outlines take up to about 1.7 times as long as they would in one Int.
 
 ## Rules that must always hold
 1. Applying the script to my first tree gives my second tree, with or without moves.
@@ -18,8 +22,8 @@ None.
    moves, that's the ancestry and order of the rearranged tree.
 9. Equal trees give an empty script, even if edits and moves are free.
 10. A comparison always ends, and never panics unless my own costs do.
-11. Adding the package never stops me from proving my own program, even if my labels hold floats or
-    Maps, or my costs can panic, or my program says `must not panic`.
+11. Adding the package never stops me from proving or releasing my own program, even if my labels hold
+    floats, Maps or trees, or my costs can panic or call `compare`, or my program says `must not panic`.
 12. Allowing moves never costs me more than the plain distance, than one move if one is enough, or than
     keeping just the namesakes and arranging them by the fewest moves. README.md defines namesakes.
 13. I'm shown moves only when they make the total strictly cheaper. Otherwise I get the plain answer.
@@ -28,6 +32,9 @@ None.
 15. No pairing that costs the distance leaves more of my nodes unchanged than the one that the plain
     comparison gives me. A node is unchanged if it's paired with a node whose label is equal.
 16. Leaving a node unchanged never costs me extra.
+17. What the package promises about its answers, I can use in my own claims.
+18. In every kind of build, leaving the most nodes unchanged takes outlines of 5,000 headings at most about
+    half as much time again as a comparison that didn't count them.
 
 ## Other rules
 - The same trees and costs always give the same answer.

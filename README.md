@@ -130,10 +130,10 @@ are moved. So a section whose own heading was also renamed isn't shown as one mo
 hundred bytes for each node. Deep trees that zigzag or lean opposite ways can take up to 13 for each
 pair. The allocator's rounding can add a quarter.
 
-Costs are *huge* if deleting every node and inserting every node, times the first tree's size, is about
-as much as an Int holds or more. For two trees of 5,000, that's from about 180 billion for each edit.
-Those 9 and 13 bytes are then 17 and 25. Outlines take about half as long again as the table below says,
-and the slow shapes up to two and a half times as long.
+Costs are *large* if deleting every node and inserting every node, times the first tree's size, is about
+2^53 or more. For two trees of 5,000, that's from about 180 million for each edit. Those 9 and 13 bytes
+are then 13 and 19. Outlines take up to twice as long as under small costs, and the slow shapes up to
+two and a half times as long.
 
 It works from the left or from the right, whichever is less work, so trees that both lean one way are
 quick. Trees that lean opposite ways take the third power of their size, and trees that zigzag take
@@ -161,6 +161,31 @@ But that second run is on the rearranged forest, and can take as long as compari
 with itself. So it's slower if there are other changes too, and the moves make a much slower shape, as
 when twenty flat chapters each go into the middle of the one before.
 
+## Proving your own program
+
+If your program has no claims and no `must` line, none of the package's proofs are repeated for it. So
+no label or cost can stop its proof or its release.
+
+Your own claims can rest on those under "What's proved", with no proof steps, and even if your costs can
+panic:
+
+```stet fragment
+pub fn distance(first: Forest<Text>, second: Forest<Text>) -> Int {
+  claim if succeeds and first == second { result == 0 }
+
+  compare(first, second, Costs.unit()).distance
+}
+```
+
+Stet then proves the package's claims again for your labels and costs, which takes a minute or two the
+first time. It does that for a `must` line too.
+
+**One kind of program is known not to be proved or released:** one whose labels hold floats or Maps, and
+whose own claims are about a script, such as that it's empty, gives the second tree or costs the distance.
+Equal labels can then differ, as 0.0 and -0.0 do, and the script's proofs don't allow for that. Expect the
+same of Sets, and of a type with its own `equals`. Make such a claim a `tested claim`. With floats and Maps
+you can still claim that equal trees are at distance 0, and that the pairs are in range and in order.
+
 ## What's proved
 
 `compare` always ends, and never panics: no index is out of range, and no sum overflows. It fails
@@ -176,7 +201,7 @@ exactly when a label doesn't equal itself or the costs overflow, as described ab
   nodes, once each. Its edits are in the order, and have the numbers, that Edits gives above.
 - No pair can be added for the same cost. If a deleted node and an inserted one could be added to the
   pairing, keeping ancestry and order, then pairing them costs strictly more than those two edits.
-- Equal trees give an empty script, even if edits are free.
+- Equal trees are at distance 0. They give an empty script, even if edits are free.
 - No script without moves that edits each node at most once is cheaper. Inserting a node counts as its
   one edit.
 - No script without moves is cheaper, if the costs obey the triangle inequality. That is, going through
@@ -190,7 +215,7 @@ failure. Otherwise:
 - If a single move turns the first tree into the second, the total is at most that move's price.
 - The moves come first. `moved` has a node with the right label for each, and no node twice.
 - The pairs are one-to-one, and ordered by the first tree.
-- Equal trees give an empty script, even if moves are free.
+- Equal trees have a total of 0. They give an empty script, even if moves are free.
 
 Neither comparison asks `relabel` about equal labels. Of forests, it's proved that:
 
@@ -227,22 +252,23 @@ Neither comparison asks `relabel` about equal labels. Of forests, it's proved th
 - That twenty moves in 5,000 headings take at most four times as long as the plain comparison, on five
   outlines (test/move_speed.stet). It isn't always so. Twenty chapters that are nested in each other,
   with one heading renamed, take about ten times as long.
-- Memory. test/memory.stet fails if a comparison's peak is over 12 bytes for each pair of nodes, or 20
-  under huge costs, with 400 for each node and 8 MB to spare. It tries both comparisons on two trees of
+- Memory. test/memory.sh fails if a comparison's peak is over 12 bytes for each pair of nodes, or 16
+  under large costs, with 400 for each node and 8 MB to spare. It tries both comparisons on two trees of
   each shape in the table above, with Int labels. Combs that lean opposite ways were measured by hand.
 - That chains, and combs that lean the same way, stay about as quick as stars (test/speed.stet). The
-  times in the table, and those under huge costs, were measured by hand.
+  times in the table, and those under large costs, were measured by hand.
 - That the edits and moves, which the proofs define on lists of depths, are just those that are
   described above. They're compared with edits and moves on nested trees.
 - That `Costs.unit()` charges 1, and all that's printed.
-- That your own program can still be proved once it adds the package. Stet repeats some of the
-  package's proofs for your labels and costs, and **that's known to fail for some costs on float
-  labels**, such as the gap between two floats. The program then runs, but can't be released
-  (REVIEWS.md). These sample programs pass:
-  - One with labels that hold floats or Maps, and costs that can panic (test/user.sh, which runs the
-    example above too).
-  - Some with flat costs, under `must not panic`, `must only panic explicitly` or `must terminate`
-    (test/strict_user.sh, test/strict_moves.sh, and slow/strict_floats.sh for floats and Maps).
+- That your own program can be proved and released, as "Proving your own program" says. The samples are:
+  - Ones with no claims, whose labels hold floats, Maps, trees or an `equals` that isn't transitive, and
+    whose costs can panic, loop or call `compare` (test/user_releases.sh, test/any_user.sh, and
+    test/user.sh, which runs the example above too).
+  - Ones that claim the package's promises (test/user_claims.sh and slow/user_promises.sh).
+  - Ones under `must not panic`, `must only panic explicitly` or `must terminate` (test/strict_user.sh,
+    test/strict_moves.sh, and slow/strict_floats.sh for floats and Maps).
+- That in JavaScript, large costs take 5,000 headings at most about twice as long as small ones
+  (test/js_speed.sh), and don't make the search use BigInts (test/js_numbers.sh).
 
 The distance and the number of unchanged nodes are also compared with the textbook recurrence, and the
 distance with a search of every script on forests of up to four nodes.
