@@ -1,4 +1,4 @@
-import ../trees/samples { Sketch, drawn, parse }
+import ../tests/helpers/samples { Sketch, drawn, parse }
 import ./rows { LongCount, NoCount }
 
 fn mirror_of(depths: [Size]) -> Mirror { Mirror.of(depths, Shape.of(depths)) }

@@ -1,4 +1,4 @@
-import ../trees/samples { parse }
+import ../tests/helpers/samples { parse }
 
 fn slots_of(forest: Str) -> List<Size> { row_slots(Shape.of(parse(forest).depths)) }
 

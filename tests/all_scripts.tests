@@ -2,7 +2,7 @@
 // trees. It knows nothing of pairings, and shares no code with the package.
 import random
 import tree_edit { Edit, Forest, compare }
-import ../trees/samples { Color, Price, Prices }
+import ./helpers/samples { Color, Price, Prices }
 
 data Tree { color: Color, children: List<Tree>, is_edited: Bool = false }
 

@@ -1,5 +1,5 @@
 import tree_edit { Cost, CostOverflow, Costs, Edit, Forest, Pair, compare }
-import ../trees/samples { Color, Price, Prices, Sketch, drawn, parse }
+import ./helpers/samples { Color, Price, Prices, Sketch, drawn, parse }
 import ./textbook
 
 fn edits_between(first: Str, second: Str) -> Int {
@@ -25,10 +25,10 @@ test "the distance is the textbook's" (first: Sketch, second: Sketch, prices: Pr
   expect found.distance == textbook.distance(drawn(first), drawn(second), prices)
 }
 
-fn flat(_label: Char, cost: Cost) -> Cost { cost }
-fn flat_change(_from: Char, _to: Char, cost: Cost) -> Cost { cost }
+fn flat(_label: Text, cost: Cost) -> Cost { cost }
+fn flat_change(_from: Text, _to: Text, cost: Cost) -> Cost { cost }
 
-pub fn flat_costs(insert: Cost, delete: Cost, relabel: Cost) -> Costs<Char> {
+pub fn flat_costs(insert: Cost, delete: Cost, relabel: Cost) -> Costs<Text> {
   Costs { insert: flat(_, insert), delete: flat(_, delete), relabel: flat_change(_, _, relabel) }
 }
 
@@ -109,16 +109,16 @@ test "the pairing is one-to-one, and preserves ancestry and order" (
   )
 }
 
-fn script_between(first: Str, second: Str) -> List<Edit<Char>> {
+fn script_between(first: Str, second: Str) -> List<Edit<Text>> {
   compare(parse(first), parse(second), Costs.unit()).script
 }
 
 test script_between {
-  "f(d(a c(b)) e)", "f(c(d(a b)) e)" => [:delete(3, 'c'), :insert(1, 'c', 1, 3)]
-  "a(b c d)", "a(b x(c y))"          => [:relabel(3, 'd', 'y'), :insert(2, 'x', 1, 2)]
-  "r(a(b) c(d))", "a(b) c(d)"        => [:delete(0, 'r')]
-  "a(b)", ""                         => [:delete(1, 'b'), :delete(0, 'a')]
-  "", "a(b)"                         => [:insert(0, 'a', 0, 0), :insert(1, 'b', 1, 0)]
+  "f(d(a c(b)) e)", "f(c(d(a b)) e)" => [:delete(3, "c"), :insert(1, "c", 1, 3)]
+  "a(b c d)", "a(b x(c y))"          => [:relabel(3, "d", "y"), :insert(2, "x", 1, 2)]
+  "r(a(b) c(d))", "a(b) c(d)"        => [:delete(0, "r")]
+  "a(b)", ""                         => [:delete(1, "b"), :delete(0, "a")]
+  "", "a(b)"                         => [:insert(0, "a", 0, 0), :insert(1, "b", 1, 0)]
 }
 
 test "the script gives the second forest, and costs the distance" (

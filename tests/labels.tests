@@ -1,7 +1,7 @@
 // Labels for which `==` is awkward.
 import sim
 import tree_edit { Costs, Forest, IncomparableLabel, compare }
-import ../trees/samples { Sketch, drawn }
+import ./helpers/samples { Sketch, drawn }
 import ./with_moves { checked }
 
 const nan = 0.0 / 0.0

@@ -2,7 +2,7 @@
 import sim
 import tree_edit { Forest, Pair }
 import ../moves/namesakes as finder
-import ../trees/samples { Sketch, drawn, parse }
+import ./helpers/samples { Sketch, drawn, parse }
 import ./nested_moves { labelled }
 
 fn are_namesakes(first: Forest<Int>, i: Size, second: Forest<Int>, j: Size) -> Bool {

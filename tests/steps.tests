@@ -1,35 +1,35 @@
 // Moves that are made by hand.
 import tree_edit { BadScript, Costs, Forest, Misfit, Step }
-import ../trees/samples { Sketch, drawn, parse }
+import ./helpers/samples { Sketch, drawn, parse }
 import ./nested_moves { forest_of, labelled, nested, one_move_away }
 
-fn stepped(text: Str, step: Step<Char>) -> Text {
+fn stepped(text: Str, step: Step<Text>) -> Text {
   var forest = parse(text)
   forest.apply_step(step)
   "{forest}"
 }
 
 test stepped {
-  "r(a(b) c(d))", :move(1, 'a', 3, 2)     => "r(c(d a(b)))"
-  "r(a(b) c(d))", :move(1, 'a', 3, 0)     => "r(c(d)) a(b)"
-  "r(a(b) c(d))", :move(1, 'a', 1, 1)     => "r(a(b) c(d))"
-  "r(a(b) c(d))", :move(3, 'c', 0, 0)     => "c(d) r(a(b))"
-  "r(a(b) c(d))", :move(3, 'c', 3, 3)     => "r(a(b(c(d))))"
-  "r(a(b) c(d))", :move(0, 'r', 0, 0)     => "r(a(b) c(d))"
-  "r(a(b) c(d))", :plain(:delete(1, 'a')) => "r(b c(d))"
+  "r(a(b) c(d))", :move(1, "a", 3, 2)     => "r(c(d a(b)))"
+  "r(a(b) c(d))", :move(1, "a", 3, 0)     => "r(c(d)) a(b)"
+  "r(a(b) c(d))", :move(1, "a", 1, 1)     => "r(a(b) c(d))"
+  "r(a(b) c(d))", :move(3, "c", 0, 0)     => "c(d) r(a(b))"
+  "r(a(b) c(d))", :move(3, "c", 3, 3)     => "r(a(b(c(d))))"
+  "r(a(b) c(d))", :move(0, "r", 0, 0)     => "r(a(b) c(d))"
+  "r(a(b) c(d))", :plain(:delete(1, "a")) => "r(b c(d))"
 }
 
 test "a move that doesn't fit is refused, and changes nothing" {
-  misfits: List<(Step<Char>, Misfit)> = [
-    (:move(1, 'a', 2, 1), :no_such_place),  // It would adopt d.
-    (:move(1, 'a', 3, 4), :no_such_place),  // It would have no parent.
-    (:move(1, 'a', 4, 1), :no_such_place),  // It would be past the end.
-    (:move(0, 'r', 1, 1), :no_such_place),  // It would be inside itself.
-    (:move(1, 'a', 1 << 56, 1 << 56), :no_such_place),
-    (:move(1, 'c', 3, 2), :wrong_label),
-    (:move(1, 'c', 4, 1), :wrong_label),
-    (:move(5, 'a', 1, 1), :no_such_node),
-    (:plain(:insert(1, 'x', 1, 1)), :not_siblings),
+  misfits: List<(Step<Text>, Misfit)> = [
+    (:move(1, "a", 2, 1), :no_such_place),  // It would adopt d.
+    (:move(1, "a", 3, 4), :no_such_place),  // It would have no parent.
+    (:move(1, "a", 4, 1), :no_such_place),  // It would be past the end.
+    (:move(0, "r", 1, 1), :no_such_place),  // It would be inside itself.
+    (:move(1, "a", 1 << 56, 1 << 56), :no_such_place),
+    (:move(1, "c", 3, 2), :wrong_label),
+    (:move(1, "c", 4, 1), :wrong_label),
+    (:move(5, "a", 1, 1), :no_such_node),
+    (:plain(:insert(1, "x", 1, 1)), :not_siblings),
   ]
 
   for (step, expected) in misfits {
@@ -61,15 +61,15 @@ test "the moves that a forest accepts are exactly those of nested trees" (sketch
 }
 
 test "a script can mix moves with other edits, and be priced and printed" {
-  script: List<Step<Char>> = [
-    :plain(:delete(0, 'r')),
-    :move(0, 'a', 2, 1),
-    :plain(:relabel(3, 'b', 'x')),
+  script: List<Step<Text>> = [
+    :plain(:delete(0, "r")),
+    :move(0, "a", 2, 1),
+    :plain(:relabel(3, "b", "x")),
   ]
 
   expect parse("r(a(b) c(d))").after_steps(script) == parse("c(d a(x))")
   expect parse("r(a(b) c)").after_steps(script) fails BadScript { step: 1, reason: :no_such_place }
-  expect script.map(step => Costs<Char>.unit().of_step(step, 7)) == [1, 7, 1]
+  expect script.map(step => Costs<Text>.unit().of_step(step, 7)) == [1, 7, 1]
   expect script.map(step => "{step}")
     == ["delete r at 0", "move a at 0 to 2, depth 1", "relabel b at 3 to x"]
 }

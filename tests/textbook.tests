@@ -1,6 +1,6 @@
 // The distance by its textbook recurrence, on nested trees. It shares no code with the package.
 import tree_edit { Forest }
-import ../trees/samples { Color, Prices }
+import ./helpers/samples { Color, Prices }
 
 pub data Tree { color: Color, children: List<Tree> }
 

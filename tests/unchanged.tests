@@ -1,6 +1,6 @@
 // Of the cheapest pairings, `compare` returns one with the most unchanged nodes.
 import tree_edit { Cost, Edit, compare }
-import ../trees/samples { Prices, Sketch, drawn, parse }
+import ./helpers/samples { Prices, Sketch, drawn, parse }
 import ./compare as shared_costs { flat_costs, largest_factor, scaled_costs, with_more_ties }
 import ./textbook
 
@@ -20,27 +20,27 @@ test answer {
   "r(a b c)", "r(b)", 1, 0                     => "2 [0->0, 2->1]"
 }
 
-fn edits(first: Str, second: Str, relabel: Cost) -> List<Edit<Char>> {
+fn edits(first: Str, second: Str, relabel: Cost) -> List<Edit<Text>> {
   compare(parse(first), parse(second), flat_costs(1, 1, relabel)).script
 }
 
 test edits {
-  "r(b c)", "r(c d)", 1   => [:delete(1, 'b'), :insert(2, 'd', 1, 0)]
-  "r(c d)", "r(b c)", 1   => [:delete(2, 'd'), :insert(1, 'b', 1, 0)]
-  "r(b(c))", "r(c(d))", 1 => [:delete(1, 'b'), :insert(2, 'd', 2, 0)]
-  "r(a b c)", "r(b)", 0   => [:delete(3, 'c'), :delete(1, 'a')]
+  "r(b c)", "r(c d)", 1   => [:delete(1, "b"), :insert(2, "d", 1, 0)]
+  "r(c d)", "r(b c)", 1   => [:delete(2, "d"), :insert(1, "b", 1, 0)]
+  "r(b(c))", "r(c(d))", 1 => [:delete(1, "b"), :insert(2, "d", 2, 0)]
+  "r(a b c)", "r(b)", 0   => [:delete(3, "c"), :delete(1, "a")]
 }
 
 test "untouched headings aren't relabelled" {
   expect edits("r(A(b c) B(e f))", "r(A(c d) B(g e))", 1)
-    == [:delete(6, 'f'), :delete(2, 'b'), :insert(3, 'd', 2, 0), :insert(5, 'g', 2, 0)]
+    == [:delete(6, "f"), :delete(2, "b"), :insert(3, "d", 2, 0), :insert(5, "g", 2, 0)]
   expect edits("r(a b c d)", "r(c d a e)", 1)
-    == [:delete(2, 'b'), :delete(1, 'a'), :insert(3, 'a', 1, 0), :insert(4, 'e', 1, 0)]
+    == [:delete(2, "b"), :delete(1, "a"), :insert(3, "a", 1, 0), :insert(4, "e", 1, 0)]
 }
 
 test "no number of unchanged nodes is worth any extra cost" {
   expect edits("r(a b c)", "r(c d e)", 1)
-    == [:relabel(1, 'a', 'c'), :relabel(2, 'b', 'd'), :relabel(3, 'c', 'e')]
+    == [:relabel(1, "a", "c"), :relabel(2, "b", "d"), :relabel(3, "c", "e")]
 
   // Relabelling all seven costs 1 less than keeping six of them.
   relabel = each(1, 1_000_001, (1 << 56) + 1)

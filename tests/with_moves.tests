@@ -4,22 +4,8 @@ import tree_edit {
   ComparisonWithMoves, Cost, CostOverflow, Costs, Forest, IncomparableLabel, Pair, Step, compare,
   compare_with_moves,
 }
-import ../trees/samples { Price, Prices, Sketch, drawn }
+import ./helpers/samples { Price, Prices, Sketch, drawn, parse }
 import ./nested_moves { forest_of, labelled, nested, one_move_away }
-
-// Reads a forest whose labels are words, such as "r(A(a1 a2) B)".
-fn outline(text: Str) -> Forest<Text> {
-  var lines = List<(Size, Text)>(), depth = 0
-  for word in text.replace("(", " ( ").replace(")", " ) ").words() {
-    match word {
-      "(" => depth += 1
-      ")" => depth -= 1
-      else => lines.push((depth, word))
-    }
-  }
-
-  Forest.from_outline(lines) catch _ { panic("not a forest") }
-}
 
 fn flat<Label: Owned>(_label: Label, cost: Cost) -> Cost { cost }
 fn flat_change<Label: Owned>(_from: Label, _to: Label, cost: Cost) -> Cost { cost }
@@ -74,7 +60,7 @@ pub fn checked<Label: Owned + Equal + Copy>(
 }
 
 fn between(first: Str, second: Str, price: Cost = 1, cost: Cost = 1) -> ComparisonWithMoves<Text> {
-  checked(outline(first), outline(second), flat_costs<Text>(cost), price)
+  checked(parse(first), parse(second), flat_costs<Text>(cost), price)
 }
 
 // Returns the total and the number of moves.

@@ -1,16 +1,15 @@
 // Forests for the tests of every module.
-import ./costs { Cost, Costs }
-import ./forest { Forest }
+import ../../trees/costs { Cost, Costs }
+import ../../trees/forest { Forest }
 
-// Reads a forest whose labels are single letters, such as "a(b c(d)) e".
-pub fn parse(text: Str) -> Forest<Char> {
-  var lines = List<(Size, Char)>(), depth = 0
-  for c in text.chars {
-    match c {
-      '(' => depth += 1
-      ')' => depth -= 1
-      ' ' => {}
-      else => lines.push((depth, c))
+// Reads a forest whose labels are words, such as "r(A(a1 a2) B) s".
+pub fn parse(text: Str) -> Forest<Text> {
+  var lines = List<(Size, Text)>(), depth = 0
+  for word in text.replace("(", " ( ").replace(")", " ) ").words() {
+    match word {
+      "(" => depth += 1
+      ")" => depth -= 1
+      else => lines.push((depth, word))
     }
   }
 
