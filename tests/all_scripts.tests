@@ -2,7 +2,8 @@
 // trees. It knows nothing of pairings, and shares no code with the package.
 import random
 import tree_edit { Edit, Forest, compare }
-import ./helpers/samples { Color, Price, Prices }
+import ./helpers/prices as pricing { Price, Prices }
+import ./helpers/samples { Color }
 
 data Tree { color: Color, children: List<Tree>, is_edited: Bool = false }
 

@@ -1,5 +1,7 @@
 import tree_edit { Cost, CostOverflow, Costs, Edit, Forest, Pair, compare }
-import ./helpers/samples { Color, Price, Prices, Sketch, drawn, parse }
+import ./helpers/flat { flat_costs }
+import ./helpers/prices as pricing { Prices, largest_factor, with_more_ties }
+import ./helpers/samples { Color, Sketch, drawn, parse }
 import ./textbook
 
 fn edits_between(first: Str, second: Str) -> Int {
@@ -25,15 +27,8 @@ test "the distance is the textbook's" (first: Sketch, second: Sketch, prices: Pr
   expect found.distance == textbook.distance(drawn(first), drawn(second), prices)
 }
 
-fn flat(_label: Text, cost: Cost) -> Cost { cost }
-fn flat_change(_from: Text, _to: Text, cost: Cost) -> Cost { cost }
-
-pub fn flat_costs(insert: Cost, delete: Cost, relabel: Cost) -> Costs<Text> {
-  Costs { insert: flat(_, insert), delete: flat(_, delete), relabel: flat_change(_, _, relabel) }
-}
-
 test "keeping a label is free, whatever the costs say" {
-  expect compare(parse("a(b)"), parse("a(b)"), flat_costs(1, 1, 5)).distance == 0
+  expect compare(parse("a(b)"), parse("a(b)"), flat_costs<Text>(1, 1, 5)).distance == 0
 }
 
 fn never_equal(from: Color, to: Color) -> Cost {
@@ -49,16 +44,16 @@ test "the cost of relabelling is never asked about equal labels" (first: Sketch,
 }
 
 test "the largest cost rules relabelling out" {
-  costs = flat_costs(2, 3, Int.max_value())
+  costs = flat_costs<Text>(2, 3, Int.max_value())
   expect compare(parse("a(b(c) d)"), parse("x(y(c) z)"), costs).distance == 15
 }
 
 test "costs may add up to the largest Int, and no more" {
   most = Int.max_value()
-  expect compare(parse("a(b)"), parse("x"), flat_costs(1, most / 2, most)).distance == most
-  expect compare(parse("a(b)"), parse("a(b)"), flat_costs(0, most / 2, most)).distance == 0
-  expect compare(parse("a(b)"), parse("x"), flat_costs(2, most / 2, 1)) fails CostOverflow {}
-  expect compare(parse("a(b)"), parse(""), flat_costs(0, most, 1)) fails CostOverflow {}
+  expect compare(parse("a(b)"), parse("x"), flat_costs<Text>(1, most / 2, most)).distance == most
+  expect compare(parse("a(b)"), parse("a(b)"), flat_costs<Text>(0, most / 2, most)).distance == 0
+  expect compare(parse("a(b)"), parse("x"), flat_costs<Text>(2, most / 2, 1)) fails CostOverflow {}
+  expect compare(parse("a(b)"), parse(""), flat_costs<Text>(0, most, 1)) fails CostOverflow {}
   expect "{CostOverflow {}}".contains("more than an Int holds")
 }
 
@@ -74,8 +69,8 @@ test pairs_between {
 }
 
 test "a relabelling is preferred to a deletion and an insertion that cost the same" {
-  expect compare(parse("a"), parse("b"), flat_costs(1, 1, 2)).pairs.size == 1
-  expect compare(parse("a"), parse("b"), flat_costs(1, 1, 3)).pairs.size == 0
+  expect compare(parse("a"), parse("b"), flat_costs<Text>(1, 1, 2)).pairs.size == 1
+  expect compare(parse("a"), parse("b"), flat_costs<Text>(1, 1, 3)).pairs.size == 0
 }
 
 fn is_ancestor(forest: Forest<Color>, above: Size, below: Size) -> Bool {
@@ -183,30 +178,10 @@ test "the script relabels, deletes from last to first, and inserts from first to
 }
 
 test "equal forests need no edits, even where edits are free" (sketch: Sketch, prices: Prices) {
-  costs = scaled_costs(each(prices, with_more_ties(prices)), each(0, 1))
+  costs = each(prices, with_more_ties(prices)).costs(each(0, 1))
   expect compare(drawn(sketch), drawn(sketch), costs).script.is_empty()
-  expect compare(parse("a(a a(a))"), parse("a(a a(a))"), flat_costs(0, 0, 0)).script.is_empty()
-}
-
-fn scaled(color: Color, prices: [Price; 3], factor: Cost) -> Cost { prices[Int(color)] * factor }
-
-fn scaled_change(from: Color, to: Color, prices: [[Price; 3]; 3], factor: Cost) -> Cost {
-  prices[Int(from)][Int(to)] * factor
-}
-
-// The most that the prices can be multiplied by, if these forests are to be compared.
-pub fn largest_factor(first: Forest<Color>, second: Forest<Color>, prices: Prices) -> Cost {
-  replacement = first.labels.sum(color => Int(prices.delete[Int(color)]))
-    + second.labels.sum(color => Int(prices.insert[Int(color)]))
-  Int.max_value() / max(replacement, 9)  // Each price has to fit too.
-}
-
-pub fn scaled_costs(prices: Prices, factor: Cost) -> Costs<Color> {
-  Costs {
-    insert: scaled(_, prices.insert, factor),
-    delete: scaled(_, prices.delete, factor),
-    relabel: scaled_change(_, _, prices.relabel, factor),
-  }
+  expect compare(parse("a(a a(a))"), parse("a(a a(a))"), flat_costs<Text>(0, 0, 0)).script
+    .is_empty()
 }
 
 test "no sum overflows when the costs are as large as they can be" (
@@ -216,20 +191,7 @@ test "no sum overflows when the costs are as large as they can be" (
 ) {
   (a, b) = (drawn(first), drawn(second))
   factor = largest_factor(a, b, prices)
-  expect compare(a, b, scaled_costs(prices, factor)).distance
-    == textbook.distance(a, b, prices) * factor
-}
-
-// Prices under which many edits are free, and many relabellings tie with deleting and inserting.
-pub fn with_more_ties(prices: Prices) -> Prices {
-  var low = copy prices
-  for a in 0..3 {
-    low.insert[a] %= 2
-    low.delete[a] %= 2
-    for b in 0..3 { low.relabel[a][b] %= 3 }
-  }
-
-  low
+  expect compare(a, b, prices.costs(factor)).distance == textbook.distance(a, b, prices) * factor
 }
 
 test "no deletion and insertion could have been one more pair for the same cost" (
@@ -239,7 +201,7 @@ test "no deletion and insertion could have been one more pair for the same cost"
 ) {
   (a, b) = (drawn(first), drawn(second))
   prices = each(any_prices, with_more_ties(any_prices))
-  costs = scaled_costs(prices, each(0, 1, largest_factor(a, b, prices)))
+  costs = prices.costs(each(0, 1, largest_factor(a, b, prices)))
   found = compare(a, b, costs)
   for deletion in found.script {
     :delete(i, from) = deletion else continue

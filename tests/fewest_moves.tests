@@ -2,9 +2,10 @@
 // trying every move on nested trees, so this knows nothing of how the package picks them.
 import random
 import tree_edit { Cost, Costs, Forest }
+import ./helpers/flat { flat_costs }
 import ./namesakes
 import ./nested_moves { Tree, labelled, nested, one_move_away }
-import ./with_moves { checked, flat_costs }
+import ./with_moves { checked }
 
 // A breadth-first search from both ends, since every move can be undone by another.
 fn fewest_moves(from: List<Tree>, to: List<Tree>) -> Int {
@@ -97,7 +98,7 @@ test "a larger forest takes no more moves than were made, among nodes that come 
   (made, extra) = (rng.below(12), rng.below(10))
   first = with_insertions(kept, -1, extra, edit rng)
   second = with_insertions(after_moves(kept, made, edit rng), -2, extra, edit rng)
-  costs = Costs<Int> { ..flat_costs<Int>(100), relabel: flat_costs<Int>(Int.max_value()).relabel }
+  costs = flat_costs<Int>(100, 100, Int.max_value())
   expect checked(first, second, costs, 1).total <= made + 200 * extra
 }
 

@@ -1,6 +1,7 @@
 // The distance by its textbook recurrence, on nested trees. It shares no code with the package.
 import tree_edit { Forest }
-import ./helpers/samples { Color, Prices }
+import ./helpers/prices as pricing { Prices }
+import ./helpers/samples { Color }
 
 pub data Tree { color: Color, children: List<Tree> }
 

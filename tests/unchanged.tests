@@ -1,11 +1,12 @@
 // Of the cheapest pairings, `compare` returns one with the most unchanged nodes.
 import tree_edit { Cost, Edit, compare }
-import ./helpers/samples { Prices, Sketch, drawn, parse }
-import ./compare as shared_costs { flat_costs, largest_factor, scaled_costs, with_more_ties }
+import ./helpers/flat { flat_costs }
+import ./helpers/prices as pricing { Prices, largest_factor, with_more_ties }
+import ./helpers/samples { Sketch, drawn, parse }
 import ./textbook
 
 fn answer(first: Str, second: Str, leave_out: Cost, relabel: Cost) -> Text {
-  found = compare(parse(first), parse(second), flat_costs(leave_out, leave_out, relabel))
+  found = compare(parse(first), parse(second), flat_costs<Text>(leave_out, leave_out, relabel))
   "{found.distance} {found.pairs}"
 }
 
@@ -21,7 +22,7 @@ test answer {
 }
 
 fn edits(first: Str, second: Str, relabel: Cost) -> List<Edit<Text>> {
-  compare(parse(first), parse(second), flat_costs(1, 1, relabel)).script
+  compare(parse(first), parse(second), flat_costs<Text>(1, 1, relabel)).script
 }
 
 test edits {
@@ -55,7 +56,7 @@ test "an untouched heading is kept under costs of every size" {
 
 test "the costs can be just either side of what one digit or an Int holds" {
   cost = each(1 << 52, Int.max_value() / 2) + each(-2..3)
-  found = compare(parse("a"), parse("a"), flat_costs(0, cost, Int.max_value()))
+  found = compare(parse("a"), parse("a"), flat_costs<Text>(0, cost, Int.max_value()))
   expect found.distance == 0 and found.script.is_empty()
 }
 
@@ -69,7 +70,7 @@ test "no cheapest pairing leaves more nodes unchanged" (
   prices = each(any_prices, with_more_ties(any_prices), unit)
   best = textbook.best(a, b, prices)
   for factor in [1, largest_factor(a, b, prices) / (a.size() + 1), largest_factor(a, b, prices)] {
-    found = compare(a, b, scaled_costs(prices, factor))
+    found = compare(a, b, prices.costs(factor))
     expect found.distance == best.cost * factor
     expect found.pairs.count(pair => a.labels[pair.first] == b.labels[pair.second])
       == best.unchanged

@@ -4,19 +4,10 @@ import tree_edit {
   ComparisonWithMoves, Cost, CostOverflow, Costs, Forest, IncomparableLabel, Pair, Step, compare,
   compare_with_moves,
 }
-import ./helpers/samples { Price, Prices, Sketch, drawn, parse }
+import ./helpers/flat { flat_costs }
+import ./helpers/prices as pricing { Price, Prices }
+import ./helpers/samples { Sketch, drawn, parse }
 import ./nested_moves { forest_of, labelled, nested, one_move_away }
-
-fn flat<Label: Owned>(_label: Label, cost: Cost) -> Cost { cost }
-fn flat_change<Label: Owned>(_from: Label, _to: Label, cost: Cost) -> Cost { cost }
-
-pub fn flat_costs<Label: Owned>(cost: Cost) -> Costs<Label> {
-  Costs {
-    insert: flat<Label>(_, cost),
-    delete: flat<Label>(_, cost),
-    relabel: flat_change<Label>(_, _, cost),
-  }
-}
 
 // Compares with moves, and checks all that README.md says of every answer.
 pub fn checked<Label: Owned + Equal + Copy>(
@@ -60,7 +51,7 @@ pub fn checked<Label: Owned + Equal + Copy>(
 }
 
 fn between(first: Str, second: Str, price: Cost = 1, cost: Cost = 1) -> ComparisonWithMoves<Text> {
-  checked(parse(first), parse(second), flat_costs<Text>(cost), price)
+  checked(parse(first), parse(second), flat_costs<Text>(cost, cost, cost), price)
 }
 
 // Returns the total and the number of moves.
@@ -139,7 +130,8 @@ test "it fails as the plain comparison does" {
   nan = 0.0 / 0.0
   first = Forest<F64>.from_outline([(0, 1.0), (1, 2.0), (2, nan), (1, 3.0), (2, 4.0)])
   second = Forest<F64>.from_outline([(0, 1.0), (1, 3.0), (2, 4.0), (1, 2.0), (2, nan)])
-  (costs, price) = (flat_costs<F64>(each(1, Int.max_value())), each(0, 1, Int.max_value()))
+  (cost, price) = (each(1, Int.max_value()), each(0, 1, Int.max_value()))
+  costs = flat_costs<F64>(cost, cost, cost)
   expect compare_with_moves(first, second, costs, price) fails IncomparableLabel.in_first(2)
   expect compare_with_moves(
     Forest.leaf(1.0),
@@ -159,7 +151,7 @@ test "a single move is always found, however labels repeat" (sketch: Sketch) {
   first = labelled(drawn(sketch).depths, at => Int(sketch[at].1) % kinds)
   for trees in one_move_away(nested(first)) {
     second = forest_of(trees)
-    expect checked(first, second, flat_costs<Int>(10), 3).total
+    expect checked(first, second, flat_costs<Int>(10, 10, 10), 3).total
       == if first == second { 0 } else { 3 }
   }
 }

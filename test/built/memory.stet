@@ -5,6 +5,7 @@
 import random
 import tree_edit { Cost, Costs, compare, compare_with_moves }
 import unix { Process }
+import /tests/helpers/flat { flat_costs }
 import ../shapes { Kind, shuffled, tree }
 
 // A pair's score takes 8 bytes, or 12 under large costs, and its choice takes 1. The allocator
@@ -24,13 +25,10 @@ fn peak_memory() -> Int {
   peak
 }
 
-fn flat(_label: Int, cost: Cost) -> Cost { cost }
-fn flat_change(_from: Int, _to: Int, cost: Cost) -> Cost { cost }
-
 // Costs whose total for this many nodes is nearly all that an Int holds.
 fn largest_costs(nodes: Size) -> Costs<Int> {
   cost = Cost(Int.max_value() / nodes)
-  Costs { insert: flat(_, cost), delete: flat(_, cost), relabel: flat_change(_, _, cost) }
+  flat_costs(cost, cost, cost)
 }
 
 fn check(kind: Kind, first_size: Size, second_size: Size, scale: Scale, at_start: Int) {

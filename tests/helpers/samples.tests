@@ -1,6 +1,5 @@
 // Forests for the tests of every module.
-import ../../trees/costs { Cost, Costs }
-import ../../trees/forest { Forest }
+import tree_edit { Forest }
 
 // Reads a forest whose labels are words, such as "r(A(a1 a2) B) s".
 pub fn parse(text: Str) -> Forest<Text> {
@@ -33,23 +32,4 @@ pub fn drawn(sketch: [(Climb, Color)]) -> Forest<Color> {
   }
 
   Forest.from_outline(lines) catch _ { panic("not a forest") }
-}
-
-// Any costs at all for three labels. They needn't be symmetric or obey the triangle inequality, and
-// they're small so that there are many ties.
-pub type Price = Int where 0 <= it <= 9
-pub data Prices { insert: [Price; 3], delete: [Price; 3], relabel: [[Price; 3]; 3] }
-
-pub fn Prices.costs(self) -> Costs<Color> {
-  Costs {
-    insert: price(_, @insert),
-    delete: price(_, @delete),
-    relabel: pair_price(_, _, @relabel),
-  }
-}
-
-fn price(color: Color, prices: [Price; 3]) -> Cost { prices[Int(color)] }
-
-fn pair_price(from: Color, to: Color, prices: [[Price; 3]; 3]) -> Cost {
-  prices[Int(from)][Int(to)]
 }
