@@ -2,34 +2,36 @@
 // trees. It knows nothing of pairings, and shares no code with the package.
 import random
 import tree_edit { Edit, Forest, compare }
+import ./helpers/nesting { lines }
 import ./helpers/prices as pricing { Price, Prices }
 import ./helpers/samples { Color }
 
-data Tree { color: Color, children: List<Tree>, is_edited: Bool = false }
+data Node { color: Color, is_edited: Bool = false }
+type Tree = nesting.Tree<Node>
 
-// A forest that's one edit away, and what that edit costs.
-data Move { trees: List<Tree>, cost: Int }
+// A forest, and what it cost to get there.
+data Reached { trees: List<Tree>, cost: Int }
 
 // `once` is whether a node that has been inserted or relabelled has to be left alone.
 data Rules { prices: Prices, once: Bool }
 
-fn moves(trees: [Tree], rules: Rules, may_insert: Bool) -> List<Move> {
-  var found = List<Move>()
+fn one_edit_away(trees: [Tree], rules: Rules, may_insert: Bool) -> List<Reached> {
+  var found = List<Reached>()
   for at, tree in trees {
-    if not tree.is_edited {
-      cost = rules.prices.delete[Int(tree.color)]
-      found.push(Move { trees: spliced(trees, at, at + 1, tree.children), cost })
+    if not tree.label.is_edited {
+      cost = rules.prices.delete[Int(tree.label.color)]
+      found.push(Reached { trees: spliced(trees, at, at + 1, tree.children), cost })
       for color in Color.all {
-        if color == tree.color { continue }
-        changed = Tree { color, children: tree.children, is_edited: rules.once }
-        price = rules.prices.relabel[Int(tree.color)][Int(color)]
-        found.push(Move { trees: spliced(trees, at, at + 1, [changed]), cost: price })
+        if color == tree.label.color { continue }
+        changed = Tree { ..tree, label: Node { color, is_edited: rules.once } }
+        price = rules.prices.relabel[Int(tree.label.color)][Int(color)]
+        found.push(Reached { trees: spliced(trees, at, at + 1, [changed]), cost: price })
       }
     }
 
-    for inner in moves(tree.children, rules, may_insert) {
+    for inner in one_edit_away(tree.children, rules, may_insert) {
       changed = Tree { ..tree, children: inner.trees }
-      found.push(Move { trees: spliced(trees, at, at + 1, [changed]), cost: inner.cost })
+      found.push(Reached { trees: spliced(trees, at, at + 1, [changed]), cost: inner.cost })
     }
   }
 
@@ -38,13 +40,17 @@ fn moves(trees: [Tree], rules: Rules, may_insert: Bool) -> List<Move> {
 }
 
 // A new node may adopt any run of these siblings, even an empty one.
-fn insertions(trees: [Tree], rules: Rules) -> List<Move> {
-  var found = List<Move>()
+fn insertions(trees: [Tree], rules: Rules) -> List<Reached> {
+  var found = List<Reached>()
   for from in 0..=trees.size {
     for to in from..=trees.size {
       for color in Color.all {
-        added = Tree { color, children: copy trees[from..to], is_edited: rules.once }
-        found.push(Move {
+        added = Tree {
+          label: Node { color, is_edited: rules.once },
+          children: copy trees[from..to],
+        }
+
+        found.push(Reached {
           trees: spliced(trees, from, to, [added]),
           cost: rules.prices.insert[Int(color)],
         })
@@ -62,13 +68,11 @@ fn spliced(trees: [Tree], from: Int, to: Int, middle: [Tree]) -> List<Tree> {
   result
 }
 
-fn lines(trees: [Tree], depth: Size) -> List<(Size, Color)> {
-  trees.flat_map(tree => [(depth, tree.color)].list() + lines(tree.children, depth + 1))
+fn colored_lines(trees: [Tree]) -> List<(Size, Color)> {
+  lines(trees).map(((depth, node)) => (depth, node.color))
 }
 
-fn forest_of(trees: [Tree]) -> Forest<Color> {
-  Forest.from_outline(lines(trees, 0)) catch _ { panic("not a forest") }
-}
+fn colored(trees: [Tree]) -> Forest<Color> { Forest.from_outline(colored_lines(trees)) }
 
 const most_nodes = 4
 
@@ -76,25 +80,25 @@ const most_nodes = 4
 fn cheapest_scripts(start: List<Tree>, rules: Rules) -> Map<List<(Size, Color)>, Int> {
   var cheapest = Map<List<(Size, Color)>, Int>()
   var best = Map<List<Tree>, Int>()
-  var queue = Heap<Move>()
-  queue.push(Move { trees: start, cost: 0 }, is_cheaper)
+  var queue = Heap<Reached>()
+  queue.push(Reached { trees: start, cost: 0 }, is_cheaper)
   best[start] = 0
   while queue.pop(is_cheaper) is some(state) {
     if best.get(state.trees) != state.cost { continue }
-    outline = lines(state.trees, 0)
+    outline = colored_lines(state.trees)
     _ = cheapest.get_or_insert(outline, state.cost)
-    for move in moves(state.trees, rules, outline.size < most_nodes) {
-      cost = state.cost + move.cost
-      if best.get(move.trees) is some(known) and known <= cost { continue }
-      best[move.trees] = cost
-      queue.push(Move { trees: move.trees, cost }, is_cheaper)
+    for next in one_edit_away(state.trees, rules, outline.size < most_nodes) {
+      cost = state.cost + next.cost
+      if best.get(next.trees) is some(known) and known <= cost { continue }
+      best[next.trees] = cost
+      queue.push(Reached { trees: next.trees, cost }, is_cheaper)
     }
   }
 
   cheapest
 }
 
-fn is_cheaper(a: Move, b: Move) -> Bool { a.cost < b.cost }
+fn is_cheaper(a: Reached, b: Reached) -> Bool { a.cost < b.cost }
 
 fn random_prices(edit rng: random.Rng) -> Prices {
   var prices = Prices { insert: [0; 3], delete: [0; 3], relabel: [[0; 3]; 3] }
@@ -127,7 +131,11 @@ fn with_triangle_inequality(take given: Prices) -> Prices {
 fn random_trees(edit rng: random.Rng, nodes: Int) -> List<Tree> {
   if nodes == 0 { return [] }
   inside = rng.below(nodes)
-  tree = Tree { color: Color.all[rng.below(3)], children: random_trees(edit rng, inside) }
+  tree = Tree {
+    label: Node { color: Color.all[rng.below(3)] },
+    children: random_trees(edit rng, inside),
+  }
+
   [tree].list() + random_trees(edit rng, nodes - 1 - inside)
 }
 
@@ -136,7 +144,7 @@ fn check_every_target(start: List<Tree>, rules: Rules) {
   expect cheapest.size == 1 + 3 + 2 * 9 + 5 * 27 + 14 * 81  // That's every forest.
   for outline, cost in cheapest {
     target = Forest.from_outline(outline) catch _ { panic("not a forest") }
-    found = compare(forest_of(start), target, rules.prices.costs()) catch _ { panic("overflow") }
+    found = compare(colored(start), target, rules.prices.costs()) catch _ { panic("overflow") }
     expect found.distance == cost
   }
 }
@@ -157,9 +165,9 @@ test "under the triangle inequality, no script at all is cheaper" {
 
 test "without it, editing a node twice can be cheaper" {
   prices = Prices { insert: [9; 3], delete: [9; 3], relabel: [[0, 1, 7], [9, 0, 1], [9, 9, 0]] }
-  start: List<Tree> = [Tree { color: :red, children: [] }]
+  start: List<Tree> = [Tree { label: Node { color: :red }, children: [] }]
   expect cheapest_scripts(start, Rules { prices, once: false }).get([(0, :blue)]) == 2
-  expect compare(forest_of(start), Forest.leaf(Color.blue), prices.costs()).distance == 7
+  expect compare(colored(start), Forest.leaf(Color.blue), prices.costs()).distance == 7
 }
 
 // Every edit whose numbers are within one of being in range.
@@ -185,13 +193,13 @@ test "the edits that a forest accepts are exactly the spec's" {
   var rng = random.new(u64(each(0..40)))
   rules = Rules { prices: random_prices(edit rng), once: false }
   trees = random_trees(edit rng, rng.below(8))
-  forest = forest_of(trees)
+  forest = colored(trees)
   var accepted = List<(Text, Int)>()
   for change in candidate_edits(forest.size()) {
     changed = forest.after([change]) catch _ { continue }
     accepted.push(("{changed}", rules.prices.costs().of(change)))
   }
 
-  expected = moves(trees, rules, true).map(move => ("{forest_of(move.trees)}", move.cost))
+  expected = one_edit_away(trees, rules, true).map(next => ("{colored(next.trees)}", next.cost))
   expect accepted.sorted() == expected.sorted()
 }

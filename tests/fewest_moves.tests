@@ -3,12 +3,14 @@
 import random
 import tree_edit { Cost, Costs, Forest }
 import ./helpers/flat { flat_costs }
+import ./helpers/nesting { Tree, nested }
+import ./helpers/samples { labelled }
 import ./namesakes
-import ./nested_moves { Tree, labelled, nested, one_move_away }
+import ./nested_moves { one_move_away }
 import ./with_moves { checked }
 
 // A breadth-first search from both ends, since every move can be undone by another.
-fn fewest_moves(from: List<Tree>, to: List<Tree>) -> Int {
+fn fewest_moves(from: List<Tree<Int>>, to: List<Tree<Int>>) -> Int {
   var near = Set.of([from]), far = Set.of([to]), moves = 0
   while not near.has_any(far) {
     near = Set.of(near.keys().flat_map(trees => one_move_away(trees)))
@@ -20,11 +22,11 @@ fn fewest_moves(from: List<Tree>, to: List<Tree>) -> Int {
 }
 
 // Deletes all but the kept nodes, and labels each of those by its place in that list.
-fn keeping(forest: Forest<Int>, kept: [Size]) -> List<Tree> {
+fn keeping(forest: Forest<Int>, kept: [Size]) -> List<Tree<Int>> {
   without_unnamed(nested(labelled(forest.depths, at => kept.find(at) else -1)))
 }
 
-fn without_unnamed(trees: [Tree]) -> List<Tree> {
+fn without_unnamed(trees: [Tree<Int>]) -> List<Tree<Int>> {
   trees.flat_map(tree => {
     children = without_unnamed(tree.children)
     if tree.label < 0 { children } else { [Tree { label: tree.label, children }].list() }

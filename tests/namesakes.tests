@@ -2,8 +2,7 @@
 import sim
 import tree_edit { Forest, Pair }
 import ../moves/namesakes as finder
-import ./helpers/samples { Sketch, drawn, parse }
-import ./nested_moves { labelled }
+import ./helpers/samples { Sketch, drawn, labelled, parse }
 
 fn are_namesakes(first: Forest<Int>, i: Size, second: Forest<Int>, j: Size) -> Bool {
   label = first.labels[i]

@@ -1,7 +1,8 @@
 // Moves that are made by hand.
 import tree_edit { BadScript, Costs, Forest, Misfit, Step }
-import ./helpers/samples { Sketch, drawn, parse }
-import ./nested_moves { forest_of, labelled, nested, one_move_away }
+import ./helpers/nesting { forest_of, nested }
+import ./helpers/samples { Sketch, drawn, labelled, parse }
+import ./nested_moves { one_move_away }
 
 fn stepped(text: Str, step: Step<Text>) -> Text {
   var forest = parse(text)

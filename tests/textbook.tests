@@ -1,25 +1,10 @@
 // The distance by its textbook recurrence, on nested trees. It shares no code with the package.
 import tree_edit { Forest }
+import ./helpers/nesting { nested }
 import ./helpers/prices as pricing { Prices }
 import ./helpers/samples { Color }
 
-pub data Tree { color: Color, children: List<Tree> }
-
-pub fn nested(forest: Forest<Color>) -> List<Tree> {
-  var at = 0
-  read_trees(forest, edit at, 0)
-}
-
-fn read_trees(forest: Forest<Color>, edit at: Int, depth: Int) -> List<Tree> {
-  var trees = List<Tree>()
-  while at < forest.depths.size and forest.depths[at] == depth {
-    color = forest.labels[at]
-    at += 1
-    trees.push(Tree { color, children: read_trees(forest, edit at, depth + 1) })
-  }
-
-  trees
-}
+type Tree = nesting.Tree<Color>
 
 // The least cost, and the most nodes that can be left unchanged for it.
 pub data Best { cost: Int, unchanged: Int }
@@ -43,21 +28,21 @@ fn between(first: List<Tree>, second: List<Tree>, prices: Prices, edit known: Kn
   var options = List<Best>()
   if first.last() is some(a) {
     rest = between(others(first) + a.children, second, prices, edit known)
-    options.push(Best { ..rest, cost: prices.delete[Int(a.color)] + rest.cost })
+    options.push(Best { ..rest, cost: prices.delete[Int(a.label)] + rest.cost })
   }
 
   if second.last() is some(b) {
     rest = between(first, others(second) + b.children, prices, edit known)
-    options.push(Best { ..rest, cost: prices.insert[Int(b.color)] + rest.cost })
+    options.push(Best { ..rest, cost: prices.insert[Int(b.label)] + rest.cost })
   }
 
   if first.last() is some(a) and second.last() is some(b) {
-    change = if a.color == b.color { 0 } else { prices.relabel[Int(a.color)][Int(b.color)] }
+    change = if a.label == b.label { 0 } else { prices.relabel[Int(a.label)][Int(b.label)] }
     below = between(a.children, b.children, prices, edit known)
     beside = between(others(first), others(second), prices, edit known)
     options.push(Best {
       cost: change + below.cost + beside.cost,
-      unchanged: Int(a.color == b.color) + below.unchanged + beside.unchanged,
+      unchanged: Int(a.label == b.label) + below.unchanged + beside.unchanged,
     })
   }
 

@@ -5,9 +5,10 @@ import tree_edit {
   compare_with_moves,
 }
 import ./helpers/flat { flat_costs }
+import ./helpers/nesting { forest_of, nested }
 import ./helpers/prices as pricing { Price, Prices }
-import ./helpers/samples { Sketch, drawn, parse }
-import ./nested_moves { forest_of, labelled, nested, one_move_away }
+import ./helpers/samples { Sketch, drawn, labelled, parse }
+import ./nested_moves { one_move_away }
 
 // Compares with moves, and checks all that README.md says of every answer.
 pub fn checked<Label: Owned + Equal + Copy>(

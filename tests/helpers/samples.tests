@@ -33,3 +33,9 @@ pub fn drawn(sketch: [(Climb, Color)]) -> Forest<Color> {
 
   Forest.from_outline(lines) catch _ { panic("not a forest") }
 }
+
+// A forest of this shape, in which each node is labelled by a function of its position.
+pub fn labelled(depths: [Size], label: fn(Int) -> Int) -> Forest<Int> {
+  outline = List.filled_by(depths.size, at => (depths[at], label(at)))
+  Forest.from_outline(outline) catch _ { panic("not a forest") }
+}
