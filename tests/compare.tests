@@ -2,7 +2,7 @@ import tree_edit { Cost, CostOverflow, Costs, Edit, Forest, Pair, compare }
 import ./helpers/flat { flat_costs }
 import ./helpers/prices as pricing { Prices, largest_factor, with_more_ties }
 import ./helpers/samples { Color, Sketch, drawn, parse }
-import ./textbook
+import ./models/textbook
 
 fn edits_between(first: Str, second: Str) -> Int {
   compare(parse(first), parse(second), Costs.unit()).distance

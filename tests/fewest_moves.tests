@@ -2,12 +2,12 @@
 // trying every move on nested trees, so this knows nothing of how the package picks them.
 import random
 import tree_edit { Cost, Costs, Forest }
+import ./helpers/checking { checked }
 import ./helpers/flat { flat_costs }
 import ./helpers/nesting { Tree, nested }
 import ./helpers/samples { labelled }
-import ./namesakes
-import ./nested_moves { one_move_away }
-import ./with_moves { checked }
+import ./models/namesakes
+import ./models/nested_moves { one_move_away }
 
 // A breadth-first search from both ends, since every move can be undone by another.
 fn fewest_moves(from: List<Tree<Int>>, to: List<Tree<Int>>) -> Int {

@@ -1,8 +1,8 @@
 // Labels for which `==` is awkward.
 import sim
 import tree_edit { Costs, Forest, IncomparableLabel, compare }
+import ./helpers/checking { checked }
 import ./helpers/samples { Sketch, drawn }
-import ./with_moves { checked }
 
 const nan = 0.0 / 0.0
 

@@ -2,7 +2,7 @@
 import tree_edit { BadScript, Costs, Forest, Misfit, Step }
 import ./helpers/nesting { forest_of, nested }
 import ./helpers/samples { Sketch, drawn, labelled, parse }
-import ./nested_moves { one_move_away }
+import ./models/nested_moves { one_move_away }
 
 fn stepped(text: Str, step: Step<Text>) -> Text {
   var forest = parse(text)

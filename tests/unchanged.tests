@@ -3,7 +3,7 @@ import tree_edit { Cost, Edit, compare }
 import ./helpers/flat { flat_costs }
 import ./helpers/prices as pricing { Prices, largest_factor, with_more_ties }
 import ./helpers/samples { Sketch, drawn, parse }
-import ./textbook
+import ./models/textbook
 
 fn answer(first: Str, second: Str, leave_out: Cost, relabel: Cost) -> Text {
   found = compare(parse(first), parse(second), flat_costs<Text>(leave_out, leave_out, relabel))

@@ -1,55 +1,14 @@
 // The comparison with moves.
 import sim
 import tree_edit {
-  ComparisonWithMoves, Cost, CostOverflow, Costs, Forest, IncomparableLabel, Pair, Step, compare,
-  compare_with_moves,
+  ComparisonWithMoves, Cost, CostOverflow, Forest, IncomparableLabel, Pair, compare_with_moves,
 }
+import ./helpers/checking { checked }
 import ./helpers/flat { flat_costs }
 import ./helpers/nesting { forest_of, nested }
 import ./helpers/prices as pricing { Price, Prices }
 import ./helpers/samples { Sketch, drawn, labelled, parse }
-import ./nested_moves { one_move_away }
-
-// Compares with moves, and checks all that README.md says of every answer.
-pub fn checked<Label: Owned + Equal + Copy>(
-  first: Forest<Label>,
-  second: Forest<Label>,
-  costs: Costs<Label>,
-  price: Cost,
-) -> ComparisonWithMoves<Label> {
-  found = compare_with_moves(first, second, costs, price)
-  expect first.after_steps(found.script) == second
-  expect found.script.sum(step => costs.of_step(step, price)) == found.total
-
-  plain = compare(first, second, costs)
-  expect found.total <= plain.distance
-  expect found.moved.is_empty() == (found.total == plain.distance)
-  expect Set.of(found.moved).size == found.moved.size
-
-  // A move is refused here unless `moved` has the right number for it.
-  var numbered = labelled(first.depths, at => at), carried = Set<Int>()
-  for step, node in found.moved {
-    :move(at, _, to, depth) = found.script[step] else panic("the moves don't come first")
-    carried.extend(numbered.labels[at..numbered.subtree_end(at)])
-    numbered.apply_step(:move(at, node, to, depth))
-  }
-
-  rest = compare(first.after_steps(found.script[..found.moved.size]), second, costs)
-  expect found.script[found.moved.size..] == rest.script.map(change => Step<Label>.plain(change))
-  pairs = rest.pairs.map(pair => Pair { first: numbered.labels[pair.first], second: pair.second })
-  expect found.pairs == pairs.sorted_by(pair => pair.first)
-
-  unmoved = found.pairs.filter(pair => not carried.has(pair.first))
-  for at, later in unmoved {
-    for earlier in unmoved[..at] {
-      expect earlier.second < later.second
-      expect (later.first < first.subtree_end(earlier.first))
-        == (later.second < second.subtree_end(earlier.second))
-    }
-  }
-
-  found
-}
+import ./models/nested_moves { one_move_away }
 
 fn between(first: Str, second: Str, price: Cost = 1, cost: Cost = 1) -> ComparisonWithMoves<Text> {
   checked(parse(first), parse(second), flat_costs<Text>(cost, cost, cost), price)

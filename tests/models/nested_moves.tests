@@ -1,5 +1,5 @@
 // Moves on nested trees, written from their description. It shares no code with the package.
-import ./helpers/nesting
+import ../helpers/nesting
 
 type Tree = nesting.Tree<Int>
 

@@ -1,8 +1,8 @@
 // The distance by its textbook recurrence, on nested trees. It shares no code with the package.
 import tree_edit { Forest }
-import ./helpers/nesting { nested }
-import ./helpers/prices as pricing { Prices }
-import ./helpers/samples { Color }
+import ../helpers/nesting { nested }
+import ../helpers/prices as pricing { Prices }
+import ../helpers/samples { Color }
 
 type Tree = nesting.Tree<Color>
 
