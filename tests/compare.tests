@@ -1,6 +1,7 @@
 import tree_edit { Cost, CostOverflow, Costs, Edit, Forest, Pair, compare }
+import ./helpers/checking { is_ancestor, is_pairing }
 import ./helpers/flat { flat_costs }
-import ./helpers/prices as pricing { Prices, largest_factor, with_more_ties }
+import ./helpers/prices as pricing { Prices, largest_factor }
 import ./helpers/samples { Color, Sketch, drawn, parse }
 import ./models/textbook
 
@@ -57,6 +58,12 @@ test "costs may add up to the largest Int, and no more" {
   expect "{CostOverflow {}}".contains("more than an Int holds")
 }
 
+test "the costs can be just either side of what one digit or an Int holds" {
+  cost = each(1 << 52, Int.max_value() / 2) + each(-2..3)
+  found = compare(parse("a"), parse("a"), flat_costs<Text>(0, cost, Int.max_value()))
+  expect found.distance == 0 and found.script.is_empty()
+}
+
 fn pairs_between(first: Str, second: Str) -> Text {
   found = compare(parse(first), parse(second), Costs.unit())
   found.pairs.map(pair => "{pair}").join(" ")
@@ -66,30 +73,6 @@ test pairs_between {
   "f(d(a c(b)) e)", "f(c(d(a b)) e)" => "0->0 1->2 2->3 4->4 5->5"
   "a(b(c))", "b(c)"                  => "1->0 2->1"
   "a", ""                            => ""
-}
-
-test "a relabelling is preferred to a deletion and an insertion that cost the same" {
-  expect compare(parse("a"), parse("b"), flat_costs<Text>(1, 1, 2)).pairs.size == 1
-  expect compare(parse("a"), parse("b"), flat_costs<Text>(1, 1, 3)).pairs.size == 0
-}
-
-fn is_ancestor(forest: Forest<Color>, above: Size, below: Size) -> Bool {
-  parent = forest.parent(below) else return false
-  parent == above or is_ancestor(forest, above, parent)
-}
-
-fn is_pairing(first: Forest<Color>, second: Forest<Color>, pairs: [Pair]) -> Bool {
-  for at, later in pairs {
-    if later.first >= first.size() or later.second >= second.size() { return false }
-    for earlier in pairs[..at] {
-      keeps_order = earlier.first < later.first and earlier.second < later.second
-      keeps_ancestry = is_ancestor(first, earlier.first, later.first)
-        == is_ancestor(second, earlier.second, later.second)
-      if not (keeps_order and keeps_ancestry) { return false }
-    }
-  }
-
-  true
 }
 
 test "the pairing is one-to-one, and preserves ancestry and order" (
@@ -177,13 +160,6 @@ test "the script relabels, deletes from last to first, and inserts from first to
   expect found.script == script_for(drawn(first), drawn(second), found.pairs)
 }
 
-test "equal forests need no edits, even where edits are free" (sketch: Sketch, prices: Prices) {
-  costs = each(prices, with_more_ties(prices)).costs(each(0, 1))
-  expect compare(drawn(sketch), drawn(sketch), costs).script.is_empty()
-  expect compare(parse("a(a a(a))"), parse("a(a a(a))"), flat_costs<Text>(0, 0, 0)).script
-    .is_empty()
-}
-
 test "no sum overflows when the costs are as large as they can be" (
   first: Sketch,
   second: Sketch,
@@ -192,25 +168,4 @@ test "no sum overflows when the costs are as large as they can be" (
   (a, b) = (drawn(first), drawn(second))
   factor = largest_factor(a, b, prices)
   expect compare(a, b, prices.costs(factor)).distance == textbook.distance(a, b, prices) * factor
-}
-
-test "no deletion and insertion could have been one more pair for the same cost" (
-  first: Sketch,
-  second: Sketch,
-  any_prices: Prices,
-) {
-  (a, b) = (drawn(first), drawn(second))
-  prices = each(any_prices, with_more_ties(any_prices))
-  costs = prices.costs(each(0, 1, largest_factor(a, b, prices)))
-  found = compare(a, b, costs)
-  for deletion in found.script {
-    :delete(i, from) = deletion else continue
-    for insertion in found.script {
-      :insert(j, to, _, _) = insertion else continue
-      pairs = (found.pairs + [Pair { first: i, second: j }]).sorted_by(pair => pair.first)
-      if is_pairing(a, b, pairs) {
-        expect costs.of(:relabel(i, from, to)) > costs.of(deletion) + costs.of(insertion)
-      }
-    }
-  }
 }

@@ -1,7 +1,27 @@
+// What README.md says of answers, for tests to check.
 import tree_edit {
   ComparisonWithMoves, Cost, Costs, Forest, Pair, Step, compare, compare_with_moves,
 }
-import ./samples { labelled }
+import ./samples { Color, labelled }
+
+pub fn is_ancestor(forest: Forest<Color>, above: Size, below: Size) -> Bool {
+  parent = forest.parent(below) else return false
+  parent == above or is_ancestor(forest, above, parent)
+}
+
+pub fn is_pairing(first: Forest<Color>, second: Forest<Color>, pairs: [Pair]) -> Bool {
+  for at, later in pairs {
+    if later.first >= first.size() or later.second >= second.size() { return false }
+    for earlier in pairs[..at] {
+      keeps_order = earlier.first < later.first and earlier.second < later.second
+      keeps_ancestry = is_ancestor(first, earlier.first, later.first)
+        == is_ancestor(second, earlier.second, later.second)
+      if not (keeps_order and keeps_ancestry) { return false }
+    }
+  }
+
+  true
+}
 
 // Compares with moves, and checks all that README.md says of every answer.
 pub fn checked<Label: Owned + Equal + Copy>(
