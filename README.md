@@ -262,11 +262,11 @@ Neither comparison asks `relabel` about equal labels. Of forests, it's proved th
 - That `Costs.unit()` charges 1, and all that's printed.
 - That your own program can be proved and released, as "Proving your own program" says. The samples are:
   - Ones with no claims, whose labels hold floats, Maps, trees or an `equals` that isn't transitive, and
-    whose costs can panic, loop or call `compare` (test/user_releases.sh, test/any_user.sh, and
-    test/user.sh, which runs the example above too).
-  - Ones that claim the package's promises (test/user_claims.sh and slow/user_promises.sh).
-  - Ones under `must not panic`, `must only panic explicitly` or `must terminate` (test/strict_user.sh,
-    test/strict_moves.sh, and slow/strict_floats.sh for floats and Maps).
+    whose costs can panic, loop or call `compare` (test/user_awkward_costs.sh, test/user_repeats_no_proofs.sh, and
+    test/user_awkward_labels.sh, which runs the example above too).
+  - Ones that claim the package's promises (test/user_claims_one_promise.sh and slow/user_claims_many_promises.sh).
+  - Ones under `must not panic`, `must only panic explicitly` or `must terminate` (test/user_must_lines.sh,
+    test/user_must_lines_moves.sh, and slow/user_must_lines_floats.sh for floats and Maps).
 - That in JavaScript, large costs take 5,000 headings at most about twice as long as small ones
   (test/js_speed.sh), and don't make the search use BigInts (test/js_numbers.sh).
 

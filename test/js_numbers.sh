@@ -2,7 +2,7 @@
 # Checks that in JavaScript, no costs whose total fits in a plain number make the search work in
 # BigInts, which are many times slower. It counts them, so it doesn't depend on the machine's speed.
 command -v node || { echo 'node is missing' > "$SKIP_FILE"; exit 0; }
-. test/new_user.sh
+. test/helpers/new_program.sh
 
 cat > src/main.stet <<'END'
 import me/tree_edit { Cost, Costs, Forest, compare, compare_with_moves }

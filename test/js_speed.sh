@@ -3,7 +3,7 @@
 # did before unchanged nodes were counted. Costs of a billion then took 1.2 times as long as costs of
 # 1, and those of a trillion took 1.5 times as long.
 command -v node || { echo 'node is missing' > "$SKIP_FILE"; exit 0; }
-. test/new_user.sh
+. test/helpers/new_program.sh
 
 cat > src/main.stet <<'END'
 import me/tree_edit { Cost, Costs, Forest, compare }

@@ -1,7 +1,7 @@
 // Compares large trees of awkward shapes, checks each script, and prints how long each took.
 import random
 import tree_edit { Costs, compare, compare_with_moves }
-import ./shapes { Kind, tree, with_moves }
+import ./helpers/shapes { Kind, tree, with_moves }
 
 fn check(kind: Kind, first_size: Size, second_size: Size) {
   var rng = random.new(1)

@@ -2,7 +2,7 @@
 // long as their plain comparison.
 import random
 import tree_edit { Costs, Forest, compare, compare_with_moves }
-import ./shapes { tree, with_moves }
+import ./helpers/shapes { tree, with_moves }
 
 const size = 5000
 const moves = 20

@@ -4,7 +4,7 @@
 import random
 import tasks
 import tree_edit { Costs, compare, compare_with_moves }
-import ./shapes { Kind, tree }
+import ./helpers/shapes { Kind, tree }
 
 const size = 3000
 

@@ -6,7 +6,7 @@ import random
 import tree_edit { Cost, Costs, compare, compare_with_moves }
 import unix { Process }
 import /tests/helpers/flat { flat_costs }
-import ../shapes { Kind, shuffled, tree }
+import ../helpers/shapes { Kind, shuffled, tree }
 
 // A pair's score takes 8 bytes, or 12 under large costs, and its choice takes 1. The allocator
 // rounds up their rows.

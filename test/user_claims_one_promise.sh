@@ -1,6 +1,6 @@
 #!/bin/sh
-# Proves and releases some programs whose own claims rest on the package's.
-. test/new_user.sh
+# Proves and releases small programs, each with one claim of its own that rests on the package's.
+. test/helpers/new_program.sh
 
 # Equal trees are at distance 0.
 ships 1 <<'END'

@@ -1,6 +1,6 @@
 #!/bin/sh
-# Proves and releases some ordinary programs that use the package.
-. test/new_user.sh
+# Proves and releases programs with no claims, whose costs can overflow, loop or call `compare`.
+. test/helpers/new_program.sh
 
 # A text with a number, priced by sums that could overflow.
 ships 0 <<'END'

@@ -2,7 +2,7 @@
 # Checks that a program with no claims or `must` line never has to prove one of the package's claims,
 # so that no label or cost can stop its release. This one calls all of the package's functions, with
 # a label and costs of which those claims are false.
-. test/new_user.sh
+. test/helpers/new_program.sh
 
 ships '21 [] [7, 7, 7] true 4' <<'END'
 import me/tree_edit { Cost, Costs, Forest, compare, compare_with_moves }

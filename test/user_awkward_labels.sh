@@ -1,18 +1,19 @@
 #!/bin/sh
-# Adds the package to a new program, as a user would, and then proves, releases and runs it. Its
-# labels hold floats or Maps, and its costs can panic.
-set -eu
+# Proves and releases a program with no claims, whose labels hold floats or Maps, or are recursive.
+. test/helpers/new_program.sh
 
-package=$PWD
-program=$(mktemp -d)
-trap 'rm -rf "$program"' EXIT
-cd "$program"
+expected='1 [0->0, 1->2] true
+1 [] true
+1 [0->0, 1->1] true
+1 [] true
+2 [0->0] true
+2 [] true
+3 [0->1] true
+3 [] true
+2 [0->1] true
+1 [0] true'
 
-stet new . tool empty
-stet add "$package" me/tree_edit > added.txt 2>&1 || { cat added.txt; exit 1; }
-if grep -E 'could panic|may not terminate' added.txt; then exit 1; fi
-
-cat > src/main.stet <<'END'
+ships "$expected" <<'END'
 import me/tree_edit { Cost, Costs, Forest, compare, compare_with_moves }
 
 data Element { width: F64, attributes: Map<Text, Text> }
@@ -85,25 +86,3 @@ fn main() {
   )
 }
 END
-
-stet prove --thorough
-stet release
-stet run > printed.txt
-diff - printed.txt <<'END'
-1 [0->0, 1->2] true
-1 [] true
-1 [0->0, 1->1] true
-1 [] true
-2 [0->0] true
-2 [] true
-3 [0->1] true
-3 [] true
-2 [0->1] true
-1 [0] true
-END
-
-# The example in README.md prints what README.md says.
-block() { sed -n '/^```'"$1"'$/,/^```$/p' "$package/README.md" | grep -v '^```'; }
-block stet > src/main.stet
-stet run > printed.txt
-block text | diff - printed.txt

@@ -1,4 +1,4 @@
-// Large trees of awkward shapes, for the scripts beside this file.
+// Large trees of awkward shapes, for the programs in test/.
 import random
 import tree_edit { Forest }
 

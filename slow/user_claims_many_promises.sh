@@ -1,7 +1,7 @@
 #!/bin/sh
-# Claims what README.md says a user can, for labels and costs of several kinds. It takes a few
-# minutes. Run it from the package's folder.
-. test/new_user.sh
+# Proves and releases a program that claims many of the package's promises at once, for labels and
+# costs of several kinds. It takes a few minutes.
+. test/helpers/new_program.sh
 
 cat > promises.txt <<'END'
 import me/tree_edit { BadScript, Cost, Costs, Forest, compare, compare_with_moves }

@@ -4,17 +4,10 @@
 #
 # A label holds a Text, unless the arguments give other fields and their values. BODIES picks
 # the programs.
-set -eu
+. test/helpers/new_program.sh
 
 fields=${1:-'name: Text'}
 values=${2:-'name: word'}
-package=$PWD
-program=$(mktemp -d)
-trap 'rm -rf "$program"' EXIT
-cd "$program"
-
-stet new . tool empty
-stet add "$package" me/tree_edit
 
 # What a prover has to assume depends on what else a program calls, so one of them is small.
 cat > small.txt <<'END'
