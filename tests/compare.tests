@@ -99,6 +99,18 @@ test script_between {
   "", "a(b)"                         => [:insert(0, "a", 0, 0), :insert(1, "b", 1, 0)]
 }
 
+test "inserting and deleting have their own costs" {
+  (small, large) = (parse("r(a b)"), parse("r(x(a b) c)"))
+  costs = flat_costs<Text>(insert: 2, delete: 5, relabel: 1)
+  grown = compare(small, large, costs)
+  expect grown.distance == 4
+  expect grown.script.map(change => "{change}")
+    == ["insert x at 1, depth 1, above 2 nodes", "insert c at 4, depth 1, above 0 nodes"]
+
+  shrunk = compare(large, small, costs)
+  expect shrunk.distance == 10 and shrunk.script == [:delete(4, "c"), :delete(1, "x")]
+}
+
 test "the script gives the second forest, and costs the distance" (
   first: Sketch,
   second: Sketch,

@@ -2,6 +2,7 @@
 import sim
 import tree_edit { Costs, Forest, IncomparableLabel, compare }
 import ./helpers/checking { checked }
+import ./helpers/flat { flat_costs }
 import ./helpers/samples { Sketch, drawn }
 
 const nan = 0.0 / 0.0
@@ -21,6 +22,14 @@ test "the refusal names the first label that doesn't equal itself" {
   expect compare(Forest<F64>.leaf(1.0), second, Costs.unit()) fails IncomparableLabel.in_second(2)
   expect "{IncomparableLabel.in_second(2)}"
     == "the label of node 2 in the second forest doesn't equal itself"
+}
+
+test "a NaN is reported even if the costs overflow too" {
+  first = Forest<F64>.from_outline([(0, 1.0), (1, 2.0), (1, nan)])
+  costs = flat_costs<F64>(Int.max_value(), Int.max_value(), 1)
+  expect compare(first, Forest.leaf(nan), costs) fails IncomparableLabel.in_first(2)
+  expect "{IncomparableLabel.in_first(2)}"
+    == "the label of node 2 in the first forest doesn't equal itself"
 }
 
 // These are all the ways in which `==` can differ from being the same value. A NaN doesn't equal

@@ -58,6 +58,14 @@ test "an untouched heading is kept under costs of every size" {
   expect answer("r(b c)", "r(c d)", cost, cost) == "{2 * cost} [0->0, 2->1]"
 }
 
+test "an untouched heading is kept under large costs in trees that lean left" {
+  cost = 1_000_000_000_000_000
+  costs = flat_costs<Text>(cost, cost, cost)
+  found = compare(parse("a(b(c(d e) f) g)"), parse("a(b(c(e x) f) g)"), costs)
+  expect summary(found) == "{2 * cost} [0->0, 1->1, 2->2, 4->3, 5->5, 6->6]"
+  expect found.script == [:delete(3, "d"), :insert(4, "x", 3, 0)]
+}
+
 test "no cheapest pairing leaves more nodes unchanged" (
   first: Sketch,
   second: Sketch,

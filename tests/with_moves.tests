@@ -80,6 +80,31 @@ test "a hairpin moves in an RNA fold" {
   expect summary(first, second, Int.max_value()) == (8, 0)
 }
 
+test "a subtree can move out to be a root" {
+  (first, second) = ("r(a(b c) d)", "a(b c) r(d)")
+  found = between(first, second)
+  expect found.total == 1 and found.moved == [1]
+  expect found.script.map(step => "{step}") == ["move a at 1 to 0, depth 0"]
+  expect "{found.pairs}" == "[0->3, 1->0, 2->1, 3->2, 4->4]"
+  expect summary(first, second, Int.max_value()) == (2, 0)
+}
+
+// README.md gives this limit and the next. One move and two relabellings would cost 5.
+test "the proposed moves are taken all or none" {
+  first = "r(A(a1 a2 a3) B(b1 b2 b3 b4) C(c d e))"
+  second = "r(B(b1 b2 b3 b4) A(a1 a2 a3) C(e d c))"
+  found = between(first, second, 3)
+  expect found.total == 9 and found.moved.size == 3 and found.script.size == 3
+  expect summary(first, second, Int.max_value()) == (10, 0)
+}
+
+// A move and an insertion would cost 2.
+test "among repeated labels, one other edit can hide a move" {
+  first = "r(p(p(p(u u u))) u p(u p(u u u u) u))"
+  second = "r(u p(u p(u u u u) u) p(p(p(u u u))) u)"
+  expect summary(first, second) == (11, 0)
+}
+
 test "equal forests need no steps, even if they're free" (sketch: Sketch, prices: Prices) {
   found = between("r(a a b)", "r(a a b)", 0, 0)
   expect found.total == 0 and found.script.is_empty()

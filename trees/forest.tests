@@ -117,6 +117,19 @@ test "a script's edits are made in order" {
     == "edit 1 doesn't fit: the node has another label"
 }
 
+fn refusal(change: Edit<Text>) -> Text {
+  _ = parse("a(b)").after([change]) catch bad { return "{bad}" }
+  "accepted"
+}
+
+test "a refused script says why its edit doesn't fit" {
+  expect refusal(:delete(2, "c")) == "edit 0 doesn't fit: there's no node at that position"
+  expect refusal(:insert(1, "x", 2, 0))
+    == "edit 0 doesn't fit: a node can't go at that position and depth"
+  expect refusal(:insert(0, "x", 0, 1))
+    == "edit 0 doesn't fit: the nodes to adopt aren't the whole subtrees of neighbouring siblings"
+}
+
 fn shown(change: Edit<Text>) -> Text { "{change}" }
 
 test shown {
