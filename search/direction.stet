@@ -6,7 +6,7 @@
 import ../trees/outline { is_outline }
 import ../trees/pairing { Pair, is_pairing }
 import ./mirror { Mirror }
-import ./pairings { is_valid, saved }
+import ./pairings { is_valid, score_of }
 import ./problem { Problem, cell }
 import ./rows { Count, Row, can_store, is_grid_of, values }
 import ./shape { Shape }
@@ -15,30 +15,30 @@ import ./tables { Found }
 import ./ties { fits, is_full }
 import ./twins { are_level, are_twins, keeping_is_free }
 
-// Returns a pairing of two outlines that saves the most, if pairing nodes i and j saves
-// `savings[i][j]`. No pair can be added to it for nothing. The pairs are in preorder.
+// Returns a pairing of two outlines that scores the most, if pairing nodes i and j scores
+// `scores[i][j]`. No pair can be added to it for nothing. The pairs are in preorder.
 internal fn best_pairing<C: Count>(
   first: [Size],
   second: [Size],
-  take savings: List<Row<C>>,
+  take scores: List<Row<C>>,
   stakes: ProofOnly<Stakes>,
 ) -> Found {
-  proved require is_outline(first), is_outline(second), is_grid_of(savings, first.size, second.size)
-  proved require stakes.cover(values(savings), first.size, second.size),
-    can_store<C>(values(savings), stakes)
-  claim 0 <= result.saving <= stakes.total()
+  proved require is_outline(first), is_outline(second), is_grid_of(scores, first.size, second.size)
+  proved require stakes.cover(values(scores), first.size, second.size),
+    can_store<C>(values(scores), stakes)
+  claim 0 <= result.score <= stakes.total()
   claim is_pairing(first, second, result.pairs)
-    and saved(values(old savings), result.pairs) == result.saving
+    and score_of(values(old scores), result.pairs) == result.score
   claim every rival: List<Pair> {
-    if is_pairing(first, second, rival) { saved(values(old savings), rival) <= result.saving }
+    if is_pairing(first, second, rival) { score_of(values(old scores), rival) <= result.score }
   }
 
-  claim ties.is_full_in_depths(first, second, values(old savings), result.pairs)
-  claim if first == second and keeping_is_free(values(old savings), stakes) {
+  claim ties.is_full_in_depths(first, second, values(old scores), result.pairs)
+  claim if first == second and keeping_is_free(values(old scores), stakes) {
     are_level(result.pairs)
   }
 
-  problem = Problem(Shape.of(first), Shape.of(second), proof_only(values(savings)), stakes)
+  problem = Problem(Shape.of(first), Shape.of(second), proof_only(values(scores)), stakes)
   (first_mirror, second_mirror) =
     (Mirror.of(first, problem.first), Mirror.of(second, problem.second))
   prove if first == second {
@@ -47,22 +47,22 @@ internal fn best_pairing<C: Count>(
 
   found = if work(problem.first, problem.second) <= work(first_mirror.shape, second_mirror.shape) {
     _ = take first_mirror  // It isn't needed, so it's freed before the search.
-    tables.best_pairing(problem, savings)
+    tables.best_pairing(problem, scores)
   } else {
-    best_in_mirror(problem, first_mirror, second_mirror, savings)
+    best_in_mirror(problem, first_mirror, second_mirror, scores)
   }
 
   pairs = in_preorder(found.pairs, problem)
   proof pairings.same_in_depths(problem, first, second, pairs)
   proof ties.full_in_depths(problem, first, second, pairs)
 
-  Found { pairs, saving: found.saving }
+  Found { pairs, score: found.score }
 }
 
 fn in_preorder(pairs: [Pair], _problem: Problem) -> List<Pair> {
   proved require is_valid(_problem, pairs)
   claim pairings.is_ordered(_problem, result)
-    and saved(_problem.savings, result) == saved(_problem.savings, pairs)
+    and score_of(_problem.scores, result) == score_of(_problem.scores, pairs)
   claim every pair in pairs { result.has(pair) }
   claim if are_level(pairs) { are_level(result) }
 
@@ -71,24 +71,25 @@ fn in_preorder(pairs: [Pair], _problem: Problem) -> List<Pair> {
 
 // The number of cells that the search fills. That can be the fourth power of a size, which no
 // integer is sure to hold, and a float is exact for any search that could finish.
-fn work(first: Shape, second: Shape) -> F64 { rows(first) * rows(second) }
+fn work(first: Shape, second: Shape) -> F64 { nodes_to_fill(first) * nodes_to_fill(second) }
 
-fn rows(shape: Shape) -> F64 { shape.key_spans().sum(span => F64(span.end - span.from)) }
+// Counts each node once for every key span that it's in.
+fn nodes_to_fill(shape: Shape) -> F64 { shape.key_spans().sum(span => F64(span.end - span.from)) }
 
 fn best_in_mirror<C: Count>(
   _problem: Problem,
   first: Mirror,
   second: Mirror,
-  take savings: List<Row<C>>,
+  take scores: List<Row<C>>,
 ) -> Found {
-  proved require values(savings) == _problem.savings,
-    can_store<C>(_problem.savings, _problem.stakes),
-    is_grid_of(savings, _problem.first.ends.size, _problem.second.ends.size)
+  proved require values(scores) == _problem.scores,
+    can_store<C>(_problem.scores, _problem.stakes),
+    is_grid_of(scores, _problem.first.ends.size, _problem.second.ends.size)
   proved require first.reflects(_problem.first), second.reflects(_problem.second)
   claim result.is_best(_problem)
   claim if are_twins(_problem) and first == second { are_level(result.pairs) }
 
-  table = mirrored(savings, first, second)
+  table = mirrored(scores, first, second)
   spec stakes = Stakes {
     first: picked(_problem.stakes.first, first.originals),
     second: picked(_problem.stakes.second, second.originals),
@@ -102,7 +103,7 @@ fn best_in_mirror<C: Count>(
 
   proof carries_over(image, _problem, first.originals, second.originals, found.pairs, pairs)
   prove every rival: List<Pair> {
-    if is_valid(_problem, rival) { saved(_problem.savings, rival) <= found.saving }
+    if is_valid(_problem, rival) { score_of(_problem.scores, rival) <= found.score }
   } by {
     seen = rival.map(pair => Pair {
       first: first.images[pair.first],
@@ -113,13 +114,13 @@ fn best_in_mirror<C: Count>(
   }
 
   prove every extra: Pair {
-    if fits(_problem, pairs, extra) { cell(_problem.savings, extra.first, extra.second) < 0 }
+    if fits(_problem, pairs, extra) { cell(_problem.scores, extra.first, extra.second) < 0 }
   } by {
     seen = Pair { first: first.images[extra.first], second: second.images[extra.second] }
     prove fits(image, found.pairs, seen)
   }
 
-  Found { pairs, saving: found.saving }
+  Found { pairs, score: found.score }
 }
 
 // This mustn't be generic. `stet add` can't prove an index in a generic function's `map`, and would
@@ -134,28 +135,28 @@ fn renumbered(pairs: [Pair], first: [Size], second: [Size]) -> List<Pair> {
 }
 
 // This takes the table and frees each row as it goes, so that there are never two whole tables.
-fn mirrored<C: Count>(take savings: List<Row<C>>, first: Mirror, second: Mirror) -> List<Row<C>> {
-  proved require is_grid_of(savings, first.originals.size, second.originals.size)
+fn mirrored<C: Count>(take scores: List<Row<C>>, first: Mirror, second: Mirror) -> List<Row<C>> {
+  proved require is_grid_of(scores, first.originals.size, second.originals.size)
   proved require every i in first.originals { i < first.originals.size }
   proved require first.originals.all_distinct(i => i)
   proved require every j in second.originals { j < second.originals.size }
   claim is_grid_of(result, first.originals.size, second.originals.size)
   claim every i, a in first.originals {
-    every j, b in second.originals { result[i].value(j) == cell(values(old savings), a, b) }
+    every j, b in second.originals { result[i].value(j) == cell(values(old scores), a, b) }
   }
 
   var table = List<Row<C>>()
-  table.reserve(savings.size)
+  table.reserve(scores.size)
   for done, i in first.originals {
     invariant every k, a in first.originals {
       if k < done {
-        every j, b in second.originals { table[k].value(j) == (old savings)[a].value(b) }
+        every j, b in second.originals { table[k].value(j) == (old scores)[a].value(b) }
       } else {
-        identical(savings[a], (old savings)[a])
+        identical(scores[a], (old scores)[a])
       }
     }
 
-    table.push(reordered(replace(edit savings[i], Row<C>.blank(0)), second.originals))
+    table.push(reordered(replace(edit scores[i], Row<C>.blank(0)), second.originals))
   }
 
   table
@@ -170,7 +171,7 @@ fn reordered<C: Count>(row: Row<C>, order: [Size]) -> Row<C> {
   scores
 }
 
-// The mirror image of a pairing is a pairing, and saves the same.
+// The mirror image of a pairing is a pairing, and scores the same.
 proof fn carries_over(
   from: Problem,
   to: Problem,
@@ -182,7 +183,7 @@ proof fn carries_over(
   require mirror.is_reflection(from.first.ends, to.first.ends, first),
     mirror.is_reflection(from.second.ends, to.second.ends, second)
   require every i, a in first {
-    every j, b in second { cell(from.savings, i, j) == cell(to.savings, a, b) }
+    every j, b in second { cell(from.scores, i, j) == cell(to.scores, a, b) }
   }
 
   require is_valid(from, pairs), images.size == pairs.size
@@ -190,5 +191,5 @@ proof fn carries_over(
     images[at].first == first[pair.first] and images[at].second == second[pair.second]
   }
 
-  claim is_valid(to, images) and saved(to.savings, images) == saved(from.savings, pairs)
+  claim is_valid(to, images) and score_of(to.scores, images) == score_of(from.scores, pairs)
 }

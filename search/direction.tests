@@ -11,13 +11,13 @@ test "a mirror reverses the order of siblings" {
 
 test "a tree that leans left is less work in the mirror" {
   depths = parse("a(b(c(d(e f) g) h) i)").depths
-  expect rows(Shape.of(depths)) == 8 + 6 + 4 + 2
-  expect rows(mirror_of(depths).shape) == 8
+  expect nodes_to_fill(Shape.of(depths)) == 8 + 6 + 4 + 2
+  expect nodes_to_fill(mirror_of(depths).shape) == 8
 }
 
 // Searches both ways, and returns the high and low digits of the highest score.
 fn both_ways<C: Count>(a: [Size], b: [Size], seed: u8) -> (i128, i128) {
-  savings = List.filled_by(a.size, i => {
+  scores = List.filled_by(a.size, i => {
     var row = Row<C>.blank(b.size)
     for j in 0..b.size {
       row.set(j, (i * 7 + j * j + seed) % 11 - 3, (i + j + seed) % min(C.base, 2))
@@ -29,20 +29,20 @@ fn both_ways<C: Count>(a: [Size], b: [Size], seed: u8) -> (i128, i128) {
   problem = Problem(
     Shape.of(a),
     Shape.of(b),
-    proof_only(values(savings)),
+    proof_only(values(scores)),
     proof_only(Stakes { first: a.map(_ => 8 * C.base), second: b.map(_ => 0) }),
   )
-  direct = tables.best_pairing(problem, savings)
-  mirror = best_in_mirror(problem, mirror_of(a), mirror_of(b), savings)
-  expect direct.saving == mirror.saving
+  direct = tables.best_pairing(problem, scores)
+  mirror = best_in_mirror(problem, mirror_of(a), mirror_of(b), scores)
+  expect direct.score == mirror.score
 
-  (high, low) = (mirror.saving / C.base, mirror.saving % C.base)
-  expect mirror.pairs.sum(pair => savings[pair.first].high(pair.second)) == high
-  expect mirror.pairs.sum(pair => savings[pair.first].low(pair.second)) == low
+  (high, low) = (mirror.score / C.base, mirror.score % C.base)
+  expect mirror.pairs.sum(pair => scores[pair.first].high(pair.second)) == high
+  expect mirror.pairs.sum(pair => scores[pair.first].low(pair.second)) == low
   (high, low)
 }
 
-test "both directions find the same saving, in every kind of row" (
+test "both directions find the same score, in every kind of row" (
   first: Sketch,
   second: Sketch,
   seed: u8,

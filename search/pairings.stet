@@ -35,14 +35,14 @@ pub proof fn same_in_depths(problem: Problem, first: [Int], second: [Int], pairs
   claim is_ordered(problem, pairs) == is_pairing(first, second, pairs)
 }
 
-pub spec fn saved(savings: [List<i128>], pairs: [Pair]) -> Int {
-  pairs.sum(pair => cell(savings, pair.first, pair.second))
+pub spec fn score_of(scores: [List<i128>], pairs: [Pair]) -> Int {
+  pairs.sum(pair => cell(scores, pair.first, pair.second))
 }
 
-// Whether no pairing saves more than this.
-pub spec fn is_unbeaten(problem: Problem, saving: Int) -> Bool {
+// Whether no pairing scores more than this.
+pub spec fn is_unbeaten(problem: Problem, score: Int) -> Bool {
   every rival: List<Pair> {
-    if is_valid(problem, rival) { saved(problem.savings, rival) <= saving }
+    if is_valid(problem, rival) { score_of(problem.scores, rival) <= score }
   }
 }
 
@@ -52,9 +52,9 @@ pub proof fn most_is_unbeaten(problem: Problem) {
   claim is_unbeaten(problem, problem.most(0, n, 0, m))
 
   prove every rival: List<Pair> {
-    if is_valid(problem, rival) { saved(problem.savings, rival) <= problem.most(0, n, 0, m) }
+    if is_valid(problem, rival) { score_of(problem.scores, rival) <= problem.most(0, n, 0, m) }
   } by {
-    none_saves_more(problem, rival, 0, n, 0, m)
+    none_scores_more(problem, rival, 0, n, 0, m)
   }
 }
 
@@ -62,10 +62,10 @@ pub spec fn is_within(pair: Pair, i: Int, i_end: Int, j: Int, j_end: Int) -> Boo
   i <= pair.first < i_end and j <= pair.second < j_end
 }
 
-// What a pair saves, if it's within these spans.
+// What a pair scores, if it's within these spans.
 pub spec fn share(problem: Problem, pair: Pair, i: Int, i_end: Int, j: Int, j_end: Int) -> Int {
   if is_within(pair, i, i_end, j, j_end) {
-    cell(problem.savings, pair.first, pair.second)
+    cell(problem.scores, pair.first, pair.second)
   } else {
     0
   }
@@ -73,7 +73,7 @@ pub spec fn share(problem: Problem, pair: Pair, i: Int, i_end: Int, j: Int, j_en
 
 // Any pairing makes one of the recurrence's three choices: if it uses both node i and node j, it
 // can only keep their order by pairing them with each other.
-pub proof fn none_saves_more(
+pub proof fn none_scores_more(
   problem: Problem,
   pairs: [Pair],
   i: Int,
@@ -93,8 +93,8 @@ pub proof fn none_saves_more(
   three_choices(problem, i, i_end, j, j_end)
   if pairs.find_where(pair => pair.first == i and pair.second == j) is some(at) {
     (after_i, after_j) = (problem.first.ends[i], problem.second.ends[j])
-    none_saves_more(problem, pairs, i + 1, after_i, j + 1, after_j)
-    none_saves_more(problem, pairs, after_i, i_end, after_j, j_end)
+    none_scores_more(problem, pairs, i + 1, after_i, j + 1, after_j)
+    none_scores_more(problem, pairs, after_i, i_end, after_j, j_end)
     sum_differs_at(
       pairs,
       at,
@@ -104,9 +104,9 @@ pub proof fn none_saves_more(
     )
   } else {
     if pairs.any(pair => pair.first == i and is_within(pair, i, i_end, j, j_end)) {
-      none_saves_more(problem, pairs, i, i_end, j + 1, j_end)
+      none_scores_more(problem, pairs, i, i_end, j + 1, j_end)
     } else {
-      none_saves_more(problem, pairs, i + 1, i_end, j, j_end)
+      none_scores_more(problem, pairs, i + 1, i_end, j, j_end)
     }
   }
 }
@@ -151,7 +151,7 @@ pub spec fn is_free(problem: Problem, pairs: [Pair], pending: [Window], window: 
     and every other in pending { are_apart(other, window) }
 }
 
-// What will have been saved once each pending window is paired at its best.
+// What will have been scored once each pending window is paired at its best.
 pub spec fn promised(problem: Problem, pairs: [Pair], pending: [Window]) -> Int {
-  saved(problem.savings, pairs) + pending.sum(window => problem.most_in(window))
+  score_of(problem.scores, pairs) + pending.sum(window => problem.most_in(window))
 }

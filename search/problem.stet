@@ -2,25 +2,25 @@
 import ./shape { Shape, Span }
 import ./stakes { Stakes }
 
-// Pairing node i of the first shape with node j of the second saves `savings[i][j]`. The search
+// Pairing node i of the first shape with node j of the second scores `scores[i][j]`. The search
 // overwrites the real table, so this one is only for proofs.
 pub type Problem {
   pub readonly first: Shape,
   pub readonly second: Shape,
-  pub readonly savings: ProofOnly<List<List<i128>>>,
+  pub readonly scores: ProofOnly<List<List<i128>>>,
   pub readonly stakes: ProofOnly<Stakes>,
 }
-  claim @stakes.cover(@savings, @first.ends.size, @second.ends.size)
+  claim @stakes.cover(@scores, @first.ends.size, @second.ends.size)
 
 internal fn Problem.new(
   take first: Shape,
   take second: Shape,
-  savings: ProofOnly<List<List<i128>>>,
+  scores: ProofOnly<List<List<i128>>>,
   stakes: ProofOnly<Stakes>,
 ) -> Problem {
-  proved require stakes.cover(savings, first.ends.size, second.ends.size)
+  proved require stakes.cover(scores, first.ends.size, second.ends.size)
 
-  Problem { first, second, savings, stakes }
+  Problem { first, second, scores, stakes }
 }
 
 // A span of each forest.
@@ -44,8 +44,8 @@ pub spec fn Problem.is_closed(self, window: Window) -> Bool {
     and @second.is_closed(window.second.from, window.second.end)
 }
 
-// The most that can be saved between the nodes in `i..i_end` and those in `j..j_end`. Either node i
-// is left out, or node j is, or they're paired.
+// The most that can be scored between the nodes in `i..i_end` and those in `j..j_end`. Either node
+// i is left out, or node j is, or they're paired.
 pub spec fn Problem.most(self, i: Int, i_end: Int, j: Int, j_end: Int) -> Int {
   opaque
 
@@ -55,7 +55,7 @@ pub spec fn Problem.most(self, i: Int, i_end: Int, j: Int, j_end: Int) -> Int {
   if not (0 <= i < i_end <= @first.ends.size and 0 <= j < j_end <= @second.ends.size) { return 0 }
   (after_i, after_j) = (@first.ends[i], @second.ends[j])
   if after_i > i_end or after_j > j_end { return 0 }
-  paired = cell(@savings, i, j)
+  paired = cell(@scores, i, j)
     + @most(i + 1, after_i, j + 1, after_j)
     + @most(after_i, i_end, after_j, j_end)
   max(paired, max(@most(i + 1, i_end, j, j_end), @most(i, i_end, j + 1, j_end)))
@@ -65,18 +65,18 @@ pub spec fn Problem.most_in(self, window: Window) -> Int {
   @most(window.first.from, window.first.end, window.second.from, window.second.end)
 }
 
-// The most that can be saved between the descendants of nodes i and j.
+// The most that can be scored between the descendants of nodes i and j.
 pub spec fn Problem.most_below(self, i: Int, j: Int) -> Int {
   require 0 <= i < @first.ends.size, 0 <= j < @second.ends.size
 
   @most(i + 1, @first.ends[i], j + 1, @second.ends[j])
 }
 
-// The most that can be saved in a window by pairing the first node of its first span with node j.
+// The most that can be scored in a window by pairing the first node of its first span with node j.
 pub spec fn Problem.most_with(self, window: Window, j: Int) -> Int {
   i = window.first.from
   if not (i < @first.ends.size and 0 <= j < @second.ends.size) { return 0 }
-  cell(@savings, i, j)
+  cell(@scores, i, j)
     + @most_below(i, j)
     + @most(@first.ends[i], window.first.end, @second.ends[j], window.second.end)
 }
@@ -92,14 +92,14 @@ pub proof fn three_choices(problem: Problem, i: Int, i_end: Int, j: Int, j_end: 
     problem.first.is_closed(i, i_end),
     problem.second.is_closed(j, j_end)
   claim problem.most(i, i_end, j, j_end) == max(
-    cell(problem.savings, i, j)
+    cell(problem.scores, i, j)
       + problem.most_below(i, j)
       + problem.most(problem.first.ends[i], i_end, problem.second.ends[j], j_end),
     max(problem.most(i + 1, i_end, j, j_end), problem.most(i, i_end, j + 1, j_end)),
   )
 }
 
-// No more can be saved between two spans than is at stake in them.
+// No more can be scored between two spans than is at stake in them.
 pub proof fn most_is_at_stake(problem: Problem, i: Int, i_end: Int, j: Int, j_end: Int) {
   require problem.first.is_closed(i, i_end), problem.second.is_closed(j, j_end)
   decreases i_end - i + j_end - j
@@ -122,11 +122,11 @@ pub proof fn most_fits(problem: Problem, i: Int, i_end: Int, j: Int, j_end: Int)
   most_is_at_stake(problem, i, i_end, j, j_end)
 }
 
-// What a pair saves along with its descendants is within the stakes too.
+// What a pair scores along with its descendants is within the stakes too.
 pub proof fn subtrees_fit(problem: Problem) {
   claim every i in 0..problem.first.ends.size {
     every j in 0..problem.second.ends.size {
-      cell(problem.savings, i, j) + problem.most_below(i, j) <= problem.stakes.total()
+      cell(problem.scores, i, j) + problem.most_below(i, j) <= problem.stakes.total()
     }
   } by {
     most_fits(problem, i, problem.first.ends[i], j, problem.second.ends[j])

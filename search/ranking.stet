@@ -1,10 +1,12 @@
 // Ranks pairings by their cost, and then by how many nodes they leave unchanged, in one number.
 //
-// An unchanged node scores 1, and each unit of cost that's saved scores `weight`. That's more than
+// Deleting one forest and inserting the other is always possible, and each pair of nodes that's
+// kept costs less than that by its *saving*. The search only sees the pair's *score*, which is
+// `weight` for each unit of saving, and 1 more if the node is unchanged. The weight is more than
 // there are nodes, so no number of unchanged ones makes up for any cost.
 import ../trees/costs { Cost }
 import ../trees/pairing { Pair, can_add, is_pairing }
-import ./pairings { saved }
+import ./pairings { score_of }
 import ./problem { cell }
 import ./stakes { Stakes }
 import ./ties
@@ -170,12 +172,12 @@ pub proof fn highest_is_best(
   require weight > first.size, are_scores(scores, charges, weight)
   require is_pairing(first, second, pairs), ties.is_full_in_depths(first, second, scores, pairs)
   require every rival: List<Pair> {
-    if is_pairing(first, second, rival) { saved(scores, rival) <= saved(scores, pairs) }
+    if is_pairing(first, second, rival) { score_of(scores, rival) <= score_of(scores, pairs) }
   }
 
   require pairs.size <= 1 << 48
   claim charges.is_best(first, second, pairs)
-  claim charges.saved_by(pairs) == saved(scores, pairs) / weight
+  claim charges.saved_by(pairs) == score_of(scores, pairs) / weight
 
   // Dropping a pair that made a loss would raise the score.
   prove every at, pair in pairs { charges.saving(pair.first, pair.second) >= 0 } by {
@@ -202,9 +204,9 @@ proof fn in_two_parts(scores: [List<i128>], charges: Charges, weight: Int, pairs
 
   decreases pairs.size
 
-  claim saved(scores, pairs) >= parts
+  claim score_of(scores, pairs) >= parts
   claim if every pair in pairs { charges.saving(pair.first, pair.second) >= 0 } {
-    saved(scores, pairs) == parts
+    score_of(scores, pairs) == parts
   }
 
   if pairs.size > 0 {

@@ -119,7 +119,7 @@ internal proof fn low_digit_counts<C: Count>(
   j: Int,
   j_end: Int,
 ) {
-  require can_store<C>(problem.savings, problem.stakes)
+  require can_store<C>(problem.scores, problem.stakes)
   require problem.first.is_closed(i, i_end), problem.second.is_closed(j, j_end)
   decreases i_end - i + j_end - j
   claim problem.most(i, i_end, j, j_end).floor_mod(C.base) <= i_end - i
@@ -141,11 +141,11 @@ internal proof fn never_carries<C: Count>(
   j: Int,
   j_end: Int,
 ) {
-  spec own = cell(problem.savings, i, j)
+  spec own = cell(problem.scores, i, j)
   spec below = problem.most_below(i, j)
   spec after = problem.most(problem.first.ends[i], i_end, problem.second.ends[j], j_end)
 
-  require can_store<C>(problem.savings, problem.stakes), i < i_end, j < j_end
+  require can_store<C>(problem.scores, problem.stakes), i < i_end, j < j_end
   require problem.first.is_closed(i, i_end), problem.second.is_closed(j, j_end)
 
   claim own.floor_mod(C.base) + below.floor_mod(C.base) < C.base
@@ -157,10 +157,10 @@ internal proof fn never_carries<C: Count>(
 }
 
 internal proof fn subtrees_never_carry<C: Count>(problem: Problem) {
-  require can_store<C>(problem.savings, problem.stakes)
+  require can_store<C>(problem.scores, problem.stakes)
   claim every i in 0..problem.first.ends.size {
     every j in 0..problem.second.ends.size {
-      cell(problem.savings, i, j).floor_mod(C.base) + problem.most_below(i, j).floor_mod(C.base)
+      cell(problem.scores, i, j).floor_mod(C.base) + problem.most_below(i, j).floor_mod(C.base)
         < C.base
     }
   } by {

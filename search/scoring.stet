@@ -192,5 +192,5 @@ fn best_of<C: Count>(
   proof ranking.stakes_cover(table, _charges, weight)
   found = direction.best_pairing(first, second, rows, proof_only(stakes))
   proof ranking.highest_is_best(table, _charges, weight, first, second, found.pairs)
-  (found.pairs, Int(found.saving / weight))
+  (found.pairs, Int(found.score / weight))
 }

@@ -6,8 +6,8 @@ pub spec data Stakes { first: List<Int>, second: List<Int> }
 
 pub spec fn Stakes.total(self) -> Int { @first.sum() + @second.sum() }
 
-// Whether no pair saves more than what's at stake for its nodes.
-pub spec fn Stakes.cover(self, savings: [List<i128>], rows: Int, columns: Int) -> Bool {
+// Whether no pair scores more than what's at stake for its nodes.
+pub spec fn Stakes.cover(self, scores: [List<i128>], rows: Int, columns: Int) -> Bool {
   opaque
 
   @first.size == rows
@@ -15,7 +15,7 @@ pub spec fn Stakes.cover(self, savings: [List<i128>], rows: Int, columns: Int) -
     and (every stake in @first { stake >= 0 })
     and (every stake in @second { stake >= 0 })
     and every i, a in @first {
-      every j, b in @second { cell(savings, i, j) <= a + b }
+      every j, b in @second { cell(scores, i, j) <= a + b }
     }
 }
 

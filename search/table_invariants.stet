@@ -4,7 +4,7 @@ part of tables
 spec fn Tables.has_room(self, problem: Problem) -> Bool {
   is_grid_of(@paired, problem.first.ends.size, problem.second.ends.size)
     and is_grid_of(@best, @best.size, problem.second.ends.size + 1)
-    and can_store<C>(problem.savings, problem.stakes)
+    and can_store<C>(problem.scores, problem.stakes)
     and are_slots(@slots, problem.first)
     and (every slot in @slots { slot < @best.size })
     and @row.size() == problem.second.ends.size + 1
@@ -37,7 +37,7 @@ spec fn choice_at(problem: Problem, window: Window, i: Int, j: Int) -> Choice {
   (i_end, j_end) = (window.first.end, window.second.end)
   most = problem.most(i, i_end, j, j_end)
   after = problem.most(problem.first.ends[i], i_end, problem.second.ends[j], j_end)
-  if cell(problem.savings, i, j) + problem.most_below(i, j) + after == most { return :pair }
+  if cell(problem.scores, i, j) + problem.most_below(i, j) + after == most { return :pair }
   if problem.most(i, i_end, j + 1, j_end) == most { :skip_second } else { :skip_first }
 }
 
@@ -64,7 +64,7 @@ spec fn is_solved<C: Count>(row: Row<C>, problem: Problem, i: Int, j: Int) -> Bo
   0 <= i < problem.first.ends.size
     and 0 <= j < problem.second.ends.size
     and j < row.size()
-    and row.value(j) == cell(problem.savings, i, j) + problem.most_below(i, j)
+    and row.value(j) == cell(problem.scores, i, j) + problem.most_below(i, j)
 }
 
 spec fn is_complete<C: Count>(paired: [Row<C>], problem: Problem) -> Bool {
@@ -87,7 +87,7 @@ spec fn is_solved_before<C: Count>(
       every j, b in problem.second.ends {
         is_done = a < i_end or (a == i_end and (b < j_end or (b == j_end and i >= from)))
         paired[i].value(j)
-          == cell(problem.savings, i, j) + if is_done { problem.most_below(i, j) } else { 0 }
+          == cell(problem.scores, i, j) + if is_done { problem.most_below(i, j) } else { 0 }
       }
     }
 }

@@ -1,9 +1,8 @@
 // The Zhang-Shasha algorithm, on shapes and numbers alone.
 //
-// Deleting one forest and inserting the other is always possible, and each pair of nodes that's
-// kept saves something on that. So this looks for the greatest saving, and not for the least cost.
-// It's the same search, but all of its edge cases are 0. Nodes are in preorder, where the paper has
-// postorder, so the tables are filled from right to left.
+// It looks for the highest score, and not for the least cost (see ranking.stet). It's the same
+// search, but all of its edge cases are 0. Nodes are in preorder, where the paper has postorder, so
+// the tables are filled from right to left.
 part table_invariants
 
 import ../trees/pairing { Pair }
@@ -21,16 +20,16 @@ const columns_ahead = 32
 const columns_per_line = 8
 
 type Tables<C: Count> {
-  // What's saved by pairing nodes i and j, along with the best pairing of their descendants once
+  // What's scored by pairing nodes i and j, along with the best pairing of their descendants once
   // that's known.
   paired: List<Row<C>>,
-  // The most that can be saved in the current window, from nodes i and j to its ends. Row i is at
+  // The most that can be scored in the current window, from nodes i and j to its ends. Row i is at
   // `slots[i]`, for as long as it's needed.
   best: List<Row<C>>,
   slots: List<Size>,
   // The row of `best` that's being made.
   row: Row<C>,
-  // How the most is saved from nodes i and j on, if the window is being traced.
+  // How the most is scored from nodes i and j on, if the window is being traced.
   choices: List<List<Choice>>,
 }
 
@@ -39,32 +38,32 @@ type Tables<C: Count> {
 type Choice = pair | skip_second | skip_first
 
 // The pairs are in no particular order.
-pub data Found { pairs: List<Pair>, saving: i128 }
+pub data Found { pairs: List<Pair>, score: i128 }
 
-// Whether this is a pairing, that's what it saves, no other saves more, and no pair can be added
+// Whether this is a pairing, that's what it scores, no other scores more, and no pair can be added
 // for nothing.
 pub spec fn Found.is_best(self, problem: Problem) -> Bool {
   pairings.is_valid(problem, @pairs)
-    and pairings.saved(problem.savings, @pairs) == @saving
-    and 0 <= @saving <= problem.stakes.total()
-    and pairings.is_unbeaten(problem, @saving)
+    and pairings.score_of(problem.scores, @pairs) == @score
+    and 0 <= @score <= problem.stakes.total()
+    and pairings.is_unbeaten(problem, @score)
     and ties.is_full(problem, @pairs)
 }
 
-// Returns a pairing that saves the most. `savings` is the problem's table.
-internal fn best_pairing<C: Count>(problem: Problem, take savings: List<Row<C>>) -> Found {
-  proved require values(savings) == problem.savings,
-    can_store<C>(problem.savings, problem.stakes),
-    is_grid_of(savings, problem.first.ends.size, problem.second.ends.size)
+// Returns a pairing that scores the most. `scores` is the problem's table.
+internal fn best_pairing<C: Count>(problem: Problem, take scores: List<Row<C>>) -> Found {
+  proved require values(scores) == problem.scores,
+    can_store<C>(problem.scores, problem.stakes),
+    is_grid_of(scores, problem.first.ends.size, problem.second.ends.size)
   claim result.is_best(problem)
   claim if twins.are_twins(problem) { twins.are_level(result.pairs) }
 
   whole = Window { first: problem.first.whole(), second: problem.second.whole() }
-  var tables = Tables<C>.nearly_solved(problem, savings)
+  var tables = Tables<C>.nearly_solved(problem, scores)
   tables.solve(problem, whole, is_traced: true)
   top = tables.best[tables.slots[0]]
-  saving = i128(top.high(0)) * C.base + top.low(0)
-  prove saving == problem.most_in(whole)
+  score = i128(top.high(0)) * C.base + top.low(0)
+  prove score == problem.most_in(whole)
   proof pairings.most_is_unbeaten(problem)
   proof most_fits(problem, 0, whole.first.end, 0, whole.second.end)
 
@@ -77,7 +76,7 @@ internal fn best_pairing<C: Count>(problem: Problem, take savings: List<Row<C>>)
   // Each window is below its own node of the first forest, so this many passes are enough.
   for done in 0..whole.first.end {
     invariant tables.has_room(problem) and is_complete(tables.paired, problem)
-    invariant is_partial(problem, pairs, pending) and promised(problem, pairs, pending) == saving
+    invariant is_partial(problem, pairs, pending) and promised(problem, pairs, pending) == score
     invariant misses_none(problem, pairs, pending) and stays_level(problem, pairs, pending)
     invariant backlog(pending) <= whole.first.end - done
 
@@ -88,7 +87,7 @@ internal fn best_pairing<C: Count>(problem: Problem, take savings: List<Row<C>>)
 
   prove pending.is_empty()
   proof ties.full_at_last(problem, pairs)
-  Found { pairs, saving }
+  Found { pairs, score }
 }
 
 // Follows the choices that gave a window its `best`, and adds their pairs to `pairs`. A pair's
@@ -227,12 +226,12 @@ fn pair_first_node(
 
 // Makes tables in which `paired` is complete, but for the subtrees that end with both forests.
 // Those are left for the window of the whole forests, which has to be filled anyway to be traced.
-fn Tables.nearly_solved(problem: Problem, take savings: List<Row<C>>) -> Tables<C> {
+fn Tables.nearly_solved(problem: Problem, take scores: List<Row<C>>) -> Tables<C> {
   spec n = problem.first.ends.size
   spec m = problem.second.ends.size
-  proved require values(savings) == problem.savings,
-    can_store<C>(problem.savings, problem.stakes),
-    is_grid_of(savings, problem.first.ends.size, problem.second.ends.size)
+  proved require values(scores) == problem.scores,
+    can_store<C>(problem.scores, problem.stakes),
+    is_grid_of(scores, problem.first.ends.size, problem.second.ends.size)
   claim result.has_room(problem) and is_solved_before(result.paired, problem, n, m, n)
 
   slots = row_slots(problem.first)
@@ -240,7 +239,7 @@ fn Tables.nearly_solved(problem: Problem, take savings: List<Row<C>>) -> Tables<
   best = List.filled((slots.max() else 0) + 1, row)
   choices =
     List.filled_by(problem.first.ends.size, _ => List.filled(problem.second.ends.size, Choice.pair))
-  var tables = Tables { paired: savings, best, slots, row, choices }
+  var tables = Tables { paired: scores, best, slots, row, choices }
 
   // A window needs the pairs of the subtrees inside it, which end no later than it does.
   first_spans = problem.first.key_spans()
@@ -352,7 +351,7 @@ fn choose<C: Count>(
 ) {
   proved require problem.is_closed(window), window.first.from <= _i < window.first.end
   proved require choices.size == problem.second.ends.size, is_row(row, problem, window, _i)
-  proved require can_store<C>(problem.savings, problem.stakes)
+  proved require can_store<C>(problem.scores, problem.stakes)
   proved require is_row(after_subtree, problem, window, problem.first.ends[_i])
   proved require every j in window.second.from..window.second.end {
     is_solved(paired, problem, _i, j)
@@ -432,7 +431,7 @@ inline fn fill_cells<C: Count>(
   proved require problem.is_closed(window), window.first.from <= i < window.first.end
   proved require row.size() == problem.second.ends.size + 1
   proved require is_row(next, problem, window, i + 1)
-  proved require can_store<C>(problem.savings, problem.stakes)
+  proved require can_store<C>(problem.scores, problem.stakes)
   proved require is_row(after_subtree, problem, window, problem.first.ends[i])
   proved require every j in window.second.from..window.second.end {
     is_solved(paired, problem, i, j)

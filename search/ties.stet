@@ -4,7 +4,7 @@
 // But as the search traces its pairs, any best pairing that has them all has its others in the
 // windows that are still to be traced. At the end there are no such windows.
 import ../trees/pairing { Pair, can_add }
-import ./pairings { is_valid, is_within, none_saves_more, precedes, saved, share }
+import ./pairings { is_valid, is_within, none_scores_more, precedes, score_of, share }
 import ./problem { Problem, Window, cell, three_choices }
 
 // Whether this pair could be added to a pairing.
@@ -16,10 +16,10 @@ pub spec fn fits(problem: Problem, pairs: [Pair], extra: Pair) -> Bool {
     }
 }
 
-// Whether every pair that could be added would make the pairing save less.
+// Whether every pair that could be added would make the pairing score less.
 pub spec fn is_full(problem: Problem, pairs: [Pair]) -> Bool {
   every extra: Pair {
-    if fits(problem, pairs, extra) { cell(problem.savings, extra.first, extra.second) < 0 }
+    if fits(problem, pairs, extra) { cell(problem.scores, extra.first, extra.second) < 0 }
   }
 }
 
@@ -27,12 +27,12 @@ pub spec fn is_full(problem: Problem, pairs: [Pair]) -> Bool {
 pub spec fn is_full_in_depths(
   first: [Int],
   second: [Int],
-  savings: [List<i128>],
+  scores: [List<i128>],
   pairs: [Pair],
 ) -> Bool {
   every i in 0..first.size {
     every j in 0..second.size {
-      if can_add(first, second, pairs, i, j) { cell(savings, i, j) < 0 }
+      if can_add(first, second, pairs, i, j) { cell(scores, i, j) < 0 }
     }
   }
 }
@@ -40,7 +40,7 @@ pub spec fn is_full_in_depths(
 pub proof fn full_in_depths(problem: Problem, first: [Int], second: [Int], pairs: [Pair]) {
   require problem.first.describes(first), problem.second.describes(second)
   require is_valid(problem, pairs), is_full(problem, pairs)
-  claim is_full_in_depths(first, second, problem.savings, pairs)
+  claim is_full_in_depths(first, second, problem.scores, pairs)
 }
 
 // Unlike a list in code, this can always have one more pair.
@@ -49,7 +49,7 @@ spec data Rival { pairs: List<Pair> }
 // Whether the rival is a best pairing that has all of these pairs.
 spec fn is_best_with(problem: Problem, rival: [Pair], pairs: [Pair]) -> Bool {
   is_valid(problem, rival)
-    and saved(problem.savings, rival)
+    and score_of(problem.scores, rival)
       >= problem.most(0, problem.first.ends.size, 0, problem.second.ends.size)
     and every pair in pairs { rival.has(pair) }
 }
@@ -58,17 +58,17 @@ spec fn is_in(pair: Pair, window: Window) -> Bool {
   is_within(pair, window.first.from, window.first.end, window.second.from, window.second.end)
 }
 
-spec fn saved_in(problem: Problem, rival: [Pair], i: Int, i_end: Int, j: Int, j_end: Int) -> Int {
+spec fn score_in(problem: Problem, rival: [Pair], i: Int, i_end: Int, j: Int, j_end: Int) -> Int {
   rival.sum(pair => share(problem, pair, i, i_end, j, j_end))
 }
 
 spec fn is_best_in(problem: Problem, rival: [Pair], window: Window) -> Bool {
   (first, second) = (window.first, window.second)
-  saved_in(problem, rival, first.from, first.end, second.from, second.end)
+  score_in(problem, rival, first.from, first.end, second.from, second.end)
     == problem.most_in(window)
 }
 
-// Whether the rival's other pairs are all in these windows, and save the most in each.
+// Whether the rival's other pairs are all in these windows, and score the most in each.
 spec fn is_confined(problem: Problem, rival: [Pair], pairs: [Pair], windows: [Window]) -> Bool {
   (every window in windows { is_best_in(problem, rival, window) }) and every pair in rival {
     pairs.has(pair) or any window in windows { is_in(pair, window) }
@@ -94,7 +94,7 @@ pub proof fn none_missed_at_first(problem: Problem, whole: Window) {
   prove every rival: Rival {
     if is_best_with(problem, rival.pairs, []) { is_confined(problem, rival.pairs, [], [whole]) }
   } by {
-    none_saves_more(problem, rival.pairs, 0, whole.first.end, 0, whole.second.end)
+    none_scores_more(problem, rival.pairs, 0, whole.first.end, 0, whole.second.end)
   }
 }
 
@@ -103,7 +103,7 @@ pub proof fn full_at_last(problem: Problem, pairs: [Pair]) {
   claim is_full(problem, pairs)
 
   prove every extra: Pair {
-    if fits(problem, pairs, extra) { cell(problem.savings, extra.first, extra.second) < 0 }
+    if fits(problem, pairs, extra) { cell(problem.scores, extra.first, extra.second) < 0 }
   } by {
     rival = Rival { pairs: pairs + [extra] }
     prove is_valid(problem, rival.pairs)
@@ -129,15 +129,15 @@ proof fn splits_at(problem: Problem, rival: [Pair], window: Window, at: Int) {
   spec j = rival[at].second
   spec after_i = problem.first.ends[i]
   spec after_j = problem.second.ends[j]
-  spec below = saved_in(problem, rival, i + 1, after_i, j + 1, after_j)
-  spec after = saved_in(problem, rival, after_i, window.first.end, after_j, window.second.end)
-  claim saved_in(problem, rival, i, window.first.end, window.second.from, window.second.end)
-    == cell(problem.savings, i, j) + below + after
+  spec below = score_in(problem, rival, i + 1, after_i, j + 1, after_j)
+  spec after = score_in(problem, rival, after_i, window.first.end, after_j, window.second.end)
+  claim score_in(problem, rival, i, window.first.end, window.second.from, window.second.end)
+    == cell(problem.scores, i, j) + below + after
   claim below <= problem.most_below(i, j)
     and after <= problem.most(after_i, window.first.end, after_j, window.second.end)
 
-  none_saves_more(problem, rival, i + 1, after_i, j + 1, after_j)
-  none_saves_more(problem, rival, after_i, window.first.end, after_j, window.second.end)
+  none_scores_more(problem, rival, i + 1, after_i, j + 1, after_j)
+  none_scores_more(problem, rival, after_i, window.first.end, after_j, window.second.end)
   sum_differs_at(
     rival,
     at,
@@ -179,7 +179,7 @@ pub proof fn none_missed_by_pairing(
   }
 }
 
-// Whether no way to pair a window's first node saves the most.
+// Whether no way to pair a window's first node scores the most.
 pub spec fn has_no_partner(problem: Problem, window: Window) -> Bool {
   every j in window.second.from..window.second.end {
     problem.most_with(window, j) != problem.most_in(window)

@@ -7,14 +7,14 @@ import ../trees/pairing { Pair }
 import ./problem { Problem, Window, cell, most_is_at_stake, three_choices }
 import ./stakes { Stakes }
 
-// Whether pairing any node with itself saves all that's at stake for it.
-pub spec fn keeping_is_free(savings: [List<i128>], stakes: Stakes) -> Bool {
+// Whether pairing any node with itself scores all that's at stake for it.
+pub spec fn keeping_is_free(scores: [List<i128>], stakes: Stakes) -> Bool {
   stakes.first.size == stakes.second.size
-    and every at, stake in stakes.first { cell(savings, at, at) == stake + stakes.second[at] }
+    and every at, stake in stakes.first { cell(scores, at, at) == stake + stakes.second[at] }
 }
 
 pub spec fn are_twins(problem: Problem) -> Bool {
-  problem.first.ends == problem.second.ends and keeping_is_free(problem.savings, problem.stakes)
+  problem.first.ends == problem.second.ends and keeping_is_free(problem.scores, problem.stakes)
 }
 
 pub spec fn are_level(pairs: [Pair]) -> Bool {
@@ -38,12 +38,12 @@ pub proof fn own_partner(problem: Problem, window: Window) {
 
   if are_twins(problem) and window.first == window.second {
     (at, end) = (window.first.from, window.first.end)
-    all_is_saved(problem, at + 1, problem.first.ends[at])
-    all_is_saved(problem, problem.first.ends[at], end)
+    all_is_scored(problem, at + 1, problem.first.ends[at])
+    all_is_scored(problem, problem.first.ends[at], end)
   }
 }
 
-proof fn all_is_saved(problem: Problem, from: Int, end: Int) {
+proof fn all_is_scored(problem: Problem, from: Int, end: Int) {
   require are_twins(problem), problem.first.is_closed(from, end)
   decreases end - from
   claim problem.most(from, end, from, end)
@@ -52,6 +52,6 @@ proof fn all_is_saved(problem: Problem, from: Int, end: Int) {
   most_is_at_stake(problem, from, end, from, end)
   if from == end { return }
 
-  all_is_saved(problem, from + 1, problem.first.ends[from])
-  all_is_saved(problem, problem.first.ends[from], end)
+  all_is_scored(problem, from + 1, problem.first.ends[from])
+  all_is_scored(problem, problem.first.ends[from], end)
 }
