@@ -27,11 +27,7 @@ pub fn find<Label: Owned + Equal>(
   claim if result is some((pairs, distance)) { costs.of_pairing(a, b, pairs) == distance }
 
   claim if result is some((_, distance)) {
-    every rival: List<Pair> {
-      if is_pairing(first.depths, second.depths, rival) {
-        distance <= costs.of_pairing(a, b, rival)
-      }
-    }
+    no_pairing_is_cheaper(costs, first.model(), second.model(), distance)
   }
 
   claim if result is some((pairs, distance)) {

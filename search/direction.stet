@@ -12,7 +12,7 @@ import ./rows { Count, Row, can_store, is_grid_of, values }
 import ./shape { Shape }
 import ./stakes { Stakes, picked, picked_once }
 import ./tables { Found }
-import ./ties { fits, is_full }
+import ./ties { fits }
 import ./twins { are_level, are_twins, keeping_is_free }
 
 // Returns a pairing of two outlines that scores the most, if pairing nodes i and j scores

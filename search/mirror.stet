@@ -1,6 +1,6 @@
 // Mirror images of shapes, in which the order of all siblings is reversed.
 import ../trees/outline { is_outline }
-import ./shape { Shape, is_nested }
+import ./shape { Shape }
 
 // The mirror's node `at` is the forest's `originals[at]`, and the forest's is the mirror's
 // `images[at]`.

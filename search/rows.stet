@@ -3,7 +3,7 @@
 // JavaScript is only quick with integers of up to 53 bits. It allocates each wider one, and each
 // record. So a wider score has two digits, which are stored and passed around apart. The high one
 // is the cost that's saved, and the low one counts the unchanged nodes.
-import ./problem { Problem, cell, three_choices }
+import ./problem { Problem, cell }
 import ./stakes { Stakes }
 
 // The type of a low digit.

@@ -5,7 +5,7 @@
 // windows that are still to be traced. At the end there are no such windows.
 import ../trees/pairing { Pair, can_add }
 import ./pairings { is_valid, is_within, none_scores_more, precedes, score_of, share }
-import ./problem { Problem, Window, cell, three_choices }
+import ./problem { Problem, Window, cell }
 
 // Whether this pair could be added to a pairing.
 pub spec fn fits(problem: Problem, pairs: [Pair], extra: Pair) -> Bool {

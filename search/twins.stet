@@ -4,7 +4,7 @@
 // Other pairings can tie with that one, as when edits are free. But the search takes a node's
 // earliest partner, and in a window whose two spans are the same, that's the node itself.
 import ../trees/pairing { Pair }
-import ./problem { Problem, Window, cell, most_is_at_stake, three_choices }
+import ./problem { Problem, Window, cell, most_is_at_stake }
 import ./stakes { Stakes }
 
 // Whether pairing any node with itself scores all that's at stake for it.
