@@ -1,13 +1,16 @@
 // How a row of scores is stored, and why they can be added up a digit at a time.
 //
 // JavaScript is only quick with integers of up to 53 bits. It allocates each wider one, and each
-// record. So a wider score has two digits, which are stored and passed around apart. The high one
-// is the cost that's saved, and the low one counts the unchanged nodes.
+// record. So a score is `high * base + low`, and those two digits are stored and passed around
+// apart. In a narrow row, the high digit is the whole score, and the low one is always 0. In a wide
+// row, the high digit is the saving, and the low one counts the unchanged nodes. The search is the
+// same for both, and only this file tells them apart.
 import ./problem { Problem, cell }
 import ./stakes { Stakes }
 
-// The type of a low digit.
+// The type of a row's low digits.
 internal trait Count: Plain {
+  const is_wide: Bool
   const base: Int
 
   // The largest score that should be stored with such a digit.
@@ -17,10 +20,11 @@ internal trait Count: Plain {
   last_digit(number: Int) -> Self
 }
 
-// For scores that are small enough to be a high digit alone.
+// For a narrow row.
 internal data NoCount {}
 
 pub NoCount is Count {
+  is_wide = false
   base = 1
   largest = (1 << 53) - 1
   spec fn value(self) -> Int { 0 }
@@ -29,6 +33,7 @@ pub NoCount is Count {
 }
 
 pub u32 is Count {
+  is_wide = true
   base = 1 << 32
   largest = (1 << (63 + 32)) - 1
   spec fn value(self) -> Int { self }
@@ -40,6 +45,7 @@ pub u32 is Count {
 internal data LongCount { count: Int } where 0 <= count < 1 << 49
 
 pub LongCount is Count {
+  is_wide = true
   base = 1 << 49
   largest = (1 << (63 + 49)) - 1
   spec fn value(self) -> Int { @count }
@@ -47,22 +53,24 @@ pub LongCount is Count {
   fn last_digit(number: Int) -> LongCount { LongCount { count: number.floor_mod(1 << 49) } }
 }
 
+// Narrow and wide rows aren't two types with a trait, since a member can't both be inlined and have
+// its indexes proved.
 internal type Row<C: Count> { highs: List<Int>, lows: List<C> }
-  where lows.size == if C.base == 1 { 0 } else { highs.size }
+  where lows.size == if C.is_wide { highs.size } else { 0 }
 
 internal spec fn Row.size(self) -> Int { @highs.size }
 
 // The score in column j.
 internal spec fn Row.value(self, j: Int) -> Int {
   if not (0 <= j < @highs.size) { return 0 }
-  if C.base == 1 { @highs[j] } else { @highs[j] * C.base + @lows[j].value() }
+  if C.is_wide { @highs[j] * C.base + @lows[j].value() } else { @highs[j] }
 }
 
 // Returns a row whose scores have yet to be set.
 internal fn Row.blank(size: Size) -> Row<C> {
   claim result.size() == size
 
-  if C.base == 1 { return Row { highs: List.filled(size, 0), lows: [] } }
+  if not C.is_wide { return Row { highs: List.filled(size, 0), lows: [] } }
 
   // JavaScript stores a list in another way once it holds a number of over 32 bits, and a loop is
   // slower if it meets both kinds.
@@ -78,19 +86,47 @@ internal inline fn Row.high(self, j: Int) -> Int {
 internal inline fn Row.low(self, j: Int) -> Int {
   proved require 0 <= j < @size()
 
-  if C.base == 1 { 0 } else { @lows[j].widened() }
+  if C.is_wide { @lows[j].widened() } else { 0 }
 }
 
 internal inline fn Row.set(edit self, j: Int, high: Int, low: Int) {
   proved require 0 <= j < @size(), 0 <= low < C.base
 
   @highs[j] = high
-  if C.base > 1 { @lows[j] = C.last_digit(low) }
+  if C.is_wide { @lows[j] = C.last_digit(low) }
+}
+
+// Whether `set_score` can use this weight.
+internal spec fn allows_weight<C: Count>(weight: Int) -> Bool { not C.is_wide or weight == C.base }
+
+// Sets a score to `saving * weight + count`.
+internal inline fn Row.set_score(edit self, j: Int, saving: Int, count: Int, weight: Size) {
+  proved require allows_weight<C>(weight), weight > 0, 0 <= count <= 1
+  proved require -weight <= saving * weight <= C.largest
+
+  if C.is_wide { @set(j, saving, count) } else { @set(j, saving * weight + count, 0) }
 }
 
 internal inline fn Row.prefetch(self, j: Int) {
   @highs.prefetch(j)
-  if C.base > 1 { @lows.prefetch(j) }
+  if C.is_wide { @lows.prefetch(j) }
+}
+
+// Returns the digits of the sum of two scores, which mustn't carry.
+internal inline fn sum<C: Count>(a: Row<C>, i: Int, b: Row<C>, j: Int) -> (Int, Int) {
+  (a.high(i) + b.high(j), a.low(i) + b.low(j))
+}
+
+// Returns the digits of the larger of two scores.
+internal inline fn larger<C: Count>(
+  high: Int,
+  low: Int,
+  other_high: Int,
+  other_low: Int,
+) -> (Int, Int) {
+  if not C.is_wide { return (max(high, other_high), 0) }
+  is_other = other_high > high or (other_high == high and other_low > low)
+  (max(high, other_high), if is_other { other_low } else { low })
 }
 
 internal spec fn is_grid_of<C: Count>(table: [Row<C>], rows: Int, columns: Int) -> Bool {
@@ -105,7 +141,7 @@ internal spec fn values<C: Count>(table: [Row<C>]) -> List<List<i128>> {
 // Whether no pairing could score more than these rows hold, or carry from one digit to the other.
 internal spec fn can_store<C: Count>(scores: [List<i128>], stakes: Stakes) -> Bool {
   stakes.total() <= C.largest
-    and (C.base == 1 or stakes.first.size < C.base)
+    and (not C.is_wide or stakes.first.size < C.base)
     and every i in 0..stakes.first.size {
       every j in 0..stakes.second.size { cell(scores, i, j).floor_mod(C.base) <= 1 }
     }

@@ -4,7 +4,7 @@ import ../trees/outline { is_outline }
 import ../trees/pairing { Pair, is_pairing }
 import ./direction
 import ./ranking { Change, Charges, are_scores }
-import ./rows as storage { Count, LongCount, NoCount, Row, is_grid_of, values }
+import ./rows as storage { Count, LongCount, NoCount, Row, allows_weight, is_grid_of, values }
 import ./twins { are_level }
 
 // A `proved require` mustn't call ordinary code, even `max_value()`. A user's prover would have to
@@ -18,20 +18,25 @@ internal type Scoring {
   insertions: List<Cost>,
   changes: ProofOnly<List<List<Int>>>,
   replacement: Cost,
+  // What a unit of saving scores.
+  weight: Size,
   rows: Rows,
 }
   claim @replacement == @deletions.sum() + @insertions.sum()
   claim @changes.size <= @deletions.size
-  claim @rows.hold(Charges { deletions: @deletions, insertions: @insertions, changes: @changes })
+  claim @rows.hold(
+    Charges { deletions: @deletions, insertions: @insertions, changes: @changes },
+    @weight,
+  )
 
 // The search uses the first of these that holds every pairing's score.
 type Rows = narrow(List<Row<NoCount>>) | wide(List<Row<u32>>) | widest(List<Row<LongCount>>)
 
-spec fn Rows.hold(self, charges: Charges) -> Bool {
+spec fn Rows.hold(self, charges: Charges, weight: Int) -> Bool {
   match self {
-    :narrow(rows) => holds(rows, charges)
-    :wide(rows) => holds(rows, charges)
-    :widest(rows) => holds(rows, charges)
+    :narrow(rows) => holds(rows, charges, weight)
+    :wide(rows) => holds(rows, charges, weight)
+    :widest(rows) => holds(rows, charges, weight)
   }
 }
 
@@ -39,24 +44,15 @@ internal spec fn Scoring.charges(self) -> Charges {
   Charges { deletions: @deletions, insertions: @insertions, changes: @changes }
 }
 
-// What a unit of cost scores, if the first forest has this many nodes. Where there's a low digit,
-// that leaves it to count the unchanged ones.
-spec fn weight_in<C: Count>(nodes: Size) -> Int {
-  if C.base == 1 { nodes + 1 } else { C.base }
-}
-
-spec fn has_room<C: Count>(charges: Charges) -> Bool {
-  charges.deletions.size <= 1 << 48
-    and charges.deletions.size < weight_in<C>(charges.deletions.size)
-    and charges.replacement() * weight_in<C>(charges.deletions.size) + charges.deletions.size
-      <= C.largest
-}
-
 // Whether these are the scores so far, and no pairing could score more than their type holds.
-spec fn holds<C: Count>(rows: [Row<C>], charges: Charges) -> Bool {
-  has_room<C>(charges)
+spec fn holds<C: Count>(rows: [Row<C>], charges: Charges, weight: Int) -> Bool {
+  nodes = charges.deletions.size
+  nodes <= 1 << 48
+    and nodes < weight
+    and allows_weight<C>(weight)
+    and charges.replacement() * weight + nodes <= C.largest
     and is_grid_of(rows, charges.changes.size, charges.insertions.size)
-    and are_scores(values(rows), charges, weight_in<C>(charges.deletions.size))
+    and are_scores(values(rows), charges, weight)
 }
 
 // Starts with no rows. Returns none if the costs add up to more than an Int holds.
@@ -67,16 +63,20 @@ internal fn Scoring.of(take deletions: List<Cost>, take insertions: List<Cost>) 
   }
 
   replacement = try (try total(deletions)).checked_add(try total(insertions))
-  highest = i128(replacement) * (deletions.size + 1) + deletions.size
-  rows: Rows = if highest <= NoCount.largest {
-    :narrow([])
-  } else if deletions.size <= u32.max_value() {
-    :wide([])
+
+  // Any weight that's more than the number of nodes will do. A narrow row takes the least, so that
+  // it holds the largest costs. A wide row takes its base, so that each digit is one part of a
+  // score.
+  nodes = deletions.size
+  (rows, weight) = if i128(replacement) * (nodes + 1) + nodes <= NoCount.largest {
+    (Rows.narrow([]), nodes + 1)
+  } else if nodes <= u32.max_value() {
+    (Rows.wide([]), 1 << 32)
   } else {
-    :widest([])
+    (Rows.widest([]), LongCount.base)
   }
 
-  Scoring { deletions, insertions, changes: proof_only([]), replacement, rows }
+  Scoring { deletions, insertions, changes: proof_only([]), replacement, weight, rows }
 }
 
 fn total(amounts: [Cost]) -> Int? {
@@ -94,9 +94,9 @@ internal fn Scoring.add_row(edit self, changes: [Change]) {
   claim @charges() == (old self).charges().with_row(changes)
 
   match edit @rows {
-    :narrow(rows) => add_scores(edit rows, @deletions, @insertions, changes, @changes)
-    :wide(rows) => add_scores(edit rows, @deletions, @insertions, changes, @changes)
-    :widest(rows) => add_scores(edit rows, @deletions, @insertions, changes, @changes)
+    :narrow(rows) => add_scores(edit rows, @deletions, @insertions, changes, @weight, @changes)
+    :wide(rows) => add_scores(edit rows, @deletions, @insertions, changes, @weight, @changes)
+    :widest(rows) => add_scores(edit rows, @deletions, @insertions, changes, @weight, @changes)
   }
 
   @changes = proof_only(@changes + [changes])
@@ -107,15 +107,15 @@ fn add_scores<C: Count>(
   deletions: [Cost],
   insertions: [Cost],
   changes: [Change],
+  weight: Size,
   _earlier: ProofOnly<List<List<Int>>>,
 ) {
   spec charges = Charges { deletions, insertions, changes: _earlier }
-  proved require holds(rows, charges), charges.replacement() <= largest_cost
+  proved require holds(rows, charges, weight), charges.replacement() <= largest_cost
   proved require rows.size < deletions.size, changes.size == insertions.size
-  claim holds(rows, charges.with_row(changes))
+  claim holds(rows, charges.with_row(changes), weight)
 
   deletion = deletions[rows.size]
-  spec weight = weight_in<C>(deletions.size)
   proof ranking.pairs_fit(deletions, insertions, weight)
   var row = Row<C>.blank(changes.size)
   for j, change in changes {
@@ -130,12 +130,7 @@ fn add_scores<C: Count>(
     // A pair that makes a loss is never in a cheapest pairing, so all losses can score alike. Then
     // ruling a relabelling out doesn't call for wide rows.
     saving = max(deletion + insertions[j] - max(change, 0), -1)
-    count = Int(change == ranking.unchanged)
-    if C.base == 1 {
-      row.set(j, saving * (deletions.size + 1) + count, 0)
-    } else {
-      row.set(j, saving, count)
-    }
+    row.set_score(j, saving, Int(change == ranking.unchanged), weight)
   }
 
   rows.reserve(deletions.size - rows.size)
@@ -159,9 +154,9 @@ internal fn Scoring.cheapest(take self, first: [Size], second: [Size]) -> (List<
 
   _ = take @deletions  // They aren't needed any more, so they're freed before the search.
   (pairs, saving) = match take @rows {
-    :narrow(rows) => best_of(first, second, rows, proof_only(charges))
-    :wide(rows) => best_of(first, second, rows, proof_only(charges))
-    :widest(rows) => best_of(first, second, rows, proof_only(charges))
+    :narrow(rows) => best_of(first, second, rows, @weight, proof_only(charges))
+    :wide(rows) => best_of(first, second, rows, @weight, proof_only(charges))
+    :widest(rows) => best_of(first, second, rows, @weight, proof_only(charges))
   }
 
   // With this test, the first claim holds without the search's proofs.
@@ -173,9 +168,10 @@ fn best_of<C: Count>(
   first: [Size],
   second: [Size],
   take rows: List<Row<C>>,
+  weight: Size,
   _charges: ProofOnly<Charges>,
 ) -> (List<Pair>, Int) {
-  proved require is_outline(first), is_outline(second), holds(rows, _charges)
+  proved require is_outline(first), is_outline(second), holds(rows, _charges, weight)
   proved require _charges.changes.size == _charges.deletions.size == first.size,
     _charges.insertions.size == second.size
   proved require (every cost in _charges.deletions { cost >= 0 }),
@@ -185,7 +181,6 @@ fn best_of<C: Count>(
   claim result.1 == _charges.saved_by(result.0) and 0 <= result.1 <= _charges.replacement()
   claim if first == second and _charges.are_twins() { are_level(result.0) }
 
-  weight = if C.base == 1 { first.size + 1 } else { C.base }
   spec table = values(rows)
   spec stakes = ranking.at_stake(_charges.deletions, _charges.insertions, weight)
   proof ranking.total_at_stake(_charges.deletions, _charges.insertions, weight)

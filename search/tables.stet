@@ -8,7 +8,7 @@ part table_invariants
 import ../trees/pairing { Pair }
 import ./pairings { is_free, is_partial, promised }
 import ./problem { Problem, Window, cell, is_grid, most_fits, subtrees_fit, three_choices }
-import ./rows { Count, Row, can_store, is_grid_of, never_carries, values }
+import ./rows { Count, Row, can_store, is_grid_of, larger, never_carries, sum, values }
 import ./shape { Shape, Span }
 import ./slots { are_slots, row_slots }
 import ./ties { misses_none }
@@ -459,14 +459,4 @@ inline fn fill_cells<C: Count>(
     (best_high, best_low) = larger<C>(best_high, best_low, most_high, most_low)
     row.set(j, best_high, best_low)
   }
-}
-
-inline fn sum<C: Count>(a: Row<C>, i: Int, b: Row<C>, j: Int) -> (Int, Int) {
-  (a.high(i) + b.high(j), a.low(i) + b.low(j))
-}
-
-inline fn larger<C: Count>(high: Int, low: Int, other_high: Int, other_low: Int) -> (Int, Int) {
-  if C.base == 1 { return (max(high, other_high), 0) }
-  is_other = other_high > high or (other_high == high and other_low > low)
-  (max(high, other_high), if is_other { other_low } else { low })
 }
