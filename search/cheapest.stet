@@ -3,7 +3,7 @@ import ../trees/costs as pricing { Costs }
 import ../trees/forest { Forest }
 import ../trees/pairing { Pair, can_add, count_unchanged, is_pairing }
 import ../trees/rivals { no_pairing_is_cheaper }
-import ./ranking { Change, unchanged }
+import ./changes as changing { Change }
 import ./scoring { Scoring }
 import ./twins { are_level }
 
@@ -63,11 +63,13 @@ pub fn find<Label: Owned + Equal>(
     }
 
     invariant every i in 0..done {
-      every j, to in b { max(so_far.change(i, j), 0) == costs.change_price(a[i], to) }
+      every j, to in b { (so_far.change(i, j) else 0) == costs.change_price(a[i], to) }
     }
 
-    changes: List<Change> =
-      second.labels.map(to => if from == to { unchanged } else { costs.relabel(from, to) })
+    changes = second.labels.map(to => {
+      if from == to { Change.unchanged() } else { Change.relabelled(costs.relabel(from, to)) }
+    })
+
     scoring.add_row(changes)
   }
 

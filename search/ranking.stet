@@ -6,36 +6,37 @@
 // there are nodes, so no number of unchanged ones makes up for any cost.
 import ../trees/costs { Cost }
 import ../trees/pairing { Pair, can_add, is_pairing }
+import ./changes { Change }
 import ./pairings { score_of }
 import ./problem { cell }
 import ./stakes { Stakes }
 import ./ties
 import ./twins { keeping_is_free }
 
-// What it costs to turn one node's label into another's, or `unchanged` if they're equal.
-pub type Change = Int where it >= unchanged
-
-pub const unchanged = -1
-
 // All that the search knows of two forests' labels and costs.
-pub spec data Charges { deletions: List<Int>, insertions: List<Int>, changes: List<List<Int>> }
+pub spec data Charges { deletions: List<Int>, insertions: List<Int>, changes: List<List<Change>> }
 
 pub spec fn Charges.replacement(self) -> Int { @deletions.sum() + @insertions.sum() }
 
-pub spec fn Charges.with_row(self, row: [Int]) -> Charges {
+pub spec fn Charges.with_row(self, row: [Change]) -> Charges {
   Charges { ..self, changes: @changes + [row] }
 }
 
-pub spec fn Charges.change(self, i: Int, j: Int) -> Int {
-  if 0 <= i < @changes.size and 0 <= j < @changes[i].size { @changes[i][j] } else { 0 }
+// What it costs to relabel node i as node j, or none if their labels are equal.
+pub spec fn Charges.change(self, i: Int, j: Int) -> Int? {
+  if 0 <= i < @changes.size and 0 <= j < @changes[i].size {
+    @changes[i][j].unpacked()
+  } else {
+    some(0)
+  }
 }
 
-pub spec fn Charges.is_unchanged(self, i: Int, j: Int) -> Bool { @change(i, j) == unchanged }
+pub spec fn Charges.is_unchanged(self, i: Int, j: Int) -> Bool { @change(i, j) is none }
 
 // How much less it costs to pair nodes i and j than to delete the one and insert the other.
 pub spec fn Charges.saving(self, i: Int, j: Int) -> Int {
   if not (0 <= i < @deletions.size and 0 <= j < @insertions.size) { return 0 }
-  @deletions[i] + @insertions[j] - max(@change(i, j), 0)
+  @deletions[i] + @insertions[j] - (@change(i, j) else 0)
 }
 
 pub spec fn Charges.saved_by(self, pairs: [Pair]) -> Int {

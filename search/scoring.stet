@@ -2,8 +2,9 @@
 import ../trees/costs { Cost }
 import ../trees/outline { is_outline }
 import ../trees/pairing { Pair, is_pairing }
+import ./changes as changing { Change }
 import ./direction
-import ./ranking { Change, Charges, are_scores }
+import ./ranking { Charges, are_scores }
 import ./rows as storage { Count, LongCount, NoCount, Row, allows_weight, is_grid_of, values }
 import ./twins { are_level }
 
@@ -16,7 +17,7 @@ const largest_cost = Int.max_value()
 internal type Scoring {
   deletions: List<Cost>,
   insertions: List<Cost>,
-  changes: ProofOnly<List<List<Int>>>,
+  changes: ProofOnly<List<List<Change>>>,
   replacement: Cost,
   // What a unit of saving scores.
   weight: Size,
@@ -108,7 +109,7 @@ fn add_scores<C: Count>(
   insertions: [Cost],
   changes: [Change],
   weight: Size,
-  _earlier: ProofOnly<List<List<Int>>>,
+  _earlier: ProofOnly<List<List<Change>>>,
 ) {
   spec charges = Charges { deletions, insertions, changes: _earlier }
   proved require holds(rows, charges, weight), charges.replacement() <= largest_cost
@@ -121,16 +122,16 @@ fn add_scores<C: Count>(
   for j, change in changes {
     invariant every k in 0..j {
       row.value(k) == ranking.exact_score(
-        deletion + insertions[k] - max(changes[k], 0),
-        changes[k] == ranking.unchanged,
+        deletion + insertions[k] - (changes[k].unpacked() else 0),
+        changes[k].unpacked() is none,
         weight,
       )
     }
 
     // A pair that makes a loss is never in a cheapest pairing, so all losses can score alike. Then
     // ruling a relabelling out doesn't call for wide rows.
-    saving = max(deletion + insertions[j] - max(change, 0), -1)
-    row.set_score(j, saving, Int(change == ranking.unchanged), weight)
+    saving = max(deletion + insertions[j] - change.cost(), -1)
+    row.set_score(j, saving, Int(change.is_unchanged()), weight)
   }
 
   rows.reserve(deletions.size - rows.size)
