@@ -11,7 +11,7 @@ import ./problem { Problem, cell }
 import ./rows { Count, Row, can_store, is_grid_of, values }
 import ./shape { Shape }
 import ./stakes { Stakes, picked, picked_once }
-import ./tables { Found }
+import ./tracing { Found }
 import ./ties { fits }
 import ./twins { are_level, are_twins, keeping_is_free }
 
@@ -47,7 +47,7 @@ internal fn best_pairing<C: Count>(
 
   found = if work(problem.first, problem.second) <= work(first_mirror.shape, second_mirror.shape) {
     _ = take first_mirror  // It isn't needed, so it's freed before the search.
-    tables.best_pairing(problem, scores)
+    tracing.best_pairing(problem, scores)
   } else {
     best_in_mirror(problem, first_mirror, second_mirror, scores)
   }
@@ -98,7 +98,7 @@ fn best_in_mirror<C: Count>(
   proof picked_once(_problem.stakes.first, first.originals)
   proof picked_once(_problem.stakes.second, second.originals)
   image = Problem(first.shape, second.shape, proof_only(values(table)), proof_only(stakes))
-  found = tables.best_pairing(image, table)
+  found = tracing.best_pairing(image, table)
   pairs = renumbered(found.pairs, first.originals, second.originals)
 
   proof carries_over(image, _problem, first.originals, second.originals, found.pairs, pairs)

@@ -32,7 +32,7 @@ fn both_ways<C: Count>(a: [Size], b: [Size], seed: u8) -> (i128, i128) {
     proof_only(values(scores)),
     proof_only(Stakes { first: a.map(_ => 8 * C.base), second: b.map(_ => 0) }),
   )
-  direct = tables.best_pairing(problem, scores)
+  direct = tracing.best_pairing(problem, scores)
   mirror = best_in_mirror(problem, mirror_of(a), mirror_of(b), scores)
   expect direct.score == mirror.score
 

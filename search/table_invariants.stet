@@ -11,6 +11,11 @@ spec fn Tables.has_room(self, problem: Problem) -> Bool {
     and is_grid(@choices, problem.first.ends.size, problem.second.ends.size)
 }
 
+// Whether `paired` is complete, so that any window can be filled.
+internal spec fn Tables.can_fill(self, problem: Problem) -> Bool {
+  @has_room(problem) and is_complete(@paired, problem)
+}
+
 // Whether this is row i of `best` for the window.
 spec fn is_row<C: Count>(row: Row<C>, problem: Problem, window: Window, i: Int) -> Bool {
   window.second.end < row.size() and every j in window.second.from..window.second.end + 1 {
@@ -48,7 +53,7 @@ spec fn are_choices(row: [Choice], problem: Problem, window: Window, i: Int) -> 
   }
 }
 
-spec fn has_choices_from(
+internal spec fn has_choices_from(
   choices: [List<Choice>],
   problem: Problem,
   window: Window,
@@ -91,7 +96,3 @@ spec fn is_solved_before<C: Count>(
       }
     }
 }
-
-// The pending windows, and their nodes in the first forest. Tracing a window makes this smaller,
-// since each window that it adds is paid for by the node that was paired above it.
-spec fn backlog(pending: [Window]) -> Int { pending.sum(window => 1 + window.first.size()) }
