@@ -81,7 +81,7 @@ pub fn compare<Label: Owned + Equal + Copy>(
   claim terminates
   claim (fails IncomparableLabel) == not are_comparable
   claim if are_comparable {
-    fails == (costs.of_replacing(first.labels, second.labels) > Int.max_value())
+    fails == (costs.replacement_cost(first.labels, second.labels) > Int.max_value())
   }
 
   // This follows from the claims below, but it's short enough to settle a caller's guards.
@@ -94,7 +94,7 @@ pub fn compare<Label: Owned + Equal + Copy>(
     first.model().replayed(result.script) == some(second.model())
   }
 
-  claim if succeeds { costs.of_script(result.script) == result.distance }
+  claim if succeeds { costs.script_cost(result.script) == result.distance }
 
   // The pairing is one-to-one, preserves ancestry and order, and costs the distance too.
   claim if succeeds {
@@ -102,14 +102,14 @@ pub fn compare<Label: Owned + Equal + Copy>(
   }
 
   claim if succeeds {
-    costs.of_pairing(first.labels, second.labels, result.pairs) == result.distance
+    costs.pairing_cost(first.labels, second.labels, result.pairs) == result.distance
   }
 
   // No pairing that costs the distance leaves more nodes unchanged.
   claim if succeeds {
     every rival: List<Pair> {
       if pairing.is_pairing(first.depths, second.depths, rival)
-          and costs.of_pairing(first.labels, second.labels, rival) == result.distance {
+          and costs.pairing_cost(first.labels, second.labels, rival) == result.distance {
         pairing.count_unchanged(first.labels, second.labels, rival)
           <= pairing.count_unchanged(first.labels, second.labels, result.pairs)
       }
@@ -169,7 +169,7 @@ pub fn compare<Label: Owned + Equal + Copy>(
     every rival: List<Edit<Label>> {
       if first.model().replayed(rival) == some(second.model())
           and (edits_each_once(first.labels, rival) or obeys_triangle(costs)) {
-        result.distance <= costs.of_script(rival)
+        result.distance <= costs.script_cost(rival)
       }
     }
   } by {

@@ -24,7 +24,7 @@ pub fn compare_with_moves<Label: Owned + Equal + Copy>(
   claim terminates
   claim (fails IncomparableLabel) == not are_comparable
   claim if are_comparable {
-    fails == (costs.of_replacing(first.labels, second.labels) > Int.max_value())
+    fails == (costs.replacement_cost(first.labels, second.labels) > Int.max_value())
   }
 
   // The script gives the second forest, and its costs add up to the total.
@@ -32,7 +32,7 @@ pub fn compare_with_moves<Label: Owned + Equal + Copy>(
     first.model().replayed_steps(result.script) == some(second.model())
   }
 
-  claim if succeeds { costs.of_steps(result.script, move_price) == result.total }
+  claim if succeeds { costs.steps_cost(result.script, move_price) == result.total }
 
   // Moves are shown only if they make the total cheaper. Otherwise the answer is the plain one.
   claim if succeeds and compare(first, second, costs) returns usual {
@@ -108,12 +108,12 @@ pub fn compare_with_moves<Label: Owned + Equal + Copy>(
   pairs = plan.original_pairs(rest.pairs)
 
   proof then_edits(first.model(), moves, rearranged.model(), rest.script)
-  prove costs.of_steps(plain_steps(rest.script), move_price) == rest.distance
+  prove costs.steps_cost(plain_steps(rest.script), move_price) == rest.distance
 
   // The script costs what its moves and its edits do.
-  proof sum_join(moves, plain_steps(rest.script), step => costs.step_price(step, move_price))
-  prove costs.of_steps(moves, move_price) == price by {
-    sum_bounds(moves, step => costs.step_price(step, move_price), move_price, move_price)
+  proof sum_join(moves, plain_steps(rest.script), step => costs.step_cost(step, move_price))
+  prove costs.steps_cost(moves, move_price) == price by {
+    sum_bounds(moves, step => costs.step_cost(step, move_price), move_price, move_price)
   }
 
   ComparisonWithMoves {

@@ -16,7 +16,7 @@ pub fn find<Label: Owned + Equal>(
 ) -> (List<Pair>, pricing.Cost)? {
   spec a = first.labels
   spec b = second.labels
-  claim (result is none) == (costs.of_replacing(a, b) > Int.max_value())
+  claim (result is none) == (costs.replacement_cost(a, b) > Int.max_value())
   claim if result is some((pairs, _)) {
     pairs.all(pair => pair.first < first.size() and pair.second < second.size())
   }
@@ -24,7 +24,7 @@ pub fn find<Label: Owned + Equal>(
   claim if result is some((pairs, _)) { is_pairing(first.depths, second.depths, pairs) }
   claim if result is some((pairs, _)) and first == second { are_level(pairs) }
   claim if result is some((_, distance)) and first == second { distance == 0 }
-  claim if result is some((pairs, distance)) { costs.of_pairing(a, b, pairs) == distance }
+  claim if result is some((pairs, distance)) { costs.pairing_cost(a, b, pairs) == distance }
 
   claim if result is some((_, distance)) {
     no_pairing_is_cheaper(costs, first.model(), second.model(), distance)
@@ -33,7 +33,7 @@ pub fn find<Label: Owned + Equal>(
   claim if result is some((pairs, distance)) {
     every rival: List<Pair> {
       if is_pairing(first.depths, second.depths, rival)
-          and costs.of_pairing(a, b, rival) == distance {
+          and costs.pairing_cost(a, b, rival) == distance {
         count_unchanged(a, b, rival) <= count_unchanged(a, b, pairs)
       }
     }
@@ -63,7 +63,7 @@ pub fn find<Label: Owned + Equal>(
     }
 
     invariant every i in 0..done {
-      every j, to in b { (so_far.change(i, j) else 0) == costs.change_price(a[i], to) }
+      every j, to in b { (so_far.change(i, j) else 0) == costs.change_cost(a[i], to) }
     }
 
     changes = second.labels.map(to => {
@@ -78,12 +78,12 @@ pub fn find<Label: Owned + Equal>(
   prove every i, from in a {
     every j, to in b {
       charges.saving(i, j)
-        == costs.delete_price(from) + costs.insert_price(to) - costs.change_price(from, to)
+        == costs.delete_cost(from) + costs.insert_cost(to) - costs.change_cost(from, to)
     }
   }
 
   prove every pairs: List<Pair> {
-    charges.replacement() - charges.saved_by(pairs) == costs.of_pairing(a, b, pairs)
+    charges.replacement() - charges.saved_by(pairs) == costs.pairing_cost(a, b, pairs)
   } by {
     sum_same(
       pairs,

@@ -50,10 +50,10 @@ pub spec fn edits_again<Label: Owned>(nodes: [Tracked<Label>], change: Edit<Labe
 pub spec fn obeys_triangle<Label: Owned + Equal>(costs: Costs<Label>) -> Bool {
   every a: Label {
     every b: Label {
-      costs.delete_price(a) <= costs.change_price(a, b) + costs.delete_price(b)
-        and costs.insert_price(b) <= costs.insert_price(a) + costs.change_price(a, b)
+      costs.delete_cost(a) <= costs.change_cost(a, b) + costs.delete_cost(b)
+        and costs.insert_cost(b) <= costs.insert_cost(a) + costs.change_cost(a, b)
         and every c: Label {
-          costs.change_price(a, c) <= costs.change_price(a, b) + costs.change_price(b, c)
+          costs.change_cost(a, c) <= costs.change_cost(a, b) + costs.change_cost(b, c)
         }
     }
   }
@@ -140,8 +140,8 @@ spec fn extra<Label: Owned + Equal>(
   start: [Label],
   node: Tracked<Label>,
 ) -> Int {
-  if not (0 <= node.origin < start.size) { return costs.insert_price(node.label) }
-  costs.change_price(start[node.origin], node.label) - costs.delete_price(start[node.origin])
+  if not (0 <= node.origin < start.size) { return costs.insert_cost(node.label) }
+  costs.change_cost(start[node.origin], node.label) - costs.delete_cost(start[node.origin])
 }
 
 // What it costs to get these nodes by editing each one directly.
@@ -150,7 +150,7 @@ spec fn direct_cost<Label: Owned + Equal>(
   start: [Label],
   nodes: [Tracked<Label>],
 ) -> Int {
-  start.sum(label => costs.delete_price(label)) + nodes.sum(node => extra(costs, start, node))
+  start.sum(label => costs.delete_cost(label)) + nodes.sum(node => extra(costs, start, node))
 }
 
 spec fn is_untouched<Label: Owned + Equal>(start: [Label], node: Tracked<Label>) -> Bool {
@@ -172,7 +172,7 @@ proof fn direct_is_cheapest<Label: Owned + Equal>(
   require start.is_forest(), start.replayed(script) is not none
   require edits_each_once(start.labels, script) or obeys_triangle(costs)
   decreases script.size
-  claim direct_cost(costs, start.labels, tracked(start.labels, script)) <= costs.of_script(script)
+  claim direct_cost(costs, start.labels, tracked(start.labels, script)) <= costs.script_cost(script)
 
   if script.last() is some(last) {
     earlier = script[..script.size - 1]
@@ -199,7 +199,7 @@ proof fn edit_pays_its_way<Label: Owned + Equal>(
 
   require not edits_again(nodes, change) or obeys_triangle(costs)
   claim direct_cost(costs, start, tracked_once(nodes, change))
-    <= direct_cost(costs, start, nodes) + costs.price(change)
+    <= direct_cost(costs, start, nodes) + costs.edit_cost(change)
 }
 
 // The pairs of the first `size` nodes.
@@ -235,7 +235,7 @@ proof fn kept_pairs_cost<Label: Owned + Equal>(
   require every at, node in nodes { node.label == end[at] and node.origin < start.size }
   decreases size
   claim nodes[..size].sum(node => extra(costs, start, node))
-    == end[..size].sum(label => costs.insert_price(label))
+    == end[..size].sum(label => costs.insert_cost(label))
       - kept_pairs(nodes, size).sum(pair => costs.saving(start, end, pair))
 
   if size > 0 { kept_pairs_cost(costs, start, end, nodes, size - 1) }
@@ -250,7 +250,7 @@ pub spec fn no_pairing_is_cheaper<Label: Owned + Equal>(
 ) -> Bool {
   every pairs: List<Pair> {
     if is_pairing(first.depths, second.depths, pairs) {
-      cost <= costs.of_pairing(first.labels, second.labels, pairs)
+      cost <= costs.pairing_cost(first.labels, second.labels, pairs)
     }
   }
 }
@@ -266,7 +266,7 @@ pub proof fn no_script_is_cheaper<Label: Owned + Equal>(
   require no_pairing_is_cheaper(costs, first, second, cost)
   require first.replayed(script) == some(second),
     edits_each_once(first.labels, script) or obeys_triangle(costs)
-  claim cost <= costs.of_script(script)
+  claim cost <= costs.script_cost(script)
 
   nodes = tracked(first.labels, script)
   script_is_tracked(first, script)

@@ -28,7 +28,7 @@ pub fn for_pairing<Label: Owned + Equal + Copy>(
   require pairs.all(pair => pair.first < first.size() and pair.second < second.size())
   claim if is_valid { first.model().replayed(result) == some(second.model()) }
   claim if is_valid {
-    costs.of_script(result) == costs.of_pairing(first.labels, second.labels, pairs)
+    costs.script_cost(result) == costs.pairing_cost(first.labels, second.labels, pairs)
   }
 
   claim if is_valid { is_in_order(result) }
@@ -79,9 +79,8 @@ fn relabellings<Label: Owned + Equal + Copy>(
   }
 
   claim if is_valid {
-    _costs.of_script(result) == pairs.sum(
-      pair => _costs.change_price(first.labels[pair.first], second.labels[pair.second])
-    )
+    _costs.script_cost(result)
+      == pairs.sum(pair => _costs.change_cost(first.labels[pair.first], second.labels[pair.second]))
   }
 
   claim if is_valid {
@@ -97,8 +96,8 @@ fn relabellings<Label: Owned + Equal + Copy>(
 
     // A pair that keeps its label has no edit, and costs nothing.
     invariant if is_valid {
-      _costs.of_script(script) == pairs[..done].sum(
-        p => _costs.change_price(first.labels[p.first], second.labels[p.second])
+      _costs.script_cost(script) == pairs[..done].sum(
+        p => _costs.change_cost(first.labels[p.first], second.labels[p.second])
       )
     }
 
@@ -129,9 +128,9 @@ fn deletions<Label: Owned + Equal + Copy>(
   }
 
   claim if is_valid {
-    _costs.of_script(result)
-      == first.labels.sum(label => _costs.delete_price(label))
-        - kept.sum(at => _costs.delete_price(first.labels[at]))
+    _costs.script_cost(result)
+      == first.labels.sum(label => _costs.delete_cost(label))
+        - kept.sum(at => _costs.delete_cost(first.labels[at]))
   }
 
   claim if is_valid { are_deletions(result, first.model(), kept, 0) }
@@ -145,9 +144,9 @@ fn deletions<Label: Owned + Equal + Copy>(
     }
 
     invariant if is_valid {
-      _costs.of_script(script)
-        == first.labels[at..].sum(each => _costs.delete_price(each))
-          - kept[next..].sum(node => _costs.delete_price(first.labels[node]))
+      _costs.script_cost(script)
+        == first.labels[at..].sum(each => _costs.delete_cost(each))
+          - kept[next..].sum(node => _costs.delete_cost(first.labels[node]))
     }
 
     invariant if is_valid { are_deletions(script, first.model(), kept, at) }
@@ -172,9 +171,9 @@ fn insertions<Label: Owned + Equal + Copy>(
   spec start = pruned(second.model(), kept, 0, 0)
   claim if is_valid { start.replayed(result) == some(second.model()) }
   claim if is_valid {
-    _costs.of_script(result)
-      == second.labels.sum(label => _costs.insert_price(label))
-        - kept.sum(at => _costs.insert_price(second.labels[at]))
+    _costs.script_cost(result)
+      == second.labels.sum(label => _costs.insert_cost(label))
+        - kept.sum(at => _costs.insert_cost(second.labels[at]))
   }
 
   claim if is_valid {
@@ -191,9 +190,9 @@ fn insertions<Label: Owned + Equal + Copy>(
     }
 
     invariant if is_valid {
-      _costs.of_script(script)
-        == second.labels[..at].sum(each => _costs.insert_price(each))
-          - kept[..next].sum(node => _costs.insert_price(second.labels[node]))
+      _costs.script_cost(script)
+        == second.labels[..at].sum(each => _costs.insert_cost(each))
+          - kept[..next].sum(node => _costs.insert_cost(second.labels[node]))
     }
 
     invariant if is_valid { are_insertions(script, second.model(), kept, at) }

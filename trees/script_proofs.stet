@@ -89,9 +89,9 @@ proof fn three_parts<Label: Owned + Equal>(
 
   decreases pairs.size
   claim pairs.sum(pair => costs.saving(first, second, pair))
-    == kept_first.sum(at => costs.delete_price(first[at]))
-      + kept_second.sum(at => costs.insert_price(second[at]))
-      - pairs.sum(pair => costs.change_price(first[pair.first], second[pair.second]))
+    == kept_first.sum(at => costs.delete_cost(first[at]))
+      + kept_second.sum(at => costs.insert_cost(second[at]))
+      - pairs.sum(pair => costs.change_cost(first[pair.first], second[pair.second]))
 
   last = pairs.size - 1
   if last >= 0 {
