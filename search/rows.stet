@@ -112,11 +112,6 @@ internal inline fn Row.prefetch(self, j: Int) {
   if C.is_wide { @lows.prefetch(j) }
 }
 
-// Returns the digits of the sum of two scores, which mustn't carry.
-internal inline fn sum<C: Count>(a: Row<C>, i: Int, b: Row<C>, j: Int) -> (Int, Int) {
-  (a.high(i) + b.high(j), a.low(i) + b.low(j))
-}
-
 // Returns the digits of the larger of two scores.
 internal inline fn larger<C: Count>(
   high: Int,

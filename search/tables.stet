@@ -6,7 +6,7 @@
 part table_invariants
 
 import ./problem { Problem, Window, cell, is_grid, most_fits, subtrees_fit, three_choices }
-import ./rows { Count, Row, can_store, is_grid_of, larger, never_carries, sum, values }
+import ./rows { Count, Row, can_store, is_grid_of, larger, never_carries, values }
 import ./shape { Shape, Span }
 import ./slots { are_slots, row_slots }
 
@@ -290,4 +290,9 @@ inline fn fill_cells<C: Count>(
     (best_high, best_low) = larger<C>(best_high, best_low, most_high, most_low)
     row.set(j, best_high, best_low)
   }
+}
+
+// Returns the digits of the sum of two scores, which mustn't carry.
+inline fn sum<C: Count>(a: Row<C>, i: Int, b: Row<C>, j: Int) -> (Int, Int) {
+  (a.high(i) + b.high(j), a.low(i) + b.low(j))
 }
