@@ -12,6 +12,9 @@ import ./twins { are_level }
 // assume that the call returns, and under a `must` line it then couldn't prove the search's guards.
 const largest_cost = Int.max_value()
 
+// What a unit of saving scores.
+type Weight = Size where it > 0
+
 // The score of pairing each node of the first forest with each node of the second. It's made a row
 // at a time, so that there's never a whole table of costs beside it.
 internal type Scoring {
@@ -19,8 +22,7 @@ internal type Scoring {
   insertions: List<Cost>,
   changes: ProofOnly<List<List<Change>>>,
   replacement: Cost,
-  // What a unit of saving scores.
-  weight: Size,
+  weight: Weight,
   rows: Rows,
 }
   claim @replacement == @deletions.sum() + @insertions.sum()
@@ -108,7 +110,7 @@ fn add_scores<C: Count>(
   deletions: [Cost],
   insertions: [Cost],
   changes: [Change],
-  weight: Size,
+  weight: Weight,
   _earlier: ProofOnly<List<List<Change>>>,
 ) {
   spec charges = Charges { deletions, insertions, changes: _earlier }
@@ -169,7 +171,7 @@ fn best_of<C: Count>(
   first: [Size],
   second: [Size],
   take rows: List<Row<C>>,
-  weight: Size,
+  weight: Weight,
   _charges: ProofOnly<Charges>,
 ) -> (List<Pair>, Int) {
   proved require is_outline(first), is_outline(second), holds(rows, _charges, weight)
