@@ -9,7 +9,7 @@ pub module
 
 must not panic
 
-part with_moves
+part with_moves, with_moves_proofs
 
 import ./moves/arrange
 import ./moves/namesakes

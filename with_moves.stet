@@ -54,6 +54,10 @@ pub fn compare_with_moves<Label: Owned + Equal + Copy>(
         result.total <= move_price
       }
     }
+  } by {
+    if step is :move(at, _, to, depth) {
+      prove single.turns_into(first.model(), second.model(), Move { at, to, depth })
+    }
   }
 
   // The moves come first, each names its node's label, and `moved` has no node twice.
@@ -77,45 +81,21 @@ pub fn compare_with_moves<Label: Owned + Equal + Copy>(
   claim if succeeds and first == second { result.script.is_empty() }
 
   plain = compare(first, second, costs)
-  proof then_edits(first.model(), [], first.model(), plain.script)
   if move_price >= plain.distance { return without_moves(plain) }
 
   plan = proposed_moves(first, second)
-  prove every step: Step<Label> {
-    if step is :move(at, _, to, depth)
-        and first.model().fits_step(step)
-        and first.model().stepped(step) == second.model() {
-      single.turns_into(first.model(), second.model(), Move { at, to, depth })
-    }
-  }
-
   price = move_price.checked_mul(plan.moves.size) else return without_moves(plain)
   if plan.moves.is_empty() or price >= plain.distance { return without_moves(plain) }
 
-  rearranged = plan.applied_to(first)
-  moves = plan.script(first)
-  proof rearrangement.script_follows(plan.start, plan.moves, plan.moved, first.model(), moves)
-  prove if moves.size == 1 and single.turns_into(first.model(), second.model(), plan.moves[0]) {
-    rearranged.model() == second.model()
-  } by {
-    unfold first.model().replayed_steps(moves) 2
-  }
-
-  // The second forest's shape can take far longer against itself than it did against the first's.
-  rest = if rearranged == second { unchanged(second) } else { compare(rearranged, second, costs) }
+  // If the moves give the second forest, no edits are left, so the second comparison is skipped. It
+  // could take far longer than the first did, since the moves can make a slower shape.
+  (rearranged, moves) = carry_out(plan, first)
+  rest = if rearranged == second { with_itself(second) } else { compare(rearranged, second, costs) }
   if rest.distance >= plain.distance - price { return without_moves(plain) }
 
   pairs = plan.original_pairs(rest.pairs)
-
   proof then_edits(first.model(), moves, rearranged.model(), rest.script)
-  prove costs.steps_cost(plain_steps(rest.script), move_price) == rest.distance
-
-  // The script costs what its moves and its edits do.
-  proof sum_join(moves, plain_steps(rest.script), step => costs.step_cost(step, move_price))
-  prove costs.steps_cost(moves, move_price) == price by {
-    sum_bounds(moves, step => costs.step_cost(step, move_price), move_price, move_price)
-  }
-
+  proof costs_add_up(costs, move_price, moves, rest.script)
   ComparisonWithMoves {
     total: price + rest.distance,
     pairs,
@@ -124,7 +104,8 @@ pub fn compare_with_moves<Label: Owned + Equal + Copy>(
   }
 }
 
-// If one move is enough, then no other script with moves is cheaper.
+// Proposes one move that turns the first forest into the second, if there is one. Otherwise it
+// proposes the fewest moves that arrange the namesakes as they are in the second.
 fn proposed_moves<Label: Owned + Equal>(
   first: Forest<Label>,
   second: Forest<Label>,
@@ -148,8 +129,35 @@ fn proposed_moves<Label: Owned + Equal>(
   plan
 }
 
-// Returns what `compare` gives for a forest and itself.
-fn unchanged<Label: Owned>(given: Forest<Label>) -> Comparison<Label> {
+// Returns what a plan makes of the forest that it started from, and its moves as a script.
+fn carry_out<Label: Owned + Equal + Copy>(
+  plan: Rearrangement,
+  first: Forest<Label>,
+) -> (Forest<Label>, List<Step<Label>>) {
+  spec is_its_start = plan.start.depths == first.depths
+  require first.size() == plan.size
+  claim result.0.size() == plan.size
+  claim if is_its_start {
+    first.model().replayed_steps(result.1) == some(result.0.model())
+  }
+
+  claim if is_its_start and plan.moves is [move] {
+    result.0.model() == first.model().moved(move.at, move.to, move.depth)
+  } by {
+    unfold first.model().replayed_steps(result.1) 2
+  }
+
+  rearranged = plan.applied_to(first)
+  moves = plan.script(first)
+  proof if is_its_start {
+    rearrangement.script_follows(plan.start, plan.moves, plan.moved, first.model(), moves)
+  }
+
+  (rearranged, moves)
+}
+
+// Returns what `compare` gives for a forest and itself, without searching.
+fn with_itself<Label: Owned>(given: Forest<Label>) -> Comparison<Label> {
   claim result.distance == 0 and result.script.is_empty()
   claim result.pairs.all(pair => pair.first < given.size())
   claim result.pairs.size == given.size()
@@ -159,7 +167,15 @@ fn unchanged<Label: Owned>(given: Forest<Label>) -> Comparison<Label> {
   Comparison { distance: 0, pairs, script: [] }
 }
 
-fn without_moves<Label: Owned>(take plain: Comparison<Label>) -> ComparisonWithMoves<Label> {
+fn without_moves<Label: Owned + Equal>(
+  take plain: Comparison<Label>,
+) -> ComparisonWithMoves<Label> {
+  claim every start: Model<Label> {
+    start.replayed_steps(result.script) == start.replayed((old plain).script)
+  } by {
+    then_edits(start, [], start, (old plain).script)
+  }
+
   Comparison { distance, pairs, script: edits } = take plain
   ComparisonWithMoves { total: distance, pairs, script: as_steps(edits), moved: [] }
 }
@@ -174,22 +190,4 @@ fn as_steps<Label: Owned>(take edits: List<Edit<Label>>) -> List<Step<Label>> {
 
 spec fn plain_steps<Label: Owned>(edits: [Edit<Label>]) -> [Step<Label>] {
   edits.map(change => Step<Label>.plain(change))
-}
-
-// Edits do the same after moves as they do in a script of their own.
-proof fn then_edits<Label: Owned + Equal>(
-  first: Model<Label>,
-  moves: [Step<Label>],
-  rearranged: Model<Label>,
-  edits: [Edit<Label>],
-) {
-  decreases edits.size
-  claim if first.replayed_steps(moves) == some(rearranged) {
-    first.replayed_steps(moves + plain_steps(edits)) == rearranged.replayed(edits)
-  }
-
-  if edits.size > 0 {
-    earlier = edits[..edits.size - 1]
-    then_edits(first, moves, rearranged, earlier)
-  }
 }
