@@ -99,7 +99,10 @@ fn best_in_mirror<C: Count>(
   proof picked_once(_problem.stakes.second, second.originals)
   image = Problem(first.shape, second.shape, proof_only(values(table)), proof_only(stakes))
   found = tracing.best_pairing(image, table)
-  pairs = renumbered(found.pairs, first.originals, second.originals)
+  pairs = found.pairs.map(pair => Pair {
+    first: first.originals[pair.first],
+    second: second.originals[pair.second],
+  })
 
   proof carries_over(image, _problem, first.originals, second.originals, found.pairs, pairs)
   prove every rival: List<Pair> {
@@ -121,17 +124,6 @@ fn best_in_mirror<C: Count>(
   }
 
   Found { pairs, score: found.score }
-}
-
-// This mustn't be generic. `stet add` can't prove an index in a generic function's `map`, and would
-// refuse the package.
-fn renumbered(pairs: [Pair], first: [Size], second: [Size]) -> List<Pair> {
-  proved require every pair in pairs { pair.first < first.size and pair.second < second.size }
-  claim result.size == pairs.size and every at, pair in pairs {
-    result[at].first == first[pair.first] and result[at].second == second[pair.second]
-  }
-
-  pairs.map(pair => Pair { first: first[pair.first], second: second[pair.second] })
 }
 
 // This takes the table and frees each row as it goes, so that there are never two whole tables.
