@@ -14,7 +14,7 @@ data Member { node: Size, old_parent: Size?, new_parent: Size? }
 
 // Adds those moves to a plan that has none. The namesakes are in the first forest's preorder.
 pub fn add_moves(edit plan: Rearrangement, second: [Size], namesakes: [Pair]) {
-  require namesakes.all(pair => pair.first < plan.numbered.size() and pair.second < second.size)
+  require namesakes.all(pair => pair.first < plan.size and pair.second < second.size)
   claim plan.start == old plan.start
   claim if (old plan.moved).is_empty() and namesakes.all_distinct(pair => pair.first) {
     plan.moved.all_distinct(node => node)

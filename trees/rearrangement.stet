@@ -21,7 +21,7 @@ pub type Rearrangement {
     numbered.labels.all(node => node < size),
     moved.size == moves.size,
     moved.all(node => node < size)
-  claim @start.labels == range_list(0, @numbered.labels.size)
+  claim @start.labels == range_list(0, @size)
   claim is_shuffle(@numbered.labels)
   claim followed(@start, @moves, @moved) == some(@numbered.model())
 
@@ -115,8 +115,8 @@ pub fn Rearrangement.position_of(self, node: Size) -> Size {
   require node < @size
   claim @numbered.labels.get(result) == some(node)
 
-  prove range_list(0, @numbered.labels.size)[node] == node
-  proof permutation_has_same_items(@numbered.labels, range_list(0, @numbered.labels.size))
+  prove range_list(0, @size)[node] == node
+  proof permutation_has_same_items(@numbered.labels, range_list(0, @size))
   prove @numbered.labels.has(node)
   @numbered.labels.find(node) else never
 }
@@ -145,7 +145,7 @@ pub fn Rearrangement.script<Label: Owned + Copy>(self, first: Forest<Label>) -> 
 pub fn Rearrangement.original_pairs(self, pairs: [Pair]) -> List<Pair> {
   require pairs.all(pair => pair.first < @size)
   claim every pair in result {
-    pair.first < @numbered.size() and any given in pairs { given.second == pair.second }
+    pair.first < @size and any given in pairs { given.second == pair.second }
   }
 
   claim if is_one_to_one(pairs) { is_one_to_one(result) }
