@@ -1,9 +1,4 @@
 // Compares two ordered trees by the Zhang-Shasha algorithm, under the caller's costs.
-//
-// A user's release proves the guards in generic code again, for their own labels and costs. If one
-// needs the prover of claims, the package's claims are dragged in, and those may be false there. So
-// generic functions only have guards that a `where`, a `require` or a short claim settles, and no
-// `pub` function has a `proved require`. test/user_repeats_no_proofs.sh checks that.
 
 pub module
 

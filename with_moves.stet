@@ -119,7 +119,7 @@ fn proposed_moves<Label: Owned + Equal>(
     }
   }
 
-  // The plan always allows the move that's found, but to prove that takes claims about the labels.
+  // The plan always allows the move that's found. See WORKAROUNDS.md.
   var plan = Rearrangement.of(first)
   match single.find(first, second) {
     some(move) if plan.allows(move) => plan.add(move)
@@ -129,19 +129,20 @@ fn proposed_moves<Label: Owned + Equal>(
   plan
 }
 
-// Returns what a plan makes of the forest that it started from, and its moves as a script.
+// Returns what a plan makes of the forest that it started from, and its moves as a script. For
+// `is_valid`, see WORKAROUNDS.md.
 fn carry_out<Label: Owned + Equal + Copy>(
   plan: Rearrangement,
   first: Forest<Label>,
 ) -> (Forest<Label>, List<Step<Label>>) {
-  spec is_its_start = plan.start.depths == first.depths
+  spec is_valid = plan.start.depths == first.depths
   require first.size() == plan.size
   claim result.0.size() == plan.size
-  claim if is_its_start {
+  claim if is_valid {
     first.model().replayed_steps(result.1) == some(result.0.model())
   }
 
-  claim if is_its_start and plan.moves is [move] {
+  claim if is_valid and plan.moves is [move] {
     result.0.model() == first.model().moved(move.at, move.to, move.depth)
   } by {
     unfold first.model().replayed_steps(result.1) 2
@@ -149,7 +150,7 @@ fn carry_out<Label: Owned + Equal + Copy>(
 
   rearranged = plan.applied_to(first)
   moves = plan.script(first)
-  proof if is_its_start {
+  proof if is_valid {
     rearrangement.script_follows(plan.start, plan.moves, plan.moved, first.model(), moves)
   }
 

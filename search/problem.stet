@@ -28,7 +28,7 @@ pub data Window { first: Span, second: Span }
 
 pub fn Window.is_empty(self) -> Bool { @first.is_empty() or @second.is_empty() }
 
-// The opposite, for a `proved require`, which mustn't call ordinary code (see scoring.stet).
+// The opposite, for a `proved require` to call. See WORKAROUNDS.md.
 pub spec fn Window.has_pairs(self) -> Bool { @first.size() > 0 and @second.size() > 0 }
 
 pub spec fn is_grid<T: Exact>(table: [List<T>], rows: Int, columns: Int) -> Bool {

@@ -8,8 +8,7 @@ import ./ranking { Charges, are_scores }
 import ./rows as storage { Count, LongCount, NoCount, Row, allows_weight, is_grid_of, values }
 import ./twins { are_level }
 
-// A `proved require` mustn't call ordinary code, even `max_value()`. A user's prover would have to
-// assume that the call returns, and under a `must` line it then couldn't prove the search's guards.
+// For each `proved require` to name. See WORKAROUNDS.md.
 const largest_cost = Int.max_value()
 
 // What a unit of saving scores.
@@ -162,7 +161,7 @@ internal fn Scoring.cheapest(take self, first: [Size], second: [Size]) -> (List<
     :widest(rows) => best_of(first, second, rows, @weight, proof_only(charges))
   }
 
-  // With this test, the first claim holds without the search's proofs.
+  // This test never fails. See WORKAROUNDS.md.
   if not pairs.all(pair => pair.first < first.size and pair.second < second.size) { never }
   (pairs, @replacement - saving)
 }

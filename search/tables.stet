@@ -292,7 +292,7 @@ inline fn fill_cells<C: Count>(
   }
 }
 
-// Returns the digits of the sum of two scores, which mustn't carry.
+// Returns the digits of the sum of two scores, which mustn't carry. See WORKAROUNDS.md.
 inline fn sum<C: Count>(a: Row<C>, i: Int, b: Row<C>, j: Int) -> (Int, Int) {
   (a.high(i) + b.high(j), a.low(i) + b.low(j))
 }

@@ -14,7 +14,7 @@ pub type Rearrangement {
   pub readonly moves: List<Move>,
   // The number of the node that each of those took.
   pub readonly moved: List<Size>,
-  // No move changes this, which a guard's proof can see without any claim.
+  // The number of nodes. See WORKAROUNDS.md.
   pub readonly size: Size,
 }
   where numbered.labels.size == size,

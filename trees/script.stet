@@ -14,9 +14,7 @@ import ./script_rules { deletes, inserts, is_called_for, is_complete, is_in_orde
 // last. So the nodes before an edit are always as they are in one of the two forests, and its
 // position needs no adjusting. Only kept nodes come after it, which makes it quick to apply.
 //
-// Here and in its helpers, the costs are only for the claims. Those have conditions in place of a
-// `proved require`, which each user would have to prove again for their own labels, and couldn't if
-// those held floats or Maps, or if their costs could panic.
+// Here and in its helpers, the costs are only for the claims. For `is_valid`, see WORKAROUNDS.md.
 // allow(slow-guard): it goes through the pairs anyway
 pub fn for_pairing<Label: Owned + Equal + Copy>(
   first: Forest<Label>,
