@@ -1,10 +1,15 @@
 # tree_edit
 
-A Stet package that compares two ordered trees by the Zhang-Shasha algorithm, under your own labels
-and costs. It returns their distance, which of their nodes correspond, and a cheapest script of edits
-that turns the first into the second. A second comparison can show a moved section as one move.
+This Stet package finds what changed between two ordered trees, such as two drafts of an outline or two
+folded RNA structures. You choose the labels, and what it costs to insert, delete or relabel a node. It
+uses the Zhang-Shasha algorithm to return the trees' distance, which of their nodes correspond, and a
+cheapest script of edits that turns the first into the second. A second comparison can show a moved
+section as one move.
 
-Add it with `stet add path/to/this/folder me/tree_edit`, and then:
+## Compare two trees
+
+Make a program with `stet new . tool empty`, and add the package to it with
+`stet add path/to/this/folder me/tree_edit`. Then put this in src/main.stet:
 
 ```stet
 import me/tree_edit { Cost, Costs, Forest, compare, compare_with_moves }
@@ -31,6 +36,8 @@ fn main() {
 }
 ```
 
+`stet run` prints:
+
 ```text
 distance 7, pairs [0->0, 1->1, 2->3]
 relabel Intro at 1 to Preface
@@ -40,7 +47,36 @@ move Preface at 1 to 3, depth 1
 total 1, giving Bread(Dough(Flour) Preface)
 ```
 
-demo/main.stet compares two outlines and some RNA folds.
+The distance is 7 because renaming Intro costs 2 and inserting Dough costs 5. Nodes are numbered from 0
+in the order of an outline, so the pair `2->3` says that Flour was node 2 and is now node 3.
+demo/main.stet is a longer example, which compares two outlines and some RNA folds.
+
+## Limits
+
+- **Memory grows with the product of the trees' sizes.** Two trees of 5,000 nodes take about 225 MB, and
+  about a second if they're ordinary outlines.
+- **Some shapes take the fourth power of their size.** Trees that zigzag do, and so does a tree with one
+  part that leans left and one that leans right. A sum of 500 terms beside a chain of 500 else-ifs takes
+  over a minute against itself. The package sets no limit on size or depth, so if the trees come from
+  strangers, limit each one's size and not just their product.
+- **The proposed moves are taken all or none.** With moves at 3 and edits at 1,
+  `r(A(a1 a2 a3) B(b1 b2 b3 b4) C(c d e))` becomes `r(B(b1 b2 b3 b4) A(a1 a2 a3) C(e d c))` by three
+  moves, for 9. Moving A and relabelling two leaves would cost 5.
+- **Among repeated labels, as in RNA folds, one other edit can hide a move.** With moves and edits at 1,
+  `r(p(p(p(u u u))) u p(u p(u u u u) u))` becomes `r(u p(u p(u u u u) u) p(p(p(u u u))) u)` by 11 plain
+  edits. A move and an insertion would cost 2.
+- **Asking for every node's `parent` takes the square of a wide tree's size,** since each call searches
+  back through the earlier nodes.
+- **If your labels hold floats or Maps, your own claims about a script can't be proved.**
+  "Proving your own program" says what to do.
+
+## How far you can trust it
+
+It's proved that a script turns the first tree into the second, and that its costs add up to the distance,
+or with moves to the total. It's proved that no script without moves is cheaper than the distance, if it
+edits each node at most once or your costs obey the triangle inequality. The proofs are for Int labels
+under any costs. Labels that hold floats or Maps, time, memory, the printed text and some of the promises
+about moves are only tested. "What's proved" and "What's only tested", at the end, have the full lists.
 
 ## Trees
 
@@ -136,9 +172,8 @@ are then 13 and 19. Outlines take up to twice as long as under small costs, and 
 two and a half times as long.
 
 It works from the left or from the right, whichever is less work, so trees that both lean one way are
-quick. Trees that lean opposite ways take the third power of their size, and trees that zigzag take
-the fourth. One zigzag takes the square of its size even against a tiny tree. There's no limit on size
-or depth, so if the trees come from strangers, limit each one's size and not just their product.
+quick. Two trees that lean opposite ways take the third power of their size. Trees that zigzag, or that
+each lean both ways, take the fourth. One zigzag takes the square of its size even against a tiny tree.
 
 | Two trees | Nodes | Time on one core |
 |-|-|-|
@@ -183,8 +218,9 @@ first time. It does that for a `must` line too.
 **One kind of program is known not to be proved or released:** one whose labels hold floats or Maps, and
 whose own claims are about a script, such as that it's empty, gives the second tree or costs the distance.
 Equal labels can then differ, as 0.0 and -0.0 do, and the script's proofs don't allow for that. Expect the
-same of Sets, and of a type with its own `equals`. Make such a claim a `tested claim`. With floats and Maps
-you can still claim that equal trees are at distance 0, and that the pairs are in range and in order.
+same of Sets, and of a type with its own `equals`. Make such a claim a `tested claim`, and give it a test
+that builds some forests, since Stet can't generate them. With floats and Maps you can still claim that
+equal trees are at distance 0, and that the pairs are in range and in order.
 
 ## What's proved
 
@@ -225,7 +261,7 @@ Neither comparison asks `relabel` about equal labels. Of forests, it's proved th
 - A move puts its subtree at the position and depth that it names. The subtree has the same labels and
   shape as before, and so does the rest of the forest.
 - `from_outline`, `leaf` and `tree` give the labels and depths that you asked for. `from_outline`
-  fails exactly when a node has no parent, and names the first such node.
+  fails with `Orphan` exactly when a node has no parent, and names the first such node.
 - `parent`, `children` and `subtree_end` return just those relatives.
 - Nothing panics, unless you ask for the relatives of a node that doesn't exist. That's checked on
   every call.
@@ -242,33 +278,38 @@ Neither comparison asks `relabel` about equal labels. Of forests, it's proved th
 
 ## What's only tested
 
-- That the total with moves is never more than the third amount, that of the namesakes. On small
+- The total with moves is never more than the third amount under "Moves", that of the namesakes. On small
   forests it's compared with their definition and a search of every sequence of moves, and on larger
   ones with the number of moves that were made.
-- That after moves, `moved` names the nodes that were moved, and the pairs are just the nodes that the
-  script keeps. Also that the pairs which no move carried preserve ancestry and order.
-- That the edits after the moves are those of `compare`, and so leave the most nodes unchanged.
-- That both comparisons name the same node when a label doesn't equal itself.
-- That twenty moves in 5,000 headings take at most four times as long as the plain comparison, on five
+- After moves, `moved` names the nodes that were moved, and the pairs are just the nodes that the script
+  keeps. The pairs that no move carried preserve ancestry and order.
+- The edits after the moves are those of `compare`, and so leave the most nodes unchanged.
+- Both comparisons name the same node when a label doesn't equal itself.
+- Twenty moves in 5,000 headings take at most four times as long as the plain comparison, on five
   outlines (test/move_speed.stet). It isn't always so. Twenty chapters that are nested in each other,
   with one heading renamed, take about ten times as long.
-- Memory. test/memory.sh fails if a comparison's peak is over 12 bytes for each pair of nodes, or 16
-  under large costs, with 400 for each node and 8 MB to spare. It tries both comparisons on two trees of
-  each shape in the table above, with Int labels. Combs that lean opposite ways were measured by hand.
-- That chains, and combs that lean the same way, stay about as quick as stars (test/speed.stet). The
-  times in the table, and those under large costs, were measured by hand.
-- That the edits and moves, which the proofs define on lists of depths, are just those that are
-  described above. They're compared with edits and moves on nested trees.
-- That `Costs.unit()` charges 1, and all that's printed.
-- That your own program can be proved and released, as "Proving your own program" says. The samples are:
-  - Ones with no claims, whose labels hold floats, Maps, trees or an `equals` that isn't transitive, and
-    whose costs can panic, loop or call `compare` (test/user_awkward_costs.sh, test/user_repeats_no_proofs.sh, and
-    test/user_awkward_labels.sh, which runs the example above too).
-  - Ones that claim the package's promises (test/user_claims_one_promise.sh and slow/user_claims_many_promises.sh).
-  - Ones under `must not panic`, `must only panic explicitly` or `must terminate` (test/user_must_lines.sh,
-    test/user_must_lines_moves.sh, and slow/user_must_lines_floats.sh for floats and Maps).
-- That in JavaScript, large costs take 5,000 headings at most about twice as long as small ones
+- A comparison's peak memory is at most 12 bytes for each pair of nodes, or 16 under large costs, with
+  400 for each node and 8 MB to spare. test/memory.sh tries both comparisons on two trees of each shape
+  in the table above, with Int labels. Combs that lean opposite ways were measured by hand.
+- Chains, and combs that lean the same way, stay about as quick as stars (test/speed.stet). The other
+  times on this page were measured by hand.
+- The edits and moves, which the proofs define on lists of depths, are just those that are described
+  above. They're compared with edits and moves on nested trees.
+- `Costs.unit()` charges 1, and forests, edits and failures print as they should.
+- The example at the top prints what's shown there (test/readme_example.sh).
+- Your own program can be proved and released, as "Proving your own program" says. The user_*.sh scripts
+  in test/ and slow/ try three kinds of program:
+  - Some have no claims. Their labels hold floats, Maps, trees or an `equals` that isn't transitive, and
+    their costs can panic, loop or call `compare`.
+  - Some claim the package's promises.
+  - Some say `must not panic`, `must only panic explicitly` or `must terminate`.
+- In JavaScript, large costs take 5,000 headings at most about twice as long as small ones
   (test/js_speed.sh), and don't make the search use BigInts (test/js_numbers.sh).
 
 The distance and the number of unchanged nodes are also compared with the textbook recurrence, and the
 distance with a search of every script on forests of up to four nodes.
+
+## Changing the package
+
+NOTES.md has the rules that must always hold, and AGENTS.md says which tests go where. WORKAROUNDS.md
+explains the code that's only there for users' proofs.
