@@ -138,10 +138,12 @@ fn carry_out<Label: Owned + Equal + Copy>(
   spec is_valid = plan.start.depths == first.depths
   require first.size() == plan.size
   claim result.0.size() == plan.size
+  claim rearrangement.are_steps_of(result.1, plan.moves, plan.moved, first.labels)
   claim if is_valid {
     first.model().replayed_steps(result.1) == some(result.0.model())
   }
 
+  claim if is_valid { is_permutation(result.0.labels, first.labels) }
   claim if is_valid and plan.moves is [move] {
     result.0.model() == first.model().moved(move.at, move.to, move.depth)
   } by {

@@ -162,7 +162,7 @@ spec fn named<Label: Owned>(numbered: Model<Size>, labels: [Label]) -> Model<Lab
   Model { labels: numbered.labels.map(node => labels[node]), depths: numbered.depths }
 }
 
-spec fn are_steps_of<Label: Owned>(
+pub spec fn are_steps_of<Label: Owned>(
   script: [Step<Label>],
   moves: [Move],
   moved: [Int],
