@@ -54,10 +54,6 @@ pub fn compare_with_moves<Label: Owned + Equal + Copy>(
         result.total <= move_price
       }
     }
-  } by {
-    if step is :move(at, _, to, depth) {
-      prove single.turns_into(first.model(), second.model(), Move { at, to, depth })
-    }
   }
 
   // The moves come first, each names its node's label, and `moved` has no node twice.
@@ -146,8 +142,6 @@ fn carry_out<Label: Owned + Equal + Copy>(
   claim if is_valid { is_permutation(result.0.labels, first.labels) }
   claim if is_valid and plan.moves is [move] {
     result.0.model() == first.model().moved(move.at, move.to, move.depth)
-  } by {
-    unfold first.model().replayed_steps(result.1) 2
   }
 
   rearranged = plan.applied_to(first)

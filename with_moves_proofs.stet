@@ -32,6 +32,7 @@ proof fn costs_add_up<Label: Owned + Equal>(
 
   prove costs.steps_cost(plain_steps(edits), move_price) == costs.script_cost(edits)
 
+  // The sum splits in two, and every term of the first part is the price.
   sum_join(moves, plain_steps(edits), step => costs.step_cost(step, move_price))
   sum_bounds(moves, step => costs.step_cost(step, move_price), move_price, move_price)
 }

@@ -151,6 +151,8 @@ internal fn Scoring.cheapest(take self, first: [Size], second: [Size]) -> (List<
   claim if first == second and charges.are_twins() { are_level(result.0) }
   claim if first == second and charges.are_twins() { result.1 == 0 } by {
     ranking.twins_save_all(charges, first.size)
+
+    // So the best pairing saves at least as much as that one.
     prove is_pairing(first, second, ranking.level_pairs(first.size))
   }
 

@@ -128,6 +128,8 @@ fn partner(choices: [List<Choice>], _problem: Problem, window: Window) -> Size? 
     }
 
     proof ties.row_is_at_most(_problem, window, j + 1)
+
+    // Each choice stands for one of the three ways to score the most.
     proof three_choices(_problem, i, window.first.end, j, window.second.end)
     match choices[i][j] {
       :pair => return j

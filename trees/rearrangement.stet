@@ -82,6 +82,8 @@ pub fn Rearrangement.add(edit self, move: Move) {
 
   // Users whose claims rest on the package's prove this again, and with no steps they can fail to.
   proof follows_one_more(@start, @moves, @moved, @numbered.model(), move)
+
+  // A move only reorders the nodes.
   proof outline.relocating_permutes(@numbered.labels, move.at, end, move.to)
   proof still_a_shuffle(
     @numbered.labels,
