@@ -198,8 +198,9 @@ when twenty flat chapters each go into the middle of the one before.
 
 ## Proving your own program
 
-If your program has no claims and no `must` line, none of the package's proofs are repeated for it. So
-no label or cost can stop its proof or its release.
+If your program has no claims and no `must` line, no label or cost is known to stop its proof or its
+release. Usually none of the package's proofs are repeated for it, though a first release may spend about
+a minute on some of them.
 
 Your own claims can rest on those under "What's proved", with no proof steps, and even if your costs can
 panic:
